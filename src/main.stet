@@ -1,0 +1,81 @@
+// decomb --size WIDTHxHEIGHT INPUT OUTPUT
+//
+// The command line, the files and the exit codes.
+import cli
+import io
+import system
+import ./video { Dimensions }
+
+// Removes combing from raw 8-bit grayscale frames. INPUT and OUTPUT may be - for a pipe.
+data Options {
+  input: cli.FileOrDash,
+  output: cli.FileOrDash,
+  size: Dimensions,  // the size of a frame, such as 720x576
+}
+
+Options is cli.Cli {
+  input as "INPUT", output as "OUTPUT", size as "--size WIDTHxHEIGHT"
+}
+
+// The ways that a run can fail, apart from an io.Error in writing.
+type Failure = partial_frame(extra_bytes: Int) | unreadable(io.Error) | same_file(Text)
+
+fn is_one_file(first: Path?, second: Path?) -> Bool {
+  first is some(a) and second is some(b) and io.is_same_file(a, b)
+}
+
+fn refuse_overwriting(options: Options) {
+  if is_one_file(options.input.path(), options.output.path()) {
+    fail Failure.same_file("OUTPUT is the same file as INPUT")
+  }
+}
+
+fn open_input(options: Options) -> io.Reader {
+  reader = io.reader_or_stdin(options.input.path()) catch e { fail Failure.unreadable(e) }
+
+  // A file's size shows a wrong --size at once. A pipe only shows it at its end.
+  if reader.size() is some(bytes) and bytes % options.size.pixels() != 0 {
+    fail Failure.partial_frame(bytes % options.size.pixels())
+  }
+
+  reader
+}
+
+// Returns false at the end of the input. Otherwise the reader's buffer begins with a frame.
+fn buffer_frame(edit reader: io.Reader, size: Dimensions) -> Bool {
+  buffered = reader.fill(size.pixels()) catch e { fail Failure.unreadable(e) }
+  if 0 < buffered < size.pixels() { fail Failure.partial_frame(buffered) }
+  buffered > 0
+}
+
+fn run(options: Options) {
+  var reader = open_input(options)
+  refuse_overwriting(options)
+  io.save_or_print(options.output.path(), write => {
+    while buffer_frame(edit reader, options.size) {
+      write(reader.buffered()[..options.size.pixels()])
+      reader.skip(options.size.pixels())
+    }
+  })
+}
+
+fn report(exit_code: u8, message: Str) -> u8 {
+  io.report(exit_code, "decomb: {system.unquoted_line(message)}")
+}
+
+fn main() -> u8 {
+  options = cli.read<Options>("decomb") catch e { return cli.report(e) }
+  run(options) catch e {
+    return match e {
+      Failure(:partial_frame(extra_bytes)) => {
+        extra = extra_bytes.with_noun("byte", "bytes")
+        report(1, "the input isn't whole frames of {options.size}: {extra} left over")
+      }
+      Failure(:unreadable(error)) => report(2, "can't read the input: {error}")
+      Failure(:same_file(message)) => report(2, message)
+      io.Error(error) => report(3, "can't write: {error}")
+    }
+  }
+
+  0
+}

@@ -1,0 +1,40 @@
+// How raw frames are laid out.
+//
+// A frame has one byte for each pixel, line by line. Its even lines are one field, or half-frame,
+// and its odd lines are the other. Fields are numbered from 0 in the order in which they were
+// captured, so frame n holds fields 2n and 2n + 1.
+
+pub type Width = Int where 1 <= it <= 65_535
+pub type Height = Int where 2 <= it <= 65_535  // Each field needs a line.
+
+pub data Dimensions { width: Width, height: Height }
+
+pub Dimensions is Shown {
+  fn text(self) -> Text { "{@width}x{@height}" }
+}
+
+pub Dimensions is FromText {
+  misfit = "must be WIDTHxHEIGHT, from 1x2 to 65535x65535"
+
+  fn read(text: Str) -> Dimensions? { parse_dimensions(text) }
+}
+
+fn parse_dimensions(text: Str) -> Dimensions? {
+  (width, some(height)) = text.cut('x') else return none
+  Dimensions {
+    width: try Width.of(try width.parse_digits(10)),
+    height: try Height.of(try height.parse_digits(10)),
+  }
+}
+
+pub fn Dimensions.pixels(self) -> Size { @width * @height }
+
+test parse_dimensions {
+  "720x576" => Dimensions { width: 720, height: 576 }
+  "1x2"     => Dimensions { width: 1, height: 2 }
+  "720"     => none
+  "0x576"   => none
+  "720x1"   => none
+  "65536x2" => none
+  "4x4x4"   => none
+}
