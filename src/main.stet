@@ -4,17 +4,24 @@
 import cli
 import io
 import system
-import ./video { Dimensions }
+import ./repair { Repairer, Settings }
+import ./video { Dimensions, Format, Order }
 
 // Removes combing from raw 8-bit grayscale frames. INPUT and OUTPUT may be - for a pipe.
 data Options {
   input: cli.FileOrDash,
   output: cli.FileOrDash,
-  size: Dimensions,  // the size of a frame, such as 720x576
+  size: Dimensions,     // the size of a frame, such as 720x576
+  order: Order = :top,  // which lines were captured first
+  noise: u8 = 6,        // changes of up to this many gray levels aren't motion
 }
 
 Options is cli.Cli {
-  input as "INPUT", output as "OUTPUT", size as "--size WIDTHxHEIGHT"
+  input as "INPUT",
+  output as "OUTPUT",
+  size as "--size WIDTHxHEIGHT",
+  order as "--order",
+  noise as "--noise LEVELS"
 }
 
 // The ways that a run can fail, apart from an io.Error in writing.
@@ -51,11 +58,15 @@ fn buffer_frame(edit reader: io.Reader, size: Dimensions) -> Bool {
 fn run(options: Options) {
   var reader = open_input(options)
   refuse_overwriting(options)
+  format = Format { size: options.size, order: options.order }
+  var repairer = Repairer.new(Settings { format, noise: options.noise })
   io.save_or_print(options.output.path(), write => {
     while buffer_frame(edit reader, options.size) {
-      write(reader.buffered()[..options.size.pixels()])
+      repairer.add(reader.buffered()[..options.size.pixels()], write)
       reader.skip(options.size.pixels())
     }
+
+    repairer.finish(write)
   })
 }
 

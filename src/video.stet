@@ -29,6 +29,21 @@ fn parse_dimensions(text: Str) -> Dimensions? {
 
 pub fn Dimensions.pixels(self) -> Size { @width * @height }
 
+// Which lines of a frame were captured first: those that include its top line, or the others.
+pub type Order = top | bottom
+
+pub data Format { size: Dimensions, order: Order }
+
+// The first line that belongs to a field, which is 0 or 1. So does every second line after it.
+pub fn Format.first_line(self, field: Int) -> Int {
+  if (field % 2 == 0) == (@order is :top) { 0 } else { 1 }
+}
+
+// The fields from `first` up to but not including `end`, with no cut between them.
+pub data Scene { first: Int, end: Int }
+
+pub fn Scene.has(self, field: Int) -> Bool { @first <= field < @end }
+
 test parse_dimensions {
   "720x576" => Dimensions { width: 720, height: 576 }
   "1x2"     => Dimensions { width: 1, height: 2 }

@@ -1,0 +1,54 @@
+// Which fields go into an output frame. Each frame keeps the lines of its own first field, and its
+// recipe says where the other lines come from.
+import ./video { Scene }
+
+pub type Recipe =
+  | rebuild(Sources)  // from a neighboring field where it's still, and interpolated where it moves
+  | interpolate       // all interpolated, as the scene is too short to show what's still
+
+pub data Sources {
+  filler: Int,   // gives the missing lines where they're still
+  witness: Int,  // has those lines too, and shows where they move
+  before: Int,   // this and the next have the frame's own lines, and show where those move
+  after: Int,
+}
+
+// Whether all that the recipe reads, even just to compare, is within the scene.
+pub spec fn stays_in(recipe: Recipe, scene: Scene) -> Bool {
+  match recipe {
+    :rebuild(sources) => every field in [
+      sources.filler,
+      sources.witness,
+      sources.before,
+      sources.after,
+    ] {
+      scene.first <= field < scene.end
+    }
+    :interpolate => true
+  }
+}
+
+// The recipe for a field that has no partner. Where the scene lacks a field to compare with, one
+// is compared with itself, which shows no motion.
+pub fn for_lone_field(field: Int, scene: Scene) -> Recipe {
+  require scene.has(field), scene.first >= 0
+
+  claim stays_in(result, scene)
+  claim (result is :interpolate) == (scene.end - scene.first <= 2)
+
+  // A still area comes out as it went in, unless a cut runs through the frame.
+  claim if result is :rebuild(sources) and field + 1 < scene.end { sources.filler == field + 1 }
+
+  if scene.end - scene.first <= 2 { return :interpolate }
+
+  side = if scene.has(field + 1) { 1 } else { -1 }
+  filler = field + side
+  witness = first_in(scene, field - side, first_in(scene, filler + 2 * side, filler))
+  before = first_in(scene, field - 2, field)
+  after = first_in(scene, field + 2, field)
+  :rebuild(Sources { filler, witness, before, after })
+}
+
+fn first_in(scene: Scene, wanted: Int, otherwise: Int) -> Int {
+  if scene.has(wanted) { wanted } else { otherwise }
+}

@@ -1,0 +1,78 @@
+import /test/footage { Look, Picture, film, interlace }
+import /test/plain
+import ./video { Dimensions, Order }
+
+const size = Dimensions { width: 48, height: 24 }
+
+fn usual(order: Order = :top) -> Settings { Settings { format: Format { size, order }, noise: 6 } }
+
+fn repaired(clip: [u8], settings: Settings) -> List<Picture> {
+  var repairer = Repairer.new(settings), frames = List<Picture>()
+  for frame in clip.chunks(settings.format.size.pixels()) {
+    repairer.add(frame, out => frames.push(copy out))
+  }
+
+  repairer.finish(out => frames.push(copy out))
+  frames
+}
+
+// Interlaces one picture for each field, and repairs the result.
+fn shown(fields: [Picture], settings: Settings = usual()) -> List<Picture> {
+  repaired(interlace(fields, settings.format), settings)
+}
+
+fn plainly_repaired(bytes: [u8], settings: Settings) -> List<u8> {
+  plain.repair(plain.Clip {
+    bytes,
+    width: settings.format.size.width,
+    height: settings.format.size.height,
+    is_top_first: settings.format.order is :top,
+    noise: settings.noise,
+  })
+}
+
+// The number of pixels that are far from what the camera saw.
+fn wrong_pixels(frame: [u8], truth: [u8]) -> Int {
+  List.filled_by(frame.size, i => (Int(frame[i]) - truth[i]).abs()).count(error => error > 8)
+}
+
+test "a still picture comes out untouched" {
+  fields = film(:backdrop, 1, each(4, 12), size)
+  expect shown(fields, usual(each(Order.all))) == fields[..fields.size / 2]
+}
+
+test "beside something that moves, still areas keep every detail" {
+  fields = film(:ball, 1, 20, size)
+  lower_half = size.pixels() / 2 + size.width
+  for n, frame in shown(fields, usual(each(Order.all))) {
+    expect frame[lower_half..] == fields[2 * n][lower_half..]
+  }
+}
+
+test "moving video loses its stripes" {
+  settings = usual(each(Order.all))
+  fields = film(:pan, 1, 20, size)
+  combed = interlace(fields, settings.format).chunks(size.pixels()).map(frame => copy frame)
+  for n, frame in shown(fields, settings) {
+    expect wrong_pixels(combed[n], fields[2 * n]) > 400
+    expect wrong_pixels(frame, fields[2 * n]) == 0
+  }
+}
+
+type SmallWidth = Int where 1 <= it <= 80
+type SmallHeight = Int where 2 <= it <= 9
+
+test "any bytes come out as the plain version has them" (
+  width: SmallWidth,
+  height: SmallHeight,
+  order: Order,
+  noise: u8,
+  levels: List<u8>,
+  frames: u8,
+) {
+  format = Format { size: Dimensions { width, height }, order }
+  settings = Settings { format, noise }
+  palette = levels + [0, 255]
+  clip = List.filled_by(frames % 8 * width * height, i => palette[i * i / 7 % palette.size])
+  expect repaired(clip, settings).flat_map(frame => frame) == plainly_repaired(clip, settings)
+}
