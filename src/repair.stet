@@ -1,41 +1,54 @@
 // Repairs a stream of frames, holding only those near the one that's being written.
+import ./measure { measure }
 import ./recipe
 import ./render { render }
-import ./video { Format, Scene }
+import ./survey { Survey, fields_to_settle }
+import ./video { Format }
 import ./window { Window }
 
-// How many frames a recipe can reach on each side of its own.
-const frames_behind = 1
-const frames_ahead = 1
+// How many frames are needed on each side of the one that's being written. A recipe reaches three
+// fields each way.
+const frames_behind = 2
+const frames_ahead = (3 + fields_to_settle) / 2
 
 pub data Settings { format: Format, noise: u8 }
 
 pub type Repairer {
   settings: Settings,
   window: Window,
+  survey: Survey,
   frames_done: Int = 0,
   output: List<u8> = [],
 }
 
 pub fn Repairer.new(settings: Settings) -> Repairer {
-  Repairer { settings, window: Window.new(settings.format, frames_behind + 1 + frames_ahead) }
+  Repairer {
+    settings,
+    window: Window.new(settings.format, frames_behind + 1 + frames_ahead),
+    survey: Survey.new(settings.format.size),
+  }
 }
 
 // Takes the next frame, and passes any frames that are now ready to `write`.
 pub fn Repairer.add<E>(edit self, frame: [u8], write: fn([u8]) fails E) {
   @window.add(frame)
+  for field in @survey.next_field()..@window.fields_read() - 1 {
+    @survey.add(measure(@window, field))
+  }
+
   @write_until(@window.frames_read - frames_ahead, write)
 }
 
 // Writes the frames that were waiting for more input.
 pub fn Repairer.finish<E>(edit self, write: fn([u8]) fails E) {
+  @survey.finish(@window.fields_read())
   @write_until(@window.frames_read, write)
 }
 
 fn Repairer.write_until<E>(edit self, end: Int, write: fn([u8]) fails E) {
   while @frames_done < end {
     field = 2 * @frames_done
-    how = recipe.for_lone_field(field, Scene { first: 0, end: @window.fields_read() })
+    how = recipe.for_lone_field(field, @survey.scene_of(field))
     @output.grow_to(@settings.format.size.pixels(), 0)
     render(@window, field, how, @settings.noise, edit @output)
     write(@output)

@@ -59,6 +59,23 @@ test "moving video loses its stripes" {
   }
 }
 
+test "each side of a cut comes out the same, whatever is on the other side" {
+  cut = each(1, 2, 3, 12, 13)
+  settings = usual(each(Order.all))
+  opening = film(:ball, 1, cut, size)
+  ending = film(:ball, 2, 24 - cut, size)
+  frames = shown(opening + ending, settings)
+  split = cut.ceil_div(2)
+  expect shown(opening + film(:backdrop, 3, 24 - cut, size), settings)[..split] == frames[..split]
+  expect shown(film(:backdrop, 3, cut, size) + ending, settings)[split..] == frames[split..]
+}
+
+test "still pictures keep every detail right up to a cut, even one inside a frame" {
+  cut = each(3, 4, 5, 6, 7, 8, 9)
+  fields = film(:backdrop, 1, cut, size) + film(:backdrop, 2, 12 - cut, size)
+  expect shown(fields) == List.filled_by(6, n => fields[2 * n])
+}
+
 type SmallWidth = Int where 1 <= it <= 80
 type SmallHeight = Int where 2 <= it <= 9
 

@@ -62,19 +62,66 @@ fn Clip.rebuilt(self, field: Int, first: Int, last: Int, x: Int, y: Int) -> Int 
   guess.clamp(captured - leeway, captured + leeway)
 }
 
+// How much the fields on either side of this one differ. The clip's first and last have none.
+fn Clip.change(self, field: Int) -> Int? {
+  if field == 0 or field == @fields() - 1 { return none }
+
+  var total = 0
+  for y in 0..@height {
+    if @has_line(field, y) { continue }
+    for x in 0..@width {
+      total += (@pixel(field - 1, x, y) - @pixel(field + 1, x, y)).abs()
+    }
+  }
+
+  total
+}
+
+// The changes of those of `fields` that have one.
+fn known(changes: [Int?], fields: [Int]) -> List<Int> {
+  fields.filter_map(field => if 0 <= field < changes.size { changes[field] } else { none })
+}
+
+fn Clip.is_cut_before(self, changes: [Int?], field: Int) -> Bool {
+  across = known(changes, [field - 1, field])
+  sides = [known(changes, [field - 3, field - 2]), known(changes, [field + 1, field + 2])]
+  least = 8 * (@width * @height / 2)
+  across.size > 0 and sides.any(side => {
+    side.size == 2 and across.all(jump => side.all(pace => jump >= 2 * pace + least))
+  })
+}
+
+// The first and last field of each scene.
+fn Clip.scenes(self) -> List<(Int, Int)> {
+  changes = List.filled_by(@fields(), field => @change(field))
+  var scenes = List<(Int, Int)>(), first = 0
+  for field in 0..@fields() {
+    if field == @fields() - 1 or @is_cut_before(changes, field + 1) {
+      scenes.push((first, field))
+      first = field + 1
+    }
+  }
+
+  scenes
+}
+
+fn Clip.draw(self, field: Int, missing: fn(Int, Int) -> Int) -> List<u8> {
+  var frame = List<u8>()
+  for y in 0..@height {
+    for x in 0..@width {
+      frame.push(u8(if @has_line(field, y) { @pixel(field, x, y) } else { missing(x, y) }))
+    }
+  }
+
+  frame
+}
+
 pub fn repair(clip: Clip) -> List<u8> {
   var out = List<u8>()
-  for field in 0..clip.fields() by 2 {
-    for y in 0..clip.height {
-      for x in 0..clip.width {
-        value = if clip.has_line(field, y) {
-          clip.pixel(field, x, y)
-        } else {
-          clip.rebuilt(field, 0, clip.fields() - 1, x, y)
-        }
-
-        out.push(u8(value))
-      }
+  for (first, last) in clip.scenes() {
+    for field in first..=last {
+      if field % 2 == 1 { continue }
+      out.append(clip.draw(field, (x, y) => clip.rebuilt(field, first, last, x, y)))
     }
   }
 
