@@ -1,22 +1,40 @@
 // Measures each field against the fields just before and after it, which both have the lines that
 // it lacks.
-import ./pixels { gap }
+import ./pixels { excess, gap }
 import ./window { Window }
 
 // A sum of gray levels over one field.
 pub type Amount = Int where 0 <= it <= 1 << 40
 
 pub data Measure {
-  change: Amount,  // how much the field after differs from the field before
+  change: Amount,            // how much the field after differs from the field before
+  comb_earlier: Amount = 0,  // how striped the field would be if woven with the one before
+  comb_later: Amount = 0,    // the same for the one after
 }
 
-pub fn measure(window: Window, field: Int) -> Measure {
-  var change = 0
-  for y in window.format.first_line(field + 1)..window.format.size.height by 2 {
-    change += difference(window.line(field - 1, y), window.line(field + 1, y))
+pub fn measure(window: Window, field: Int, noise: u8) -> Measure {
+  height = window.format.size.height
+  var total = Measure { change: 0 }
+  for y in window.format.first_line(field + 1)..height by 2 {
+    total.change += difference(window.line(field - 1, y), window.line(field + 1, y))
+    if y == 0 or y + 3 >= height { continue }
+
+    (earlier, later) = combing(
+      Own {
+        top: window.line(field, y - 1),
+        middle: window.line(field, y + 1),
+        bottom: window.line(field, y + 3),
+      },
+      Between { upper: window.line(field - 1, y), lower: window.line(field - 1, y + 2) },
+      Between { upper: window.line(field + 1, y), lower: window.line(field + 1, y + 2) },
+      noise,
+    )
+
+    total.comb_earlier += earlier
+    total.comb_later += later
   }
 
-  Measure { change }
+  total
 }
 
 simd fn difference(earlier: [u8], later: [u8]) -> u32 {
@@ -27,4 +45,43 @@ simd fn difference(earlier: [u8], later: [u8]) -> u32 {
   total
 }
 
-expect difference([0, 255, 7], [255, 0, 9]) == 512
+// Three lines in a row of one field.
+data Own { top: [u8], middle: [u8], bottom: [u8] }
+  where middle.size == top.size, bottom.size == top.size
+
+// The two lines of another field that go between them.
+data Between { upper: [u8], lower: [u8] } where lower.size == upper.size
+
+// How far both of the other field's pixels stand out, in the same direction, from those above and
+// below them. A single thin line in the picture doesn't count, and grain seldom does.
+inline fn teeth(own: Own, other: Between, x: Int) -> u8 {
+  require other.upper.size == own.top.size, 0 <= x < own.top.size
+
+  brighter = min(
+    excess(other.upper[x], max(own.top[x], own.middle[x])),
+    excess(other.lower[x], max(own.middle[x], own.bottom[x])),
+  )
+
+  darker = min(
+    excess(min(own.top[x], own.middle[x]), other.upper[x]),
+    excess(min(own.middle[x], own.bottom[x]), other.lower[x]),
+  )
+
+  max(brighter, darker)
+}
+
+// Adds up the teeth that each of two fields would make. They count for no more than the motion
+// between the two, so real stripes that stand still count for nothing.
+simd fn combing(own: Own, earlier: Between, later: Between, noise: u8) -> (u32, u32) {
+  require own.top.size <= 65_535
+  require earlier.upper.size == own.top.size, later.upper.size == own.top.size
+
+  var with_earlier: u32 = 0, with_later: u32 = 0
+  for x in 0..own.top.size {
+    motion = min(gap(earlier.upper[x], later.upper[x]), gap(earlier.lower[x], later.lower[x]))
+    with_earlier += u32(excess(min(teeth(own, earlier, x), motion), noise))
+    with_later += u32(excess(min(teeth(own, later, x), motion), noise))
+  }
+
+  (with_earlier, with_later)
+}

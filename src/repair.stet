@@ -9,7 +9,7 @@ import ./window { Window }
 // How many frames are needed on each side of the one that's being written. A recipe reaches three
 // fields each way.
 const frames_behind = 2
-const frames_ahead = (3 + fields_to_settle) / 2
+const frames_ahead = (2 + fields_to_settle) / 2
 
 pub data Settings { format: Format, noise: u8 }
 
@@ -33,7 +33,7 @@ pub fn Repairer.new(settings: Settings) -> Repairer {
 pub fn Repairer.add<E>(edit self, frame: [u8], write: fn([u8]) fails E) {
   @window.add(frame)
   for field in @survey.next_field()..@window.fields_read() - 1 {
-    @survey.add(measure(@window, field))
+    @survey.add(measure(@window, field, @settings.noise))
   }
 
   @write_until(@window.frames_read - frames_ahead, write)

@@ -1,18 +1,27 @@
-// Works out from the fields' measures where the cuts are.
+// Works out from the fields' measures where the cuts are, and what each field shows about its
+// neighbors.
 import ./measure { Measure }
 import ./video { Dimensions, Scene }
 
 // What's concluded about a field is settled once this many later fields have been read.
-pub const fields_to_settle = 3
+pub const fields_to_settle = 4
 
 // A cut changes the average pixel by at least this many gray levels.
 const least_cut = 8
+
+// What a field's measure says about the fields next to it.
+pub type Clue =
+  | calm          // neither would make stripes, or one of them is across a cut
+  | repeat        // they're the same, although the picture moves just before and just after
+  | fits_earlier  // only the later one would make stripes
+  | fits_later    // only the earlier one would
+  | torn          // both would
 
 pub type Survey {
   field_pixels: Size,
   measures: List<Measure> = [],  // from field 1 on, since field 0 has none before it
   scene_starts: List<Int> = [0],
-  pub readonly fields_settled: Size = 0,
+  pub readonly clues: List<Clue> = [],  // for each field that's settled
 }
 
 pub fn Survey.new(size: Dimensions) -> Survey { Survey { field_pixels: size.pixels() / 2 } }
@@ -30,19 +39,39 @@ pub fn Survey.finish(edit self, fields: Int) { @settle_until(fields) }
 
 // If no later cut is known yet, the scene ends with the last field that's settled.
 pub fn Survey.scene_of(self, field: Int) -> Scene {
-  require 0 <= field < @fields_settled
+  require 0 <= field < @clues.size
 
   next = @scene_starts.partition_point(start => start <= field)
-  Scene { first: @scene_starts[next - 1], end: @scene_starts.get(next) else @fields_settled }
+  Scene { first: @scene_starts[next - 1], end: @scene_starts.get(next) else @clues.size }
 }
 
 fn Survey.settle_until(edit self, end: Int) {
-  while @fields_settled < end {
-    if @fields_settled > 0 and @is_cut_before(@fields_settled) {
-      @scene_starts.push(@fields_settled)
-    }
+  for field in @clues.size..end {
+    is_first = @scene_starts.last() == field
+    is_last = @is_cut_before(field + 1)
+    if is_last { @scene_starts.push(field + 1) }
+    @clues.push(if is_first or is_last { :calm } else { @clue(field) })
+  }
+}
 
-    @fields_settled += 1
+fn Survey.clue(self, field: Int) -> Clue {
+  measured = @measures.get(field - 1) else return :calm  // The clip ends with this field.
+  earlier = measured.comb_earlier
+  later = measured.comb_later
+
+  // Grain alone makes a few teeth.
+  if max(earlier, later) < @field_pixels / 256 + 16 {
+    is_repeat = lesser(@change(field - 1), @change(field + 1)) is some(around)
+      and 4 * measured.change < around
+    return if is_repeat { :repeat } else { :calm }
+  }
+
+  if 2 * earlier <= later {
+    :fits_earlier
+  } else if 2 * later <= earlier {
+    :fits_later
+  } else {
+    :torn
   }
 }
 

@@ -25,3 +25,34 @@ test "fast action, repeated fields and small changes aren't cuts" {
   expect starts([0, 0, 7, 7, 0, 0]) == [0]
   expect starts([0, 0, 8, 8, 0, 0]) == [0, 4]
 }
+
+// The clue of a field whose neighbors each changed by 400.
+fn clue_of(change: Int, comb_earlier: Int, comb_later: Int) -> Clue {
+  var survey = Survey.new(Dimensions { width: 64, height: 32 })
+  survey.add(Measure { change: 400 })
+  survey.add(Measure { change, comb_earlier, comb_later })
+  survey.add(Measure { change: 400 })
+  survey.finish(5)
+  survey.clues[2]
+}
+
+test clue_of {
+  99, 0, 0    => :repeat
+  100, 0, 0   => :calm
+  400, 19, 19 => :calm
+  400, 10, 20 => :fits_earlier
+  400, 20, 10 => :fits_later
+  400, 11, 20 => :torn
+  0, 20, 11   => :torn
+}
+
+test "what's measured across a cut is no clue" {
+  var survey = Survey.new(Dimensions { width: 10, height: 20 })
+  for change in [1, 1, 40, 40, 1, 1] {
+    survey.add(Measure { change: 100 * change, comb_later: 99 })
+  }
+
+  survey.finish(8)
+  expect survey.clues.map(clue => clue is :calm)
+    == [true, false, false, true, true, false, false, true]
+}

@@ -1,0 +1,38 @@
+import ./video { Dimensions, Format }
+
+// Measures field 1 of a clip that's one pixel wide and seven high. It has the odd lines, and the
+// fields before and after it have the even ones.
+fn measured(own: [u8; 3], earlier: [u8; 4], later: [u8; 4]) -> Measure {
+  var window = Window.new(Format { size: Dimensions { width: 1, height: 7 }, order: :top }, 2)
+  for even in [earlier, later] {
+    window.add([even[0], own[0], even[1], own[1], even[2], own[2], even[3]])
+  }
+
+  measure(window, 1, 6)
+}
+
+test "stripes are counted against the field that makes them, bright or dark" {
+  other = each(u8(50), 150)
+  expect measured([100; 3], [other; 4], [100; 4]) == Measure { change: 200, comb_earlier: 44 }
+  expect measured([100; 3], [100; 4], [other; 4]) == Measure { change: 200, comb_later: 44 }
+}
+
+test "still stripes, one thin line, a slope and grain aren't combing" {
+  expect measured([100; 3], [200; 4], [200; 4]) == Measure { change: 0 }
+  expect measured([100; 3], [100, 200, 100, 100], [100; 4]) == Measure { change: 100 }
+  expect measured([20, 60, 100], [0, 30, 70, 0], [0, 50, 90, 0]) == Measure { change: 40 }
+  expect measured([100; 3], [106; 4], [94; 4]) == Measure { change: 48 }
+}
+
+test "the widest line's sums don't overflow" {
+  dark = List.filled(65_535, u8(0))
+  bright = List.filled(65_535, u8(255))
+  own = Own { top: dark, middle: dark, bottom: dark }
+  expect difference(dark, bright) == 65_535 * 255
+  expect combing(
+    own,
+    Between { upper: bright, lower: bright },
+    Between { upper: dark, lower: dark },
+    0,
+  ) == (65_535 * 255, 0)
+}
