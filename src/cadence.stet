@@ -1,0 +1,144 @@
+// Recognizes the repeating patterns in which film pictures are spread over fields.
+//
+// Every pattern is tried at once. A pattern's score at a field is the sum of the clues that agree
+// with it, in both directions, as far as a cut or a clue that contradicts it.
+import ./survey { Clue }
+import ./video { Scene }
+
+// How many later fields count toward a score. Earlier ones count without limit, so a pattern that's
+// established lasts through any pause.
+pub const fields_ahead = 100
+
+// A pattern is established by this score, which takes about five frames of motion.
+const established = 8
+
+// A cycle has a character for each field, and each picture is in brackets: `(` is its first field,
+// `)` is its last, and `=` is one between them. On a tie, the earlier row wins.
+//
+// Where `repeats_vouch`, the repeated fields are close enough together to show by themselves that
+// the pictures between them are whole.
+pub table Cadence | title: Str | cycle: Str                  | repeats_vouch: Bool {
+  even            | "2:2"      | "()"                        | false
+  ntsc            | "3:2"      | "(=)()"                     | true
+  advanced        | "2:3:3:2"  | "()(=)(=)()"                | true
+  euro            | "24-in-25" | "(=)()()()()()()()()()()()" | false
+}
+
+// A field's place in its picture.
+pub type Role = first | middle | last
+
+// A cadence, and the place in its cycle that field 0 would have.
+pub data Pattern { cadence: Cadence, phase: u8 }
+
+const patterns: List<Pattern> = Cadence.all.flat_map(cadence => {
+  List.filled_by(cadence.cycle.size, phase => Pattern { cadence, phase: u8(phase) })
+})
+
+pub fn Pattern.role(self, field: Int) -> Role {
+  require field >= 0
+
+  match @cadence.cycle[(field + @phase) % @cadence.cycle.size] {
+    '(' => :first
+    ')' => :last
+    else => :middle
+  }
+}
+
+// The field that completes this one's picture, which may be outside the scene.
+pub fn Pattern.partner(self, field: Int, scene: Scene) -> Int {
+  match @role(field) {
+    :first => field + 1
+    :middle => if scene.has(field + 1) { field + 1 } else { field - 1 }
+    :last => field - 1
+  }
+}
+
+type Fit = agrees(points: Int) | doubtful | contradicts
+
+table fit(role: Role, clue: Clue) -> Fit {
+  :middle         | :repeat          => :agrees(2)
+  _               | :calm or :repeat => :agrees(0)
+  :first          | :fits_later      => :agrees(1)
+  :last           | :fits_earlier    => :agrees(1)
+  :first or :last | :torn            => :doubtful
+  _               | _                => :contradicts
+}
+
+// Returns none if the field contradicts the pattern.
+fn Pattern.points(self, clues: [Clue], field: Int, scene: Scene) -> Int? {
+  match fit(@role(field), clues[field]) {
+    :agrees(points) => points
+    :doubtful => if @is_vouched_for(clues, field, scene) { 0 } else { none }
+    :contradicts => none
+  }
+}
+
+// Very fine detail looks striped however it's paired. It's still film if the nearest middle field
+// on one side is a repeat, and the one on the other side is no evidence against that.
+fn Pattern.is_vouched_for(self, clues: [Clue], field: Int, scene: Scene) -> Bool {
+  if not @cadence.repeats_vouch { return false }
+
+  before = @nearest_middle(clues, field, -1, scene)
+  after = @nearest_middle(clues, field, 1, scene)
+  (before is :repeat and after is :repeat | :calm) or (before is :calm and after is :repeat)
+}
+
+fn Pattern.nearest_middle(self, clues: [Clue], field: Int, step: Int, scene: Scene) -> Clue {
+  var at = field
+  while scene.has(at) {
+    if @role(at) is :middle { return clues[at] }
+    at += step
+  }
+
+  :calm
+}
+
+fn Pattern.score_from(self, clues: [Clue], start: Int, scene: Scene) -> Int {
+  var score = 0
+  for field in start..scene.end { score += @points(clues, field, scene) else break }
+  score
+}
+
+fn Pattern.allows(self, clues: [Clue], field: Int, scene: Scene) -> Bool {
+  not scene.has(field) or @points(clues, field, scene) is not none
+}
+
+// Keeps each pattern's score over the fields that have passed.
+pub type Tracker { scores: List<Int> = List.filled(patterns.size, 0), fields_passed: Int = 0 }
+
+pub fn Tracker.new() -> Tracker { Tracker {} }
+
+// The best established pattern that neither `field` nor its partner contradicts. Fields have to be
+// asked about in order.
+pub fn Tracker.pattern_at(edit self, clues: [Clue], field: Int, scene: Scene) -> Pattern? {
+  require @fields_passed <= field, scene.has(field), 0 <= scene.first, scene.end <= clues.size
+
+  in_view = Scene { first: scene.first, end: min(scene.end, field + fields_ahead + 1) }
+  @pass_until(clues, field, in_view)
+
+  var best: Pattern? = none, to_beat = established - 1
+  for index, pattern in patterns {
+    if not pattern.allows(clues, field, in_view) { continue }
+    if not pattern.allows(clues, pattern.partner(field, in_view), in_view) { continue }
+
+    score = @scores[index] + pattern.score_from(clues, field, in_view)
+    if score > to_beat { (best, to_beat) = (pattern, score) }
+  }
+
+  best
+}
+
+fn Tracker.pass_until(edit self, clues: [Clue], end: Int, scene: Scene) {
+  if @fields_passed <= scene.first {
+    @scores.fill(0)
+    @fields_passed = scene.first
+  }
+
+  for field in @fields_passed..end {
+    for index, edit score in @scores {
+      score = if patterns[index].points(clues, field, scene) is some(n) { score + n } else { 0 }
+    }
+  }
+
+  @fields_passed = end
+}

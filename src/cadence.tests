@@ -1,0 +1,54 @@
+table clue_for(symbol: u8) -> Clue {
+  '>'  => :fits_later
+  '<'  => :fits_earlier
+  '='  => :repeat
+  'x'  => :torn
+  else => :calm
+}
+
+// The role that each field of one scene is given, or `?` where no pattern is established.
+fn roles(symbols: Str) -> Text {
+  clues = symbols.bytes.map(clue_for)
+  var tracker = Tracker.new(), found = ""
+  for field in 0..clues.size {
+    pattern = tracker.pattern_at(clues, field, Scene { first: 0, end: clues.size })
+    found.add(match pattern?.role(field) {
+      some(:first) => "("
+      some(:middle) => "="
+      some(:last) => ")"
+      none => "?"
+    })
+  }
+
+  found
+}
+
+test "a pattern needs a score of 8, and then covers its calm fields too" {
+  expect roles(".<><><><.") == "?????????"
+  expect roles(".<><><><>.") == "()()()()()"
+  expect roles(".><><><><.") == ")()()()()("
+  expect roles("...<>=<><>=<...") == "=)()(=)()(=)()("
+}
+
+test "stripes that fit no pattern end it, and another can start" {
+  expect roles("><><><><xxxx><><><><") == "()()()()????()()()()"
+  expect roles("><><><><<><><><><") == "()()()()?()()()()"
+  expect roles("><><><><>x") == "()()()()??"
+}
+
+test "repeats vouch for torn fields only while they keep coming" {
+  expect roles("x=xxxx=xxxx=xxxx=xxx") == "(=)()(=)()(=)()(=)()"
+  expect roles("x=xxxx=xxxx=xxxx=xxxxxxxx") == "(=)()(=)()(=)()(?????????"
+}
+
+test "a pattern lasts through any pause, and is seen 100 fields before it's established" {
+  expect roles("><".repeat(4) + ".".repeat(300)) == "()".repeat(154)
+  expect roles(".".repeat(300) + "><".repeat(4)) == "?".repeat(207) + ")" + "()".repeat(50)
+}
+
+test "a score doesn't carry over a cut" {
+  clues = ("><".repeat(8) + "....").bytes.map(clue_for)
+  var tracker = Tracker.new()
+  expect tracker.pattern_at(clues, 14, Scene { first: 0, end: 16 }) is not none
+  expect tracker.pattern_at(clues, 16, Scene { first: 16, end: 20 }) is none
+}
