@@ -60,6 +60,8 @@ table fit(role: Role, clue: Clue) -> Fit {
   _               | :calm or :repeat => :agrees(0)
   :first          | :fits_later      => :agrees(1)
   :last           | :fits_earlier    => :agrees(1)
+  :first          | :leans_later     => :agrees(0)
+  :last           | :leans_earlier   => :agrees(0)
   :first or :last | :torn            => :doubtful
   _               | _                => :contradicts
 }

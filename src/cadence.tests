@@ -1,6 +1,8 @@
 table clue_for(symbol: u8) -> Clue {
   '>'  => :fits_later
   '<'  => :fits_earlier
+  '}'  => :leans_later
+  '{'  => :leans_earlier
   '='  => :repeat
   'x'  => :torn
   else => :calm
@@ -34,6 +36,11 @@ test "stripes that fit no pattern end it, and another can start" {
   expect roles("><><><><xxxx><><><><") == "()()()()????()()()()"
   expect roles("><><><><<><><><><") == "()()()()?()()()()"
   expect roles("><><><><>x") == "()()()()??"
+}
+
+test "a lean can keep a pattern going or end it, but can't establish it" {
+  expect roles(`}{}{}{}{}{}{`) == "????????????"
+  expect roles(`><><><><}{}{{}`) == "()()()()()()??"
 }
 
 test "repeats vouch for torn fields only while they keep coming" {

@@ -53,7 +53,7 @@ data Own { top: [u8], middle: [u8], bottom: [u8] }
 data Between { upper: [u8], lower: [u8] } where lower.size == upper.size
 
 // How far both of the other field's pixels stand out, in the same direction, from those above and
-// below them. A single thin line in the picture doesn't count, and grain seldom does.
+// below them. A single thin line in the picture doesn't count.
 inline fn teeth(own: Own, other: Between, x: Int) -> u8 {
   require other.upper.size == own.top.size, 0 <= x < own.top.size
 
@@ -71,7 +71,8 @@ inline fn teeth(own: Own, other: Between, x: Int) -> u8 {
 }
 
 // Adds up the teeth that each of two fields would make. They count for no more than the motion
-// between the two, so real stripes that stand still count for nothing.
+// between the two, so real stripes that stand still count for nothing. A tooth has to pass four
+// comparisons, which grain seldom does, so only half of the noise level is taken off it.
 simd fn combing(own: Own, earlier: Between, later: Between, noise: u8) -> (u32, u32) {
   require own.top.size <= 65_535
   require earlier.upper.size == own.top.size, later.upper.size == own.top.size
@@ -79,8 +80,9 @@ simd fn combing(own: Own, earlier: Between, later: Between, noise: u8) -> (u32, 
   var with_earlier: u32 = 0, with_later: u32 = 0
   for x in 0..own.top.size {
     motion = min(gap(earlier.upper[x], later.upper[x]), gap(earlier.lower[x], later.lower[x]))
-    with_earlier += u32(excess(min(teeth(own, earlier, x), motion), noise))
-    with_later += u32(excess(min(teeth(own, later, x), motion), noise))
+    limit = excess(motion, noise)
+    with_earlier += u32(min(excess(teeth(own, earlier, x), noise / 2), limit))
+    with_later += u32(min(excess(teeth(own, later, x), noise / 2), limit))
   }
 
   (with_earlier, with_later)

@@ -21,7 +21,12 @@ test "still stripes, one thin line, a slope and grain aren't combing" {
   expect measured([100; 3], [200; 4], [200; 4]) == Measure { change: 0 }
   expect measured([100; 3], [100, 200, 100, 100], [100; 4]) == Measure { change: 100 }
   expect measured([20, 60, 100], [0, 30, 70, 0], [0, 50, 90, 0]) == Measure { change: 40 }
-  expect measured([100; 3], [106; 4], [94; 4]) == Measure { change: 48 }
+  expect measured([100; 3], [106; 4], [100; 4]) == Measure { change: 24 }
+}
+
+test "faint teeth count where the motion is more than grain" {
+  expect measured([100; 3], [106; 4], [94; 4])
+    == Measure { change: 48, comb_earlier: 3, comb_later: 3 }
 }
 
 test "the widest line's sums don't overflow" {

@@ -1,10 +1,12 @@
 // Which fields go into an output frame. Each frame keeps the lines of its own first field, and its
 // recipe says where the other lines come from.
+import ./cadence { Pattern }
 import ./video { Scene }
 
 pub type Recipe =
+  | weave(partner: Int)  // from another field of the same film picture
   | rebuild(Sources)  // from a neighboring field where it's still, and interpolated where it moves
-  | interpolate       // all interpolated, as the scene is too short to show what's still
+  | interpolate  // all interpolated, as the scene is too short to show what's still
 
 pub data Sources {
   filler: Int,   // gives the missing lines where they're still
@@ -16,6 +18,7 @@ pub data Sources {
 // Whether all that the recipe reads, even just to compare, is within the scene.
 pub spec fn stays_in(recipe: Recipe, scene: Scene) -> Bool {
   match recipe {
+    :weave(partner) => scene.first <= partner < scene.end
     :rebuild(sources) => every field in [
       sources.filler,
       sources.witness,
@@ -28,9 +31,21 @@ pub spec fn stays_in(recipe: Recipe, scene: Scene) -> Bool {
   }
 }
 
+pub fn choose(field: Int, pattern: Pattern?, scene: Scene) -> Recipe {
+  require scene.has(field), scene.first >= 0
+
+  claim stays_in(result, scene)
+
+  if pattern?.partner(field, scene) is some(partner) and scene.has(partner) {
+    :weave(partner)
+  } else {
+    for_lone_field(field, scene)
+  }
+}
+
 // The recipe for a field that has no partner. Where the scene lacks a field to compare with, one
 // is compared with itself, which shows no motion.
-pub fn for_lone_field(field: Int, scene: Scene) -> Recipe {
+fn for_lone_field(field: Int, scene: Scene) -> Recipe {
   require scene.has(field), scene.first >= 0
 
   claim stays_in(result, scene)

@@ -18,6 +18,7 @@ pub fn render(window: Window, field: Int, how: Recipe, noise: u8, edit frame: [u
     above = if y > 0 { y - 1 } else { y + 1 }
     below = if y + 1 < size.height { y + 1 } else { y - 1 }
     match how {
+      :weave(partner) => out.copy_from(window.line(partner, y))
       :interpolate =>
         fill.interpolate(window.line(field, above), window.line(field, below), edit out)
       :rebuild(sources) => {

@@ -1,4 +1,5 @@
 // Repairs a stream of frames, holding only those near the one that's being written.
+import ./cadence { Tracker, fields_ahead }
 import ./measure { measure }
 import ./recipe
 import ./render { render }
@@ -6,10 +7,10 @@ import ./survey { Survey, fields_to_settle }
 import ./video { Format }
 import ./window { Window }
 
-// How many frames are needed on each side of the one that's being written. A recipe reaches three
-// fields each way.
+// How many frames are needed on each side of the one that's being written. A recipe reaches back
+// three fields, and a pattern depends on clues far ahead.
 const frames_behind = 2
-const frames_ahead = (2 + fields_to_settle) / 2
+const frames_ahead = (fields_ahead + fields_to_settle) / 2
 
 pub data Settings { format: Format, noise: u8 }
 
@@ -17,6 +18,7 @@ pub type Repairer {
   settings: Settings,
   window: Window,
   survey: Survey,
+  tracker: Tracker = Tracker.new(),
   frames_done: Int = 0,
   output: List<u8> = [],
 }
@@ -48,7 +50,8 @@ pub fn Repairer.finish<E>(edit self, write: fn([u8]) fails E) {
 fn Repairer.write_until<E>(edit self, end: Int, write: fn([u8]) fails E) {
   while @frames_done < end {
     field = 2 * @frames_done
-    how = recipe.for_lone_field(field, @survey.scene_of(field))
+    scene = @survey.scene_of(field)
+    how = recipe.choose(field, @tracker.pattern_at(@survey.clues, field, scene), scene)
     @output.grow_to(@settings.format.size.pixels(), 0)
     render(@window, field, how, @settings.noise, edit @output)
     write(@output)

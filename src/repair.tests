@@ -1,4 +1,4 @@
-import /test/footage { Look, Picture, film, interlace }
+import /test/footage { Look, Picture, Transfer, film, interlace }
 import /test/plain
 import ./video { Dimensions, Order }
 
@@ -76,6 +76,60 @@ test "still pictures keep every detail right up to a cut, even one inside a fram
   expect shown(fields) == List.filled_by(6, n => fields[2 * n])
 }
 
+// What the output should be: for each frame, the picture that its first field was taken from.
+fn first_pictures(fields: [Picture]) -> List<Picture> {
+  List.filled_by(fields.size / 2, n => fields[2 * n])
+}
+
+test "film is recovered exactly, in every cadence and phase" {
+  transfer = each(Transfer.even, Transfer.ntsc, Transfer.advanced, Transfer.euro)
+  settings = usual(each(Order.all))
+  tape = transfer.spread(film(each(Look.ball, Look.pan), 1, 30, size))
+  for phase in 0..transfer.lengths.bytes.sum(digit => Int(digit - '0')) {
+    fields = tape[phase..][..36]
+    frames = shown(fields, settings)
+
+    // The clip may begin with half of a picture, which can't be recovered.
+    first = if fields[0] == fields[1] { 0 } else { 1 }
+    expect frames[first..] == first_pictures(fields)[first..]
+  }
+}
+
+test "repeated fields alone recover pictures that are all fine detail" {
+  fields = each(Transfer.ntsc, Transfer.advanced).spread(film(:snow, 1, 16, size))
+  expect shown(fields) == first_pictures(fields)
+}
+
+test "repeated fields alone recover pictures that change by less than the noise level" {
+  faint = film(:pan, 1, 16, size).map(picture => picture.map(level => level / 4))
+  fields = Transfer.ntsc.spread(faint)
+  expect shown(fields) == first_pictures(fields)
+}
+
+test "each scene has its own pattern, or none" {
+  before = Transfer.ntsc.spread(film(:ball, 1, each(10, 11), size))
+  video = film(:pan, 2, 15, size)
+  after = Transfer.even.spread(film(:ball, 3, 10, size))
+  fields = before + video + after
+  for n, frame in shown(fields) {
+    if before.size <= 2 * n < before.size + video.size {
+      expect wrong_pixels(frame, fields[2 * n]) == 0
+    } else {
+      expect frame == fields[2 * n]
+    }
+  }
+}
+
+test "an edit that breaks the pattern without a cut loses no whole picture" {
+  tape = each(Transfer.even, Transfer.ntsc).spread(film(:pan, 1, 24, size))
+  at = each(20..25)
+  fields = tape[..at] + tape[at + 1..]
+  for n, frame in shown(fields) {
+    is_whole = fields[2 * n + 1] == fields[2 * n] or fields[2 * n - 1] == fields[2 * n]
+    expect if is_whole { frame == fields[2 * n] } else { wrong_pixels(frame, fields[2 * n]) == 0 }
+  }
+}
+
 type SmallWidth = Int where 1 <= it <= 80
 type SmallHeight = Int where 2 <= it <= 9
 
@@ -91,5 +145,33 @@ test "any bytes come out as the plain version has them" (
   settings = Settings { format, noise }
   palette = levels + [0, 255]
   clip = List.filled_by(frames % 8 * width * height, i => palette[i * i / 7 % palette.size])
+  expect repaired(clip, settings).flat_map(frame => frame) == plainly_repaired(clip, settings)
+}
+
+type ShotLength = Int where 1 <= it <= 30
+
+data Shot {
+  look: Look,
+  transfer: Transfer,
+  pictures: ShotLength,
+  skipped_fields: u8,
+  is_new_place: Bool,
+}
+
+test "edited footage comes out as the plain version has it" (
+  shots: (Shot, Shot, Shot),
+  order: Order,
+  noise: u8,
+) {
+  format = Format { size: Dimensions { width: 16, height: 12 }, order }
+  var fields = List<Picture>(), place = 0
+  for shot in [shots.0, shots.1, shots.2] {
+    place += Int(shot.is_new_place)
+    tape = shot.transfer.spread(film(shot.look, place, shot.pictures, format.size))
+    fields.extend(tape[shot.skipped_fields % tape.size..])
+  }
+
+  clip = interlace(fields, format)
+  settings = Settings { format, noise: noise % 16 }
   expect repaired(clip, settings).flat_map(frame => frame) == plainly_repaired(clip, settings)
 }

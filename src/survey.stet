@@ -1,6 +1,6 @@
 // Works out from the fields' measures where the cuts are, and what each field shows about its
 // neighbors.
-import ./measure { Measure }
+import ./measure { Amount, Measure }
 import ./video { Dimensions, Scene }
 
 // What's concluded about a field is settled once this many later fields have been read.
@@ -11,11 +11,13 @@ const least_cut = 8
 
 // What a field's measure says about the fields next to it.
 pub type Clue =
-  | calm          // neither would make stripes, or one of them is across a cut
-  | repeat        // they're the same, although the picture moves just before and just after
-  | fits_earlier  // only the later one would make stripes
-  | fits_later    // only the earlier one would
-  | torn          // both would
+  | calm           // neither would make stripes, or one of them is across a cut
+  | repeat         // they're the same, although the picture moves just before and just after
+  | fits_earlier   // only the later one would make stripes
+  | fits_later     // only the earlier one would
+  | leans_earlier  // both would, but the later one far more
+  | leans_later    // both would, but the earlier one far more
+  | torn           // both would, about equally
 
 pub type Survey {
   field_pixels: Size,
@@ -66,13 +68,17 @@ fn Survey.clue(self, field: Int) -> Clue {
     return if is_repeat { :repeat } else { :calm }
   }
 
-  if 2 * earlier <= later {
-    :fits_earlier
-  } else if 2 * later <= earlier {
-    :fits_later
-  } else {
-    :torn
-  }
+  weigh(earlier, later)
+}
+
+// Real detail makes some teeth even with the right field, so the two are compared. Video can lean
+// by up to about three to one, and by turns, if its lines come in pairs.
+fn weigh(earlier: Amount, later: Amount) -> Clue {
+  if 4 * earlier <= later { return :fits_earlier }
+  if 4 * later <= earlier { return :fits_later }
+  if 2 * earlier <= later { return :leans_earlier }
+  if 2 * later <= earlier { return :leans_later }
+  :torn
 }
 
 // The first and last fields of a clip have no measure.

@@ -40,8 +40,12 @@ test clue_of {
   99, 0, 0    => :repeat
   100, 0, 0   => :calm
   400, 19, 19 => :calm
-  400, 10, 20 => :fits_earlier
-  400, 20, 10 => :fits_later
+  400, 5, 20  => :fits_earlier
+  400, 20, 5  => :fits_later
+  400, 6, 20  => :leans_earlier
+  400, 20, 6  => :leans_later
+  400, 10, 20 => :leans_earlier
+  400, 20, 10 => :leans_later
   400, 11, 20 => :torn
   0, 20, 11   => :torn
 }

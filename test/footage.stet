@@ -45,6 +45,25 @@ pub fn film(look: Look, shot: Int, count: Int, size: Dimensions) -> List<Picture
   List.filled_by(count, time => picture(look, shot, time, size))
 }
 
+// A way of putting film on tape. Its digits say how many fields each picture in turn lasts.
+pub table Transfer | lengths: Str {
+  video            | "1"
+  even             | "2"
+  ntsc             | "23"
+  advanced         | "2332"
+  euro             | "222222222223"
+}
+
+// One picture for each field.
+pub fn Transfer.spread(self, pictures: [Picture]) -> List<Picture> {
+  var fields = List<Picture>()
+  for n, each_picture in pictures {
+    fields.grow_by(@lengths[n % @lengths.size] - '0', each_picture)
+  }
+
+  fields
+}
+
 // Makes frames from one picture for each field. A field that's left over is dropped.
 pub fn interlace(fields: [Picture], format: Format) -> List<u8> {
   var clip = List<u8>()

@@ -92,8 +92,7 @@ fn Clip.is_cut_before(self, changes: [Int?], field: Int) -> Bool {
 }
 
 // The first and last field of each scene.
-fn Clip.scenes(self) -> List<(Int, Int)> {
-  changes = List.filled_by(@fields(), field => @change(field))
+fn Clip.scenes(self, changes: [Int?]) -> List<(Int, Int)> {
   var scenes = List<(Int, Int)>(), first = 0
   for field in 0..@fields() {
     if field == @fields() - 1 or @is_cut_before(changes, field + 1) {
@@ -103,6 +102,127 @@ fn Clip.scenes(self) -> List<(Int, Int)> {
   }
 
   scenes
+}
+
+// The stripes that `field` would have if it were woven with `other`, counted only where the fields
+// before and after it differ.
+fn Clip.combing(self, field: Int, other: Int) -> Int {
+  var total = 0
+  for y in 1..@height - 3 {
+    if @has_line(field, y) { continue }
+    for x in 0..@width {
+      var brighter = 255, darker = 255, motion = 255
+      for line in [y, y + 2] {
+        motion = min(motion, (@pixel(field - 1, x, line) - @pixel(field + 1, x, line)).abs())
+        for neighbor in [line - 1, line + 1] {
+          brighter = min(brighter, @pixel(other, x, line) - @pixel(field, x, neighbor))
+          darker = min(darker, @pixel(field, x, neighbor) - @pixel(other, x, line))
+        }
+      }
+
+      total += max(min(max(brighter, darker) - @noise / 2, motion - @noise), 0)
+    }
+  }
+
+  total
+}
+
+type Clue = nothing | repeat | goes_with(other: Int, is_clear: Bool) | goes_with_neither
+
+fn Clip.clue(self, changes: [Int?], field: Int) -> Clue {
+  earlier = @combing(field, field - 1)
+  later = @combing(field, field + 1)
+  floor = @width * @height / 2 / 256 + 16
+  if earlier < floor and later < floor {
+    own = known(changes, [field])[0]
+    around = known(changes, [field - 1, field + 1])
+    return if around.size > 0 and around.all(change => change > 4 * own) {
+      :repeat
+    } else {
+      :nothing
+    }
+  }
+
+  if later >= 2 * earlier { return :goes_with(field - 1, later >= 4 * earlier) }
+  if earlier >= 2 * later { return :goes_with(field + 1, earlier >= 4 * later) }
+  :goes_with_neither
+}
+
+// How many fields each picture of a cycle lasts.
+const cadences: List<List<Int>> = [[2], [3, 2], [2, 3, 3, 2], [3, 2, 2, 2, 2, 2, 2, 2, 2, 2, 2, 2]]
+
+// A pattern, laid over as much of one scene as can be seen from some field.
+data Trial { lengths: [Int], phase: Int, clues: [Clue], first: Int, last: Int }
+
+// The first and last field of the picture that `field` belongs to.
+fn Trial.picture(self, field: Int) -> (Int, Int) {
+  var start = field - (field + @phase) % @lengths.sum()
+  for length in @lengths {
+    if field < start + length { return (start, start + length - 1) }
+    start += length
+  }
+
+  panic("a cycle's pictures cover all of its fields")
+}
+
+fn Trial.is_middle(self, field: Int) -> Bool {
+  (start, end) = @picture(field)
+  start < field < end
+}
+
+fn Trial.is_vouched_for(self, field: Int) -> Bool {
+  var before = field, after = field
+  while before >= @first and not @is_middle(before) { before -= 1 }
+  while after <= @last and not @is_middle(after) { after += 1 }
+  seen = [before, after].filter(at => @first <= at <= @last).map(at => @clues[at])
+  seen.has(:repeat) and seen.all(clue => clue is :repeat | :nothing)
+}
+
+// None if the field contradicts the pattern.
+fn Trial.points(self, field: Int) -> Int? {
+  (start, end) = @picture(field)
+  is_middle = start < field < end
+  match @clues[field] {
+    :nothing => 0
+    :repeat => if is_middle { 2 } else { 0 }
+    :goes_with(other, is_clear) => if not is_middle and start <= other <= end {
+      Int(is_clear)
+    } else {
+      none
+    }
+    :goes_with_neither => {
+      if @lengths.sum() is 5 | 10 and @is_vouched_for(field) { 0 } else { none }
+    }
+  }
+}
+
+fn Trial.partner(self, field: Int) -> Int {
+  (start, end) = @picture(field)
+  if field == end or (field > start and field == @last) { field - 1 } else { field + 1 }
+}
+
+fn Trial.score(self, field: Int) -> Int {
+  for needed in [field, @partner(field)] {
+    if @first <= needed <= @last and @points(needed) is none { return 0 }
+  }
+
+  var score = 0
+  for later in field..=@last { score += @points(later) else break }
+  for earlier in reverse @first..field { score += @points(earlier) else break }
+  score
+}
+
+fn best_trial(clues: [Clue], field: Int, first: Int, last: Int) -> Trial? {
+  var best: Trial? = none, best_score = 7
+  for lengths in cadences {
+    for phase in 0..lengths.sum() {
+      trial = Trial { lengths, phase, clues, first, last: min(last, field + 100) }
+      score = trial.score(field)
+      if score > best_score { (best, best_score) = (trial, score) }
+    }
+  }
+
+  best
 }
 
 fn Clip.draw(self, field: Int, missing: fn(Int, Int) -> Int) -> List<u8> {
@@ -117,11 +237,21 @@ fn Clip.draw(self, field: Int, missing: fn(Int, Int) -> Int) -> List<u8> {
 }
 
 pub fn repair(clip: Clip) -> List<u8> {
-  var out = List<u8>()
-  for (first, last) in clip.scenes() {
+  changes = List.filled_by(clip.fields(), field => clip.change(field))
+  var out = List<u8>(), clues = List<Clue>()
+  for (first, last) in clip.scenes(changes) {
+    for field in first..=last {
+      clues.push(if first < field < last { clip.clue(changes, field) } else { :nothing })
+    }
+
     for field in first..=last {
       if field % 2 == 1 { continue }
-      out.append(clip.draw(field, (x, y) => clip.rebuilt(field, first, last, x, y)))
+      trial = best_trial(clues, field, first, last)
+      if trial?.partner(field) is some(partner) and first <= partner <= last {
+        out.append(clip.draw(field, (x, y) => clip.pixel(partner, x, y)))
+      } else {
+        out.append(clip.draw(field, (x, y) => clip.rebuilt(field, first, last, x, y)))
+      }
     }
   }
 
