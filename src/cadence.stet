@@ -53,6 +53,20 @@ pub fn Pattern.partner(self, field: Int, scene: Scene) -> Int {
   }
 }
 
+// The frames from field `start` until the pattern repeats, and at least two of them. Each field has
+// its picture's letter, as in "AA BB BC CD DD".
+pub fn Pattern.letters(self, start: Int) -> Text {
+  cycle = @cadence.cycle.size
+  var text = "", letter: u8 = 'A'
+  for n in 0..if cycle % 2 == 0 { max(cycle, 4) } else { 2 * cycle } {
+    if n > 0 and n % 2 == 0 { text.push(' ') }
+    text.add("{Char(letter)}")
+    if @role(start + n) is :last { letter += 1 }
+  }
+
+  text
+}
+
 type Fit = agrees(points: Int) | doubtful | contradicts
 
 table fit(role: Role, clue: Clue) -> Fit {

@@ -14,6 +14,7 @@ data Options {
   size: Dimensions,     // the size of a frame, such as 720x576
   order: Order = :top,  // which lines were captured first
   noise: u8 = 6,        // changes of up to this many gray levels aren't motion
+  log: cli.File?,       // write the decisions here, and not to standard error
 }
 
 Options is cli.Cli {
@@ -27,14 +28,19 @@ Options is cli.Cli {
 // The ways that a run can fail, apart from an io.Error in writing.
 type Failure = partial_frame(extra_bytes: Int) | unreadable(io.Error) | same_file(Text)
 
+// The files needn't exist yet.
 fn is_one_file(first: Path?, second: Path?) -> Bool {
-  first is some(a) and second is some(b) and io.is_same_file(a, b)
+  (some(a), some(b)) = (first, second) else return false
+  io.is_same_file(a, b) or (io.is_within(a, b) and io.is_within(b, a))
 }
 
 fn refuse_overwriting(options: Options) {
-  if is_one_file(options.input.path(), options.output.path()) {
-    fail Failure.same_file("OUTPUT is the same file as INPUT")
-  }
+  input = options.input.path()
+  output = options.output.path()
+  log = options.log?.path()
+  if is_one_file(output, input) { fail Failure.same_file("OUTPUT is the same file as INPUT") }
+  if is_one_file(log, input) { fail Failure.same_file("the log is the same file as INPUT") }
+  if is_one_file(log, output) { fail Failure.same_file("the log is the same file as OUTPUT") }
 }
 
 fn open_input(options: Options) -> io.Reader {
@@ -55,9 +61,8 @@ fn buffer_frame(edit reader: io.Reader, size: Dimensions) -> Bool {
   buffered > 0
 }
 
-fn run(options: Options) {
-  var reader = open_input(options)
-  refuse_overwriting(options)
+// Writes the output, and returns the log.
+fn repair_all(edit reader: io.Reader, options: Options) -> Text {
   format = Format { size: options.size, order: options.order }
   var repairer = Repairer.new(Settings { format, noise: options.noise })
   io.save_or_print(options.output.path(), write => {
@@ -68,6 +73,19 @@ fn run(options: Options) {
 
     repairer.finish(write)
   })
+
+  repairer.journal.text()
+}
+
+fn run(options: Options) {
+  var reader = open_input(options)
+  refuse_overwriting(options)
+  if options.log is some(log) {
+    // The log is opened first, so that a bad path is reported before the work and not after it.
+    io.save_or_print(log.path(), write => write(repair_all(edit reader, options)))
+  } else {
+    io.print_error(repair_all(edit reader, options).trim_end())
+  }
 }
 
 fn report(exit_code: u8, message: Str) -> u8 {

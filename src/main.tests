@@ -1,5 +1,6 @@
 // These tests run the real main on a simulated machine.
-import server/scenarios { CommandResult, check_all_or_nothing, read_file, run_command }
+import server/scenarios { CommandResult, check_all_or_nothing, read_file, run_command, write_file }
+import /test/footage { Transfer, film, interlace }
 
 // Three frames of 2x2 in which nothing moves.
 const still_clip = "azzaazzaazza"
@@ -22,6 +23,36 @@ test "frames go from a file or a pipe to a file or a pipe" with scenarios {
   })
 }
 
+const size = Dimensions { width: 48, height: 24 }
+
+// Film in 3:2, video, and film in 2:2 that has lost its first field.
+fn three_scenes(order: Order) -> List<u8> {
+  fields = Transfer.ntsc.spread(film(:ball, 1, 10, size))
+    + film(:pan, 2, 15, size)
+    + Transfer.even.spread(film(:ball, 3, 11, size))[1..]
+  interlace(fields, Format { size, order })
+}
+
+test "the log says what was done in each scene" with scenarios {
+  expected = """
+    scene 1, from the start
+      frames 0-12: re-paired, 3:2 pattern AA BB BC CD DD
+    scene 2, cut between the fields of frame 12
+      frames 13-19: rebuilt, no pattern
+    scene 3, cut before frame 20
+      frame 20: rebuilt, the other half of the picture was cut off
+      frames 21-29: re-paired, 2:2 pattern AB BC
+    30 frames read: 22 re-paired, 8 rebuilt
+    """
+
+  with_tool(() => {
+    write_file("in", three_scenes(:bottom))
+    expect run_command("--size 48x24 --order bottom in out").stderr == expected + "\n"
+    expect run_command("--size 48x24 --order bottom in out --log log") == CommandResult {}
+    expect read_file("log") == expected + "\n"
+  })
+}
+
 test "input that ends inside a frame is refused, and the old output stays" with scenarios {
   with_tool(() => {
     expected = refusal(1, "the input isn't whole frames of 5x2: 2 bytes left over")
@@ -31,9 +62,13 @@ test "input that ends inside a frame is refused, and the old output stays" with 
   })
 }
 
-test "the input is never overwritten" with scenarios {
+test "no file is written over another that the command names" with scenarios {
   with_tool(() => {
     expect run_command("--size 2x2 in ./in") == refusal(2, "OUTPUT is the same file as INPUT")
+    expect run_command("--size 2x2 in out --log in")
+      == refusal(2, "the log is the same file as INPUT")
+    expect run_command("--size 2x2 in new --log ./new")
+      == refusal(2, "the log is the same file as OUTPUT")
     expect read_file("in") == still_clip
   })
 }
@@ -45,6 +80,8 @@ test "bad arguments and missing files have their exit codes" with scenarios {
     expect run_command("--size 2x2 missing out")
       == refusal(2, "can't read the input: \"missing\": no such file or folder")
     expect run_command("--size 2x2 in missing/out").exit_code == 3
+    expect run_command("--size 2x2 in out --log missing/log").exit_code == 3
+    expect read_file("out") == "old"
   })
 }
 

@@ -1,5 +1,6 @@
 // Repairs a stream of frames, holding only those near the one that's being written.
 import ./cadence { Tracker, fields_ahead }
+import ./journal { Decision, Journal }
 import ./measure { measure }
 import ./recipe
 import ./render { render }
@@ -19,6 +20,7 @@ pub type Repairer {
   window: Window,
   survey: Survey,
   tracker: Tracker = Tracker.new(),
+  pub readonly journal: Journal = Journal.new(),
   frames_done: Int = 0,
   output: List<u8> = [],
 }
@@ -47,13 +49,24 @@ pub fn Repairer.finish<E>(edit self, write: fn([u8]) fails E) {
   @write_until(@window.frames_read, write)
 }
 
+fn Repairer.decide(edit self, frame: Int) -> Decision {
+  field = 2 * frame
+  scene = @survey.scene_of(field)
+  pattern = @tracker.pattern_at(@survey.clues, field, scene)
+  Decision {
+    frame,
+    scene_start: scene.first,
+    pattern,
+    recipe: recipe.choose(field, pattern, scene),
+  }
+}
+
 fn Repairer.write_until<E>(edit self, end: Int, write: fn([u8]) fails E) {
   while @frames_done < end {
-    field = 2 * @frames_done
-    scene = @survey.scene_of(field)
-    how = recipe.choose(field, @tracker.pattern_at(@survey.clues, field, scene), scene)
+    decision = @decide(@frames_done)
+    @journal.add(decision)
     @output.grow_to(@settings.format.size.pixels(), 0)
-    render(@window, field, how, @settings.noise, edit @output)
+    render(@window, 2 * decision.frame, decision.recipe, @settings.noise, edit @output)
     write(@output)
     @frames_done += 1
   }

@@ -1,0 +1,77 @@
+// The log of decisions. It has a heading for each scene, and a line for each stretch of frames that
+// were treated alike. Frames are numbered as in the input, from 0.
+import ./cadence { Pattern }
+import ./recipe { Recipe }
+
+pub data Decision { frame: Int, scene_start: Int, pattern: Pattern?, recipe: Recipe }
+
+type Treatment = re_paired(Pattern) | partner_cut_off | no_pattern
+
+fn Decision.treatment(self) -> Treatment {
+  pattern = @pattern else return :no_pattern
+  if @recipe is :weave(_) { :re_paired(pattern) } else { :partner_cut_off }
+}
+
+data Stretch { scene_start: Int, treatment: Treatment, first_frame: Int, frames: Int = 0 }
+
+pub type Journal { stretches: List<Stretch> = [] }
+
+pub fn Journal.new() -> Journal { Journal {} }
+
+pub fn Journal.add(edit self, decision: Decision) {
+  treatment = decision.treatment()
+  continues = @stretches.last() is some(last)
+    and last.scene_start == decision.scene_start
+    and last.treatment == treatment
+  if not continues {
+    @stretches.push(Stretch {
+      scene_start: decision.scene_start,
+      treatment,
+      first_frame: decision.frame,
+    })
+  }
+
+  @stretches[@stretches.size - 1].frames += 1
+}
+
+fn heading(scene_start: Int) -> Text {
+  if scene_start == 0 { return "from the start" }
+  if scene_start % 2 == 0 {
+    "cut before frame {scene_start / 2}"
+  } else {
+    "cut between the fields of frame {scene_start / 2}"
+  }
+}
+
+fn Stretch.line(self) -> Text {
+  last_frame = @first_frame + @frames - 1
+  span = if @frames == 1 { "frame {@first_frame}" } else { "frames {@first_frame}-{last_frame}" }
+  how = match @treatment {
+    :re_paired(pattern) =>
+      "re-paired, {pattern.cadence.title} pattern {pattern.letters(2 * @first_frame)}"
+    :partner_cut_off => "rebuilt, the other half of the picture was cut off"
+    :no_pattern => "rebuilt, no pattern"
+  }
+
+  "  {span}: {how}\n"
+}
+
+pub fn Journal.text(self) -> Text {
+  var text = "", scenes = 0, re_paired = 0, rebuilt = 0
+  for index, stretch in @stretches {
+    if index == 0 or stretch.scene_start != @stretches[index - 1].scene_start {
+      scenes += 1
+      text.add("scene {scenes}, {heading(stretch.scene_start)}\n")
+    }
+
+    text.add(stretch.line())
+    if stretch.treatment is :re_paired(_) {
+      re_paired += stretch.frames
+    } else {
+      rebuilt += stretch.frames
+    }
+  }
+
+  total = (re_paired + rebuilt).with_noun("frame", "frames")
+  text + "{total} read: {re_paired} re-paired, {rebuilt} rebuilt\n"
+}
