@@ -53,6 +53,11 @@ pub fn Pattern.partner(self, field: Int, scene: Scene) -> Int {
   }
 }
 
+// Whether a frame that starts with this field shows the same picture as the frame before it.
+pub fn Pattern.repeats_frame(self, field: Int) -> Bool {
+  field >= 2 and @role(field - 1) is :middle
+}
+
 // The frames from field `start` until the pattern repeats, and at least two of them. Each field has
 // its picture's letter, as in "AA BB BC CD DD".
 pub fn Pattern.letters(self, start: Int) -> Text {

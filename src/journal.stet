@@ -3,7 +3,13 @@
 import ./cadence { Pattern }
 import ./recipe { Recipe }
 
-pub data Decision { frame: Int, scene_start: Int, pattern: Pattern?, recipe: Recipe }
+pub data Decision {
+  frame: Int,
+  scene_start: Int,
+  pattern: Pattern?,
+  recipe: Recipe,
+  is_dropped: Bool,
+}
 
 type Treatment = re_paired(Pattern) | partner_cut_off | no_pattern
 
@@ -12,7 +18,13 @@ fn Decision.treatment(self) -> Treatment {
   if @recipe is :weave(_) { :re_paired(pattern) } else { :partner_cut_off }
 }
 
-data Stretch { scene_start: Int, treatment: Treatment, first_frame: Int, frames: Int = 0 }
+data Stretch {
+  scene_start: Int,
+  treatment: Treatment,
+  first_frame: Int,
+  frames: Int = 0,
+  dropped: Int = 0,
+}
 
 pub type Journal { stretches: List<Stretch> = [] }
 
@@ -31,7 +43,9 @@ pub fn Journal.add(edit self, decision: Decision) {
     })
   }
 
-  @stretches[@stretches.size - 1].frames += 1
+  edit stretch = @stretches[@stretches.size - 1]
+  stretch.frames += 1
+  stretch.dropped += Int(decision.is_dropped)
 }
 
 fn heading(scene_start: Int) -> Text {
@@ -53,7 +67,11 @@ fn Stretch.line(self) -> Text {
     :no_pattern => "rebuilt, no pattern"
   }
 
-  "  {span}: {how}\n"
+  "  {span}: {how}{dropped_note(@dropped)}\n"
+}
+
+fn dropped_note(dropped: Int) -> Text {
+  if dropped == 0 { "" } else { ", {dropped.with_noun("repeat", "repeats")} dropped" }
 }
 
 pub fn Journal.text(self) -> Text {
@@ -73,5 +91,6 @@ pub fn Journal.text(self) -> Text {
   }
 
   total = (re_paired + rebuilt).with_noun("frame", "frames")
-  text + "{total} read: {re_paired} re-paired, {rebuilt} rebuilt\n"
+  dropped = dropped_note(@stretches.sum(stretch => stretch.dropped))
+  text + "{total} read: {re_paired} re-paired, {rebuilt} rebuilt{dropped}\n"
 }

@@ -14,6 +14,7 @@ data Options {
   size: Dimensions,     // the size of a frame, such as 720x576
   order: Order = :top,  // which lines were captured first
   noise: u8 = 6,        // changes of up to this many gray levels aren't motion
+  drop_repeats: Bool,   // write each film picture once, which shortens the clip
   log: cli.File?,       // write the decisions here, and not to standard error
 }
 
@@ -64,7 +65,8 @@ fn buffer_frame(edit reader: io.Reader, size: Dimensions) -> Bool {
 // Writes the output, and returns the log.
 fn repair_all(edit reader: io.Reader, options: Options) -> Text {
   format = Format { size: options.size, order: options.order }
-  var repairer = Repairer.new(Settings { format, noise: options.noise })
+  var repairer =
+    Repairer.new(Settings { format, noise: options.noise, drops_repeats: options.drop_repeats })
   io.save_or_print(options.output.path(), write => {
     while buffer_frame(edit reader, options.size) {
       repairer.add(reader.buffered()[..options.size.pixels()], write)

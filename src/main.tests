@@ -1,5 +1,7 @@
 // These tests run the real main on a simulated machine.
-import server/scenarios { CommandResult, check_all_or_nothing, read_file, run_command, write_file }
+import server/scenarios {
+  CommandResult, check_all_or_nothing, read_file, read_file_bytes, run_command, write_file,
+}
 import /test/footage { Transfer, film, interlace }
 
 // Three frames of 2x2 in which nothing moves.
@@ -50,6 +52,16 @@ test "the log says what was done in each scene" with scenarios {
     expect run_command("--size 48x24 --order bottom in out").stderr == expected + "\n"
     expect run_command("--size 48x24 --order bottom in out --log log") == CommandResult {}
     expect read_file("log") == expected + "\n"
+  })
+}
+
+test "dropped repeats are counted in the log" with scenarios {
+  with_tool(() => {
+    write_file("in", three_scenes(:top))
+    log = run_command("--size 48x24 --drop-repeats in out").stderr
+    expect log.contains("frames 0-12: re-paired, 3:2 pattern AA BB BC CD DD, 3 repeats dropped\n")
+    expect log.ends_with("30 frames read: 22 re-paired, 8 rebuilt, 3 repeats dropped\n")
+    expect read_file_bytes("out")?.size == 27 * size.pixels()
   })
 }
 

@@ -1,5 +1,5 @@
 // Repairs a stream of frames, holding only those near the one that's being written.
-import ./cadence { Tracker, fields_ahead }
+import ./cadence { Pattern, Tracker, fields_ahead }
 import ./journal { Decision, Journal }
 import ./measure { measure }
 import ./recipe
@@ -13,7 +13,7 @@ import ./window { Window }
 const frames_behind = 2
 const frames_ahead = (fields_ahead + fields_to_settle) / 2
 
-pub data Settings { format: Format, noise: u8 }
+pub data Settings { format: Format, noise: u8, drops_repeats: Bool = false }
 
 pub type Repairer {
   settings: Settings,
@@ -21,6 +21,7 @@ pub type Repairer {
   survey: Survey,
   tracker: Tracker = Tracker.new(),
   pub readonly journal: Journal = Journal.new(),
+  last_pattern: Pattern? = none,
   frames_done: Int = 0,
   output: List<u8> = [],
 }
@@ -53,11 +54,20 @@ fn Repairer.decide(edit self, frame: Int) -> Decision {
   field = 2 * frame
   scene = @survey.scene_of(field)
   pattern = @tracker.pattern_at(@survey.clues, field, scene)
+
+  // A frame is only a repeat if the one before it was woven from the same picture.
+  is_repeat = pattern is some(current)
+    and current.repeats_frame(field)
+    and scene.has(field - 2)
+    and pattern == @last_pattern
+  @last_pattern = pattern
+
   Decision {
     frame,
     scene_start: scene.first,
     pattern,
     recipe: recipe.choose(field, pattern, scene),
+    is_dropped: is_repeat and @settings.drops_repeats,
   }
 }
 
@@ -65,9 +75,11 @@ fn Repairer.write_until<E>(edit self, end: Int, write: fn([u8]) fails E) {
   while @frames_done < end {
     decision = @decide(@frames_done)
     @journal.add(decision)
+    @frames_done += 1
+    if decision.is_dropped { continue }
+
     @output.grow_to(@settings.format.size.pixels(), 0)
     render(@window, 2 * decision.frame, decision.recipe, @settings.noise, edit @output)
     write(@output)
-    @frames_done += 1
   }
 }

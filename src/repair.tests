@@ -28,6 +28,7 @@ fn plainly_repaired(bytes: [u8], settings: Settings) -> List<u8> {
     height: settings.format.size.height,
     is_top_first: settings.format.order is :top,
     noise: settings.noise,
+    drops_repeats: settings.drops_repeats,
   })
 }
 
@@ -93,6 +94,26 @@ test "film is recovered exactly, in every cadence and phase" {
     first = if fields[0] == fields[1] { 0 } else { 1 }
     expect frames[first..] == first_pictures(fields)[first..]
   }
+}
+
+test "with repeats dropped, the output is the film itself" {
+  pictures = film(each(Look.ball, Look.pan), 1, 48, size)
+  transfer = each(Transfer.even, Transfer.ntsc, Transfer.advanced, Transfer.euro)
+  settings = Settings { ..usual(each(Order.all)), drops_repeats: true }
+  expect shown(transfer.spread(pictures), settings) == pictures
+}
+
+test "a pause in the film keeps its length when repeats are dropped" {
+  moving = film(:ball, 1, 16, size)
+  pictures = moving[..8] + List.filled(80, moving[8]) + moving[8..]
+  expect shown(Transfer.ntsc.spread(pictures), Settings { ..usual(), drops_repeats: true })
+    == pictures
+}
+
+test "a picture that a cut has left with two of its three fields isn't dropped" {
+  pictures = film(:ball, 2, 12, size)
+  fields = film(:pan, 1, 17, size) + Transfer.ntsc.spread(pictures)[3..]
+  expect shown(fields, Settings { ..usual(), drops_repeats: true })[9..] == pictures[1..]
 }
 
 test "repeated fields alone recover pictures that are all fine detail" {
@@ -162,6 +183,7 @@ test "edited footage comes out as the plain version has it" (
   shots: (Shot, Shot, Shot),
   order: Order,
   noise: u8,
+  drops_repeats: Bool,
 ) {
   format = Format { size: Dimensions { width: 16, height: 12 }, order }
   var fields = List<Picture>(), place = 0
@@ -172,6 +194,6 @@ test "edited footage comes out as the plain version has it" (
   }
 
   clip = interlace(fields, format)
-  settings = Settings { format, noise: noise % 16 }
+  settings = Settings { format, noise: noise % 16, drops_repeats }
   expect repaired(clip, settings).flat_map(frame => frame) == plainly_repaired(clip, settings)
 }

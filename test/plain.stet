@@ -1,7 +1,14 @@
 // The plain version, which the program has to match byte for byte. It holds the whole clip, works
 // a pixel at a time in exact arithmetic, and shares no code with the program.
 
-pub data Clip { bytes: [u8], width: Int, height: Int, is_top_first: Bool, noise: Int }
+pub data Clip {
+  bytes: [u8],
+  width: Int,
+  height: Int,
+  is_top_first: Bool,
+  noise: Int,
+  drops_repeats: Bool,
+}
 
 fn Clip.fields(self) -> Int { @bytes.size / (@width * @height) * 2 }
 
@@ -244,9 +251,17 @@ pub fn repair(clip: Clip) -> List<u8> {
       clues.push(if first < field < last { clip.clue(changes, field) } else { :nothing })
     }
 
+    var previous: Trial? = none
     for field in first..=last {
       if field % 2 == 1 { continue }
       trial = best_trial(clues, field, first, last)
+      is_repeat = trial is some(now)
+        and previous is some(before)
+        and (now.lengths, now.phase) == (before.lengths, before.phase)
+        and now.picture(field) == now.picture(field - 2)
+      previous = trial
+      if is_repeat and clip.drops_repeats { continue }
+
       if trial?.partner(field) is some(partner) and first <= partner <= last {
         out.append(clip.draw(field, (x, y) => clip.pixel(partner, x, y)))
       } else {
