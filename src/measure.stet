@@ -7,9 +7,10 @@ import ./window { Window }
 pub type Amount = Int where 0 <= it <= 1 << 40
 
 pub data Measure {
-  change: Amount,            // how much the field after differs from the field before
-  comb_earlier: Amount = 0,  // how striped the field would be if woven with the one before
-  comb_later: Amount = 0,    // the same for the one after
+  change: Amount,              // how much the field after differs from the field before
+  comb_earlier: Amount = 0,    // how striped the field would be if woven with the one before
+  comb_later: Amount = 0,      // the same for the one after
+  is_scrolling: Bool = false,  // whether the less striped of those two looks like the wrong one
 }
 
 pub fn measure(window: Window, field: Int, noise: u8) -> Measure {
@@ -34,7 +35,39 @@ pub fn measure(window: Window, field: Int, noise: u8) -> Measure {
     total.comb_later += later
   }
 
+  if total.comb_earlier != total.comb_later {
+    toward_smoother = if total.comb_earlier < total.comb_later { -1 } else { 1 }
+    total.is_scrolling =
+      is_scrolling(window, field, field + toward_smoother, field - toward_smoother)
+  }
+
   total
+}
+
+// How far another field's lines are from this field's just above and just below them.
+data Distances { near: Amount, far: Amount }
+
+fn Distances.is_copy(self) -> Bool { 2 * @near < @far }
+
+fn distances(window: Window, field: Int, other: Int) -> Distances {
+  var above = 0, below = 0
+  for y in 2 - window.format.first_line(other)..window.format.size.height - 1 by 2 {
+    above += difference(window.line(other, y), window.line(field, y - 1))
+    below += difference(window.line(other, y), window.line(field, y + 1))
+  }
+
+  Distances { near: min(above, below), far: max(above, below) }
+}
+
+// When a picture moves up or down by one line, the wrong neighbor is a copy of this field and makes
+// no teeth, while the right one makes some from real detail. The right one then lies between this
+// field's lines, and about as near to them as they are to each other.
+fn is_scrolling(window: Window, field: Int, smoother: Int, rougher: Int) -> Bool {
+  smooth = distances(window, field, smoother)
+  if not smooth.is_copy() { return false }
+
+  rough = distances(window, field, rougher)
+  not rough.is_copy() and 4 * rough.far <= 5 * smooth.far
 }
 
 simd fn difference(earlier: [u8], later: [u8]) -> u32 {

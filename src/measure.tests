@@ -29,6 +29,14 @@ test "faint teeth count where the motion is more than grain" {
     == Measure { change: 48, comb_earlier: 3, comb_later: 3 }
 }
 
+test "a copy of this field's lines is only suspect if the other neighbor lies between them" {
+  own: [u8; 3] = [20, 90, 40]
+  expect measured(own, [0, 20, 90, 40], [0, 100, 100, 0]).is_scrolling
+  expect measured(own, [0, 100, 100, 0], [20, 90, 40, 0]).is_scrolling
+  expect not measured(own, [0, 20, 90, 40], [200; 4]).is_scrolling
+  expect not measured(own, [0, 50, 60, 0], [0, 100, 100, 0]).is_scrolling
+}
+
 test "the widest line's sums don't overflow" {
   dark = List.filled(65_535, u8(0))
   bright = List.filled(65_535, u8(255))

@@ -127,6 +127,22 @@ test "repeated fields alone recover pictures that change by less than the noise 
   expect shown(fields) == first_pictures(fields)
 }
 
+// Here a field is a copy of the next picture's, so the wrong pair is the one with no stripes.
+test "film that rises by one line in each picture isn't paired wrongly" {
+  pictures = film(:tilt, 1, 16, size)
+  with_repeats = Transfer.ntsc.spread(pictures)
+  expect shown(with_repeats) == first_pictures(with_repeats)
+
+  // Without repeats there's no telling, and rebuilding is nearer the truth than doubled lines.
+  var repairer = Repairer.new(usual())
+  for frame in interlace(Transfer.even.spread(pictures), usual().format).chunks(size.pixels()) {
+    repairer.add(frame, _ => {})
+  }
+
+  repairer.finish(_ => {})
+  expect repairer.journal.text().ends_with("0 re-paired, 16 rebuilt\n")
+}
+
 test "each scene has its own pattern, or none" {
   before = Transfer.ntsc.spread(film(:ball, 1, each(10, 11), size))
   video = film(:pan, 2, 15, size)

@@ -11,7 +11,7 @@ const least_cut = 8
 
 // What a field's measure says about the fields next to it.
 pub type Clue =
-  | calm           // neither would make stripes, or one of them is across a cut
+  | calm           // neither would make stripes, or there's no telling, as beside a cut
   | repeat         // they're the same, although the picture moves just before and just after
   | fits_earlier   // only the later one would make stripes
   | fits_later     // only the earlier one would
@@ -68,7 +68,8 @@ fn Survey.clue(self, field: Int) -> Clue {
     return if is_repeat { :repeat } else { :calm }
   }
 
-  weigh(earlier, later)
+  clue = weigh(earlier, later)
+  if measured.is_scrolling and clue is not :torn { :calm } else { clue }
 }
 
 // Real detail makes some teeth even with the right field, so the two are compared. Video can lean

@@ -134,6 +134,28 @@ fn Clip.combing(self, field: Int, other: Int) -> Int {
   total
 }
 
+// How far the inner lines of `other` are from the lines of `field` that are `step` below them.
+fn Clip.distance(self, other: Int, field: Int, step: Int) -> Int {
+  var total = 0
+  for y in 1..@height - 1 {
+    if @has_line(field, y) { continue }
+    for x in 0..@width {
+      total += (@pixel(other, x, y) - @pixel(field, x, y + step)).abs()
+    }
+  }
+
+  total
+}
+
+// Whether `other` copies the lines of `field`, while the opposite neighbor lies between them.
+fn Clip.is_scrolling(self, field: Int, other: Int) -> Bool {
+  to_other = [-1, 1].map(step => @distance(other, field, step)).sorted()
+  to_opposite = [-1, 1].map(step => @distance(2 * field - other, field, step)).sorted()
+  to_other[1] > 2 * to_other[0]
+    and to_opposite[1] <= 2 * to_opposite[0]
+    and 4 * to_opposite[1] <= 5 * to_other[1]
+}
+
 type Clue = nothing | repeat | goes_with(other: Int, is_clear: Bool) | goes_with_neither
 
 fn Clip.clue(self, changes: [Int?], field: Int) -> Clue {
@@ -150,9 +172,12 @@ fn Clip.clue(self, changes: [Int?], field: Int) -> Clue {
     }
   }
 
-  if later >= 2 * earlier { return :goes_with(field - 1, later >= 4 * earlier) }
-  if earlier >= 2 * later { return :goes_with(field + 1, earlier >= 4 * later) }
-  :goes_with_neither
+  (fewer, more) = (min(earlier, later), max(earlier, later))
+  if more < 2 * fewer { return :goes_with_neither }
+
+  other = if earlier < later { field - 1 } else { field + 1 }
+  if @is_scrolling(field, other) { return :nothing }
+  :goes_with(other, more >= 4 * fewer)
 }
 
 // How many fields each picture of a cycle lasts.
