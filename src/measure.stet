@@ -7,41 +7,56 @@ import ./window { Window }
 pub type Amount = Int where 0 <= it <= 1 << 40
 
 pub data Measure {
-  change: Amount,              // how much the field after differs from the field before
-  comb_earlier: Amount = 0,    // how striped the field would be if woven with the one before
-  comb_later: Amount = 0,      // the same for the one after
-  is_scrolling: Bool = false,  // whether the less striped of those two looks like the wrong one
+  change: Amount,               // how much the field after differs from the field before
+  comb_earlier: Amount = 0,     // how striped the field would be if woven with the one before
+  comb_later: Amount = 0,       // the same for the one after
+  is_scrolling: Bool = false,   // whether the less striped of those two looks like the wrong one
+  comb_if_swapped: Amount = 0,  // stripes in its own frame that only the other field order shows
 }
 
 pub fn measure(window: Window, field: Int, noise: u8) -> Measure {
-  height = window.format.size.height
-  var total = Measure { change: 0 }
-  for y in window.format.first_line(field + 1)..height by 2 {
-    total.change += difference(window.line(field - 1, y), window.line(field + 1, y))
-    if y == 0 or y + 3 >= height { continue }
+  var change = 0
+  for y in window.format.first_line(field + 1)..window.format.size.height by 2 {
+    change += difference(window.line(field - 1, y), window.line(field + 1, y))
+  }
 
-    (earlier, later) = combing(
+  (comb_earlier, comb_later) = stripes(window, field, field - 1, field + 1, noise)
+  var measured = Measure { change, comb_earlier, comb_later }
+  if comb_earlier != comb_later {
+    step = if comb_earlier < comb_later { -1 } else { 1 }
+    measured.is_scrolling = is_scrolling(window, field, field + step, field - step)
+  }
+
+  // If the field order is wrong, a frame's second field really came between its first and the
+  // previous frame's. A combed frame then fits better than its neighbors, and can look whole.
+  if field % 2 == 1 and field >= 3 and comb_earlier < comb_later {
+    (with_previous, with_own) = stripes(window, field, field - 3, field - 1, noise)
+    measured.comb_if_swapped = if 2 * with_own > with_previous { with_own } else { 0 }
+  }
+
+  measured
+}
+
+// How striped `field` would be if it were woven with `earlier`, and with `later`.
+fn stripes(window: Window, field: Int, earlier: Int, later: Int, noise: u8) -> (Amount, Amount) {
+  var with_earlier = 0, with_later = 0
+  for y in 2 - window.format.first_line(later)..window.format.size.height - 3 by 2 {
+    sums = combing(
       Own {
         top: window.line(field, y - 1),
         middle: window.line(field, y + 1),
         bottom: window.line(field, y + 3),
       },
-      Between { upper: window.line(field - 1, y), lower: window.line(field - 1, y + 2) },
-      Between { upper: window.line(field + 1, y), lower: window.line(field + 1, y + 2) },
+      Between { upper: window.line(earlier, y), lower: window.line(earlier, y + 2) },
+      Between { upper: window.line(later, y), lower: window.line(later, y + 2) },
       noise,
     )
 
-    total.comb_earlier += earlier
-    total.comb_later += later
+    with_earlier += sums.0
+    with_later += sums.1
   }
 
-  if total.comb_earlier != total.comb_later {
-    toward_smoother = if total.comb_earlier < total.comb_later { -1 } else { 1 }
-    total.is_scrolling =
-      is_scrolling(window, field, field + toward_smoother, field - toward_smoother)
-  }
-
-  total
+  (with_earlier, with_later)
 }
 
 // How far another field's lines are from this field's just above and just below them.

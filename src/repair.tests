@@ -16,6 +16,16 @@ fn repaired(clip: [u8], settings: Settings) -> List<Picture> {
   frames
 }
 
+fn log_of(clip: [u8]) -> Text {
+  var repairer = Repairer.new(usual())
+  for frame in clip.chunks(size.pixels()) {
+    repairer.add(frame, _ => {})
+  }
+
+  repairer.finish(_ => {})
+  repairer.journal.text()
+}
+
 // Interlaces one picture for each field, and repairs the result.
 fn shown(fields: [Picture], settings: Settings = usual()) -> List<Picture> {
   repaired(interlace(fields, settings.format), settings)
@@ -134,13 +144,21 @@ test "film that rises by one line in each picture isn't paired wrongly" {
   expect shown(with_repeats) == first_pictures(with_repeats)
 
   // Without repeats there's no telling, and rebuilding is nearer the truth than doubled lines.
-  var repairer = Repairer.new(usual())
-  for frame in interlace(Transfer.even.spread(pictures), usual().format).chunks(size.pixels()) {
-    repairer.add(frame, _ => {})
-  }
+  without = interlace(Transfer.even.spread(pictures), usual().format)
+  expect log_of(without).ends_with(" 0 re-paired, 16 rebuilt\n")
+}
 
-  repairer.finish(_ => {})
-  expect repairer.journal.text().ends_with("0 re-paired, 16 rebuilt\n")
+test "with the wrong field order, combed frames don't pass for whole ones" {
+  transfer = each(Transfer.video, Transfer.even)
+  fields = transfer.spread(film(each(Look.ball, Look.pan), 1, 21, size))[1..21]
+  clip = interlace(fields, Format { size, order: :bottom })
+  expect log_of(clip).ends_with(" 0 re-paired, 10 rebuilt\n")
+}
+
+test "whole frames come out untouched, whichever order is given" {
+  pictures = film(each(Look.ball, Look.pan), 1, 15, size)
+  clip = interlace(Transfer.even.spread(pictures), usual().format)
+  expect repaired(clip, usual(each(Order.all))) == pictures
 }
 
 test "each scene has its own pattern, or none" {
@@ -200,6 +218,7 @@ test "edited footage comes out as the plain version has it" (
   order: Order,
   noise: u8,
   drops_repeats: Bool,
+  true_order: Order,
 ) {
   format = Format { size: Dimensions { width: 16, height: 12 }, order }
   var fields = List<Picture>(), place = 0
@@ -209,7 +228,7 @@ test "edited footage comes out as the plain version has it" (
     fields.extend(tape[shot.skipped_fields % tape.size..])
   }
 
-  clip = interlace(fields, format)
+  clip = interlace(fields, Format { ..format, order: true_order })
   settings = Settings { format, noise: noise % 16, drops_repeats }
   expect repaired(clip, settings).flat_map(frame => frame) == plainly_repaired(clip, settings)
 }

@@ -62,14 +62,17 @@ fn Survey.clue(self, field: Int) -> Clue {
   later = measured.comb_later
 
   // Grain alone makes a few teeth.
-  if max(earlier, later) < @field_pixels / 256 + 16 {
+  least_comb = @field_pixels / 256 + 16
+  if max(earlier, later) < least_comb {
     is_repeat = lesser(@change(field - 1), @change(field + 1)) is some(around)
       and 4 * measured.change < around
     return if is_repeat { :repeat } else { :calm }
   }
 
   clue = weigh(earlier, later)
-  if measured.is_scrolling and clue is not :torn { :calm } else { clue }
+  if clue is :torn { return :torn }
+  if measured.is_scrolling { return :calm }
+  if measured.comb_if_swapped >= least_comb { :torn } else { clue }
 }
 
 // Real detail makes some teeth even with the right field, so the two are compared. Video can lean

@@ -111,16 +111,16 @@ fn Clip.scenes(self, changes: [Int?]) -> List<(Int, Int)> {
   scenes
 }
 
-// The stripes that `field` would have if it were woven with `other`, counted only where the fields
-// before and after it differ.
-fn Clip.combing(self, field: Int, other: Int) -> Int {
+// The stripes that `field` would have if it were woven with `other`, counted only where that
+// differs from `rival`.
+fn Clip.combing(self, field: Int, other: Int, rival: Int) -> Int {
   var total = 0
   for y in 1..@height - 3 {
     if @has_line(field, y) { continue }
     for x in 0..@width {
       var brighter = 255, darker = 255, motion = 255
       for line in [y, y + 2] {
-        motion = min(motion, (@pixel(field - 1, x, line) - @pixel(field + 1, x, line)).abs())
+        motion = min(motion, (@pixel(other, x, line) - @pixel(rival, x, line)).abs())
         for neighbor in [line - 1, line + 1] {
           brighter = min(brighter, @pixel(other, x, line) - @pixel(field, x, neighbor))
           darker = min(darker, @pixel(field, x, neighbor) - @pixel(other, x, line))
@@ -159,8 +159,8 @@ fn Clip.is_scrolling(self, field: Int, other: Int) -> Bool {
 type Clue = nothing | repeat | goes_with(other: Int, is_clear: Bool) | goes_with_neither
 
 fn Clip.clue(self, changes: [Int?], field: Int) -> Clue {
-  earlier = @combing(field, field - 1)
-  later = @combing(field, field + 1)
+  earlier = @combing(field, field - 1, field + 1)
+  later = @combing(field, field + 1, field - 1)
   floor = @width * @height / 2 / 256 + 16
   if earlier < floor and later < floor {
     own = known(changes, [field])[0]
@@ -177,6 +177,15 @@ fn Clip.clue(self, changes: [Int?], field: Int) -> Clue {
 
   other = if earlier < later { field - 1 } else { field + 1 }
   if @is_scrolling(field, other) { return :nothing }
+
+  // A whole frame has to look whole in the other field order too.
+  if field >= 3 and other / 2 == field / 2 and other < field {
+    in_frame = @combing(field, other, field - 3)
+    if in_frame >= floor and 2 * in_frame > @combing(field, field - 3, other) {
+      return :goes_with_neither
+    }
+  }
+
   :goes_with(other, more >= 4 * fewer)
 }
 
