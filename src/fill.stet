@@ -7,44 +7,67 @@ const margin = 3
 // A slope has to match better than the vertical by this much for each pixel that it leans.
 const slope_penalty = 4
 
-// The pixels to the left of, at and to the right of a place in a line.
-type Patch = (u8, u8, u8)
+// The number of pixels in a vector.
+const lanes = 32
 
-inline fn patch(line: [u8], x: Int) -> Patch {
-  require 1 <= x < line.size - 1
+inline fn load<n>(line: [u8], at: Int) -> [u8; n] {
+  require 0 <= at <= line.size - n
 
-  (line[x - 1], line[x], line[x + 1])
+  var row = [u8(0); n]
+  for k in 0..n { row[k] = line[at + k] }
+  row
 }
 
-// A value for a missing pixel, and how badly the lines above and below match in its direction.
-data Guess { value: u8, mismatch: u8 }
+// For each of n missing pixels, the best value so far, and how badly the lines above and below
+// match in its direction.
+data Guesses<n> { values: [u8; n], mismatches: [u8; n] }
 
-inline fn guess(upper: Patch, lower: Patch, penalty: u8) -> Guess {
-  sides = mean(gap(upper.0, lower.0), gap(upper.2, lower.2))
-  Guess {
-    value: mean(upper.1, lower.1),
-    mismatch: mean(sides, gap(upper.1, lower.1)).saturating_add(penalty),
+inline fn try_slope<n>(edit best: Guesses<n>, above: [u8], below: [u8], x: Int, slope: Int) {
+  require below.size == above.size, margin <= x <= above.size - margin - n, -2 <= slope <= 2
+
+  upper = load<n>(above, x + slope)
+  lower = load<n>(below, x - slope)
+  left = gaps<n>(load<n>(above, x + slope - 1), load<n>(below, x - slope - 1))
+  right = gaps<n>(load<n>(above, x + slope + 1), load<n>(below, x - slope + 1))
+  mismatches = means<n>(means<n>(left, right), gaps<n>(upper, lower))
+  values = means<n>(upper, lower)
+  penalty = u8(slope_penalty * slope.abs())
+  for k in 0..n {
+    mismatch = mismatches[k].saturating_add(penalty)
+    best.values[k] = if mismatch < best.mismatches[k] { values[k] } else { best.values[k] }
+    best.mismatches[k] = min(mismatch, best.mismatches[k])
   }
 }
 
-inline fn Guess.or_better(self, other: Guess) -> Guess {
-  Guess {
-    value: if other.mismatch < @mismatch { other.value } else { @value },
-    mismatch: min(other.mismatch, @mismatch),
-  }
+inline fn gaps<n>(a: [u8; n], b: [u8; n]) -> [u8; n] {
+  var row = [u8(0); n]
+  for k in 0..n { row[k] = gap(a[k], b[k]) }
+  row
 }
 
-inline fn along_edge(above: [u8], below: [u8], x: Int) -> u8 {
-  require below.size == above.size, margin <= x < above.size - margin
+inline fn means<n>(a: [u8; n], b: [u8; n]) -> [u8; n] {
+  var row = [u8(0); n]
+  for k in 0..n { row[k] = mean(a[k], b[k]) }
+  row
+}
 
-  best = guess(patch(above, x), patch(below, x), 0)
-    .or_better(guess(patch(above, x - 1), patch(below, x + 1), slope_penalty))
-    .or_better(guess(patch(above, x + 1), patch(below, x - 1), slope_penalty))
-    .or_better(guess(patch(above, x - 2), patch(below, x + 2), 2 * slope_penalty))
-    .or_better(guess(patch(above, x + 2), patch(below, x - 2), 2 * slope_penalty))
+// Fills n pixels from x on.
+inline fn along_edges<n>(above: [u8], below: [u8], x: Int, edit out: [u8]) {
+  require above.size == out.size, below.size == out.size, margin <= x <= out.size - margin - n
+
+  upper = load<n>(above, x)
+  lower = load<n>(below, x)
+  var best = Guesses<n> { values: means<n>(upper, lower), mismatches: [255; n] }
+  try_slope<n>(edit best, above, below, x, 0)
+  try_slope<n>(edit best, above, below, x, -1)
+  try_slope<n>(edit best, above, below, x, 1)
+  try_slope<n>(edit best, above, below, x, -2)
+  try_slope<n>(edit best, above, below, x, 2)
 
   // A chance match in a texture could otherwise leave a speck.
-  best.value.clamp(min(above[x], below[x]), max(above[x], below[x]))
+  for k in 0..n {
+    out[x + k] = min(max(best.values[k], min(upper[k], lower[k])), max(upper[k], lower[k]))
+  }
 }
 
 // Makes a line from those above and below it, along the direction in which they match best.
@@ -57,7 +80,15 @@ pub simd fn interpolate(above: [u8], below: [u8], edit out: [u8]) {
   left = min(margin, out.size)
   right = max(left, out.size - margin)
   for x in 0..left { out[x] = mean(above[x], below[x]) }
-  for x in left..right { out[x] = along_edge(above, below, x) }
+  if right - left < lanes {
+    for x in left..right { along_edges<1>(above, below, x, edit out) }
+  } else {
+    // The last vector overlaps the one before it, which is far quicker than single pixels.
+    for x in left..right by lanes {
+      along_edges<lanes>(above, below, min(x, right - lanes), edit out)
+    }
+  }
+
   for x in right..out.size { out[x] = mean(above[x], below[x]) }
 }
 
