@@ -7,13 +7,11 @@ const size = Dimensions { width: 48, height: 24 }
 fn usual(order: Order = :top) -> Settings { Settings { format: Format { size, order }, noise: 6 } }
 
 fn repaired(clip: [u8], settings: Settings) -> List<Picture> {
-  var repairer = Repairer.new(settings), frames = List<Picture>()
-  for frame in clip.chunks(settings.format.size.pixels()) {
-    repairer.add(frame, out => frames.push(copy out))
-  }
-
-  repairer.finish(out => frames.push(copy out))
-  frames
+  pixels = settings.format.size.pixels()
+  var repairer = Repairer.new(settings), output = List<u8>()
+  for frame in clip.chunks(pixels) { repairer.add(frame, ready => output.extend(ready)) }
+  repairer.finish(ready => output.extend(ready))
+  output.chunks(pixels).map(frame => copy frame)
 }
 
 fn log_of(clip: [u8]) -> Text {
@@ -230,5 +228,16 @@ test "edited footage comes out as the plain version has it" (
 
   clip = interlace(fields, Format { ..format, order: true_order })
   settings = Settings { format, noise: noise % 16, drops_repeats }
+  expect repaired(clip, settings).flat_map(frame => frame) == plainly_repaired(clip, settings)
+}
+
+// Wherever the batches fall, a decision has to see exactly as far ahead as the plain version's.
+test "a pattern that starts late is picked up at the plain version's frame" {
+  format = Format { size: Dimensions { width: 16, height: 12 }, order: :top }
+  backdrop = film(:backdrop, 1, 1, format.size)[0]
+  grainy = List.filled_by(each(52..69), n => backdrop.map(level => level + u8(n % 2)))
+  fields = Transfer.even.spread(grainy + film(:ball, 1, 24, format.size))[1..]
+  clip = interlace(fields, format)
+  settings = Settings { format, noise: 6 }
   expect repaired(clip, settings).flat_map(frame => frame) == plainly_repaired(clip, settings)
 }
