@@ -100,26 +100,21 @@ data Own { top: [u8], middle: [u8], bottom: [u8] }
 // The two lines of another field that go between them.
 data Between { upper: [u8], lower: [u8] } where lower.size == upper.size
 
-// How far both of the other field's pixels stand out, in the same direction, from those above and
-// below them. A single thin line in the picture doesn't count.
+// The depth of a zigzag over four lines in a row: the upper four of the five, or the lower four.
+// A single thin line in the picture doesn't make one. Each field has two of the four, so a pair of
+// fields measures the same from either side.
 inline fn teeth(own: Own, other: Between, x: Int) -> u8 {
   require other.upper.size == own.top.size, 0 <= x < own.top.size
 
-  brighter = min(
-    excess(other.upper[x], max(own.top[x], own.middle[x])),
-    excess(other.lower[x], max(own.middle[x], own.bottom[x])),
-  )
-
-  darker = min(
-    excess(min(own.top[x], own.middle[x]), other.upper[x]),
-    excess(min(own.middle[x], own.bottom[x]), other.lower[x]),
-  )
-
+  (top, middle, bottom) = (own.top[x], own.middle[x], own.bottom[x])
+  (upper, lower) = (other.upper[x], other.lower[x])
+  brighter = min(excess(min(upper, lower), middle), max(excess(upper, top), excess(lower, bottom)))
+  darker = min(excess(middle, max(upper, lower)), max(excess(top, upper), excess(bottom, lower)))
   max(brighter, darker)
 }
 
 // Adds up the teeth that each of two fields would make. They count for no more than the motion
-// between the two, so real stripes that stand still count for nothing. A tooth has to pass four
+// between the two, so real stripes that stand still count for nothing. A tooth has to pass three
 // comparisons, which grain seldom does, so only half of the noise level is taken off it.
 simd fn combing(own: Own, earlier: Between, later: Between, noise: u8) -> (u32, u32) {
   require own.top.size <= 65_535

@@ -14,9 +14,9 @@ fn repaired(clip: [u8], settings: Settings) -> List<Picture> {
   output.chunks(pixels).map(frame => copy frame)
 }
 
-fn log_of(clip: [u8]) -> Text {
-  var repairer = Repairer.new(usual())
-  for frame in clip.chunks(size.pixels()) {
+fn log_of(clip: [u8], settings: Settings = usual()) -> Text {
+  var repairer = Repairer.new(settings)
+  for frame in clip.chunks(settings.format.size.pixels()) {
     repairer.add(frame, _ => {})
   }
 
@@ -144,6 +144,22 @@ test "film that rises by one line in each picture isn't paired wrongly" {
   // Without repeats there's no telling, and rebuilding is nearer the truth than doubled lines.
   without = interlace(Transfer.even.spread(pictures), usual().format)
   expect log_of(without).ends_with(" 0 re-paired, 16 rebuilt\n")
+}
+
+// Only the box's top and bottom edges are combed, in bands that are four lines high.
+test "a box that falls straight down is told apart in video and in film" {
+  tall = Settings {
+    format: Format { size: Dimensions { width: 16, height: 80 }, order: :top },
+    noise: 6,
+  }
+
+  start = each(2, 3)
+  pictures = List.filled_by(14, time => List.filled_by(16 * 80, i => {
+    if 0 <= i / 16 - start - 4 * time < 16 { u8(220) } else { 30 }
+  }))
+
+  expect log_of(interlace(pictures, tall.format), tall).ends_with(" 0 re-paired, 7 rebuilt\n")
+  expect shown(Transfer.even.spread(pictures), tall) == pictures
 }
 
 test "with the wrong field order, combed frames don't pass for whole ones" {

@@ -111,6 +111,18 @@ fn Clip.scenes(self, changes: [Int?]) -> List<(Int, Int)> {
   scenes
 }
 
+// With two fields woven together, the least of the three steps down a column from line `y`, if they
+// go up and down by turns. Otherwise it's 0 or less.
+fn Clip.zigzag(self, field: Int, other: Int, x: Int, y: Int) -> Int {
+  var woven = [0; 4]
+  for n in 0..4 {
+    woven[n] = @pixel(if @has_line(field, y + n) { field } else { other }, x, y + n)
+  }
+
+  [a, b, c, d] = woven
+  max(min(b - a, min(b - c, d - c)), min(a - b, min(c - b, c - d)))
+}
+
 // The stripes that `field` would have if it were woven with `other`, counted only where that
 // differs from `rival`.
 fn Clip.combing(self, field: Int, other: Int, rival: Int) -> Int {
@@ -118,16 +130,13 @@ fn Clip.combing(self, field: Int, other: Int, rival: Int) -> Int {
   for y in 1..@height - 3 {
     if @has_line(field, y) { continue }
     for x in 0..@width {
-      var brighter = 255, darker = 255, motion = 255
+      var motion = 255
       for line in [y, y + 2] {
         motion = min(motion, (@pixel(other, x, line) - @pixel(rival, x, line)).abs())
-        for neighbor in [line - 1, line + 1] {
-          brighter = min(brighter, @pixel(other, x, line) - @pixel(field, x, neighbor))
-          darker = min(darker, @pixel(field, x, neighbor) - @pixel(other, x, line))
-        }
       }
 
-      total += max(min(max(brighter, darker) - @noise / 2, motion - @noise), 0)
+      depth = max(@zigzag(field, other, x, y - 1), @zigzag(field, other, x, y))
+      total += max(min(depth - @noise / 2, motion - @noise), 0)
     }
   }
 
