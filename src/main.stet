@@ -3,6 +3,7 @@
 // The command line, the files and the exit codes.
 import cli
 import io
+import sockets
 import system
 import ./repair { Repairer, Settings }
 import ./video { Dimensions, Format, Order }
@@ -29,9 +30,10 @@ Options is cli.Cli {
 // The ways that a run can fail, apart from an io.Error in writing.
 type Failure = partial_frame(extra_bytes: Int) | unreadable(io.Error) | same_file(Text)
 
-// The files needn't exist yet.
+// The files needn't exist yet. A device, such as /dev/null, can be named twice.
 fn is_one_file(first: Path?, second: Path?) -> Bool {
   (some(a), some(b)) = (first, second) else return false
+  if io.stat(a) is some(stat) and stat.kind is not :file { return false }
   io.is_same_file(a, b) or (io.is_within(a, b) and io.is_within(b, a))
 }
 
@@ -94,7 +96,7 @@ fn report(exit_code: u8, message: Str) -> u8 {
   io.report(exit_code, "decomb: {system.unquoted_line(message)}")
 }
 
-fn main() -> u8 {
+fn run_and_report() -> u8 {
   options = cli.read<Options>("decomb") catch e { return cli.report(e) }
   run(options) catch e {
     return match e {
@@ -109,4 +111,11 @@ fn main() -> u8 {
   }
 
   0
+}
+
+// A signal cancels the work, so that the half-written output, which can be huge, is removed.
+fn main() -> u8 {
+  (exit_code, received) = sockets.until_signal([:int, :term, :hup], 5s, run_and_report)
+  if received is some(signal) { Signals.exit_with_signal(signal) }
+  exit_code
 }

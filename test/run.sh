@@ -1,0 +1,34 @@
+#!/bin/sh
+# Tries what a simulated machine can't show: real pipes, signals, threads and the largest sizes.
+set -eu
+
+fail() { echo "$*"; exit 1; }
+
+# Pipes, files and any number of cores give the same bytes.
+head -c $((720 * 576 * 100)) /dev/urandom > in
+"$PROGRAM" --size 720x576 in out --log log
+grep -q '^100 frames read' log || fail "unexpected log: $(cat log)"
+cat in | STET_CORES=1 "$PROGRAM" --size 720x576 - - --log piped.log | cmp - out
+cmp log piped.log
+"$PROGRAM" --size 720x576 in /dev/null --log /dev/null
+
+# The widest and the tallest frames, with nothing moving, come out as they went in.
+for size in 65535x8 8x65535; do
+  head -c $((65535 * 8)) in > frame
+  cat frame frame frame > still
+  "$PROGRAM" --size $size still - --log log | cmp - still
+done
+
+# A run that's stopped leaves no file behind.
+mkdir stopped
+mkfifo pipe
+"$PROGRAM" --size 720x576 pipe stopped/out --log stopped/log 2> err &
+running=$!
+exec 3> pipe
+cat in >&3
+kill -TERM $running
+code=0
+wait $running || code=$?
+exec 3>&-
+[ $code = 143 ] || fail "expected exit code 143, but got $code: $(cat err)"
+[ -z "$(ls -A stopped)" ] || fail "left behind: $(ls -A stopped)"
