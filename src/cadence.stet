@@ -105,10 +105,10 @@ fn Pattern.is_vouched_for(self, clues: [Clue], field: Int, scene: Scene) -> Bool
 }
 
 fn Pattern.nearest_middle(self, clues: [Clue], field: Int, step: Int, scene: Scene) -> Clue {
-  var at = field
-  while scene.has(at) {
+  for distance in 1..@cadence.cycle.size {
+    at = field + step * distance
+    if not scene.has(at) { break }
     if @role(at) is :middle { return clues[at] }
-    at += step
   }
 
   :calm

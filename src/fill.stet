@@ -132,6 +132,16 @@ pub simd fn restore_still(line: Change, around: Surroundings, noise: u8, edit ou
     }
   }
 
+  // Elsewhere, a pixel is nothing but a compromise between the two, and strong motion in its own
+  // line leaves it as it was interpolated.
+  claim every x in 0..out.size {
+    min((old out)[x], line.from[x]) <= out[x] <= max((old out)[x], line.from[x])
+  }
+
+  claim every x in 0..out.size {
+    if (Int(line.from[x]) - line.to[x]).abs() >= Int(noise) + 128 { out[x] == (old out)[x] }
+  }
+
   for x in 0..out.size {
     above = max(around.above_before.at(x), around.above_after.at(x))
     below = max(around.below_before.at(x), around.below_after.at(x))

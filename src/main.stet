@@ -24,7 +24,8 @@ Options is cli.Cli {
   output as "OUTPUT",
   size as "--size WIDTHxHEIGHT",
   order as "--order",
-  noise as "--noise LEVELS"
+  noise as "--noise LEVELS",
+  log as "--log FILE"
 }
 
 // The ways that a run can fail, apart from an io.Error in writing.

@@ -36,6 +36,10 @@ pub fn choose(field: Int, pattern: Pattern?, scene: Scene) -> Recipe {
 
   claim stays_in(result, scene)
 
+  // Two fields are only woven under a pattern, and always are unless a cut is next to the field.
+  claim if result is :weave(partner) { pattern is not none and (partner - field).abs() == 1 }
+  claim if pattern is not none and scene.first < field < scene.end - 1 { result is :weave(_) }
+
   if pattern?.partner(field, scene) is some(partner) and scene.has(partner) {
     :weave(partner)
   } else {

@@ -1,4 +1,4 @@
-import /test/footage { Look, Picture, Transfer, film, interlace }
+import /test/footage { Look, Picture, Transfer, film, interlace, with_grain }
 import /test/plain
 import ./video { Dimensions, Order }
 
@@ -48,6 +48,11 @@ fn wrong_pixels(frame: [u8], truth: [u8]) -> Int {
 test "a still picture comes out untouched" {
   fields = film(:backdrop, 1, each(4, 12), size)
   expect shown(fields, usual(each(Order.all))) == fields[..fields.size / 2]
+}
+
+test "so does one with grain up to the noise level" {
+  fields = with_grain(film(:backdrop, 1, 12, size), 6)
+  expect shown(fields).flat_map(frame => frame) == interlace(fields, usual().format)
 }
 
 test "beside something that moves, still areas keep every detail" {
@@ -102,6 +107,25 @@ test "film is recovered exactly, in every cadence and phase" {
     first = if fields[0] == fields[1] { 0 } else { 1 }
     expect frames[first..] == first_pictures(fields)[first..]
   }
+}
+
+test "grainy film is recovered exactly, even through a long pause" {
+  moving = film(:ball, 1, 16, size)
+  pictures = with_grain(moving[..8] + List.filled(70, moving[8]) + moving[8..], 6)
+  fields = each(Transfer.even, Transfer.ntsc).spread(pictures)[1..]
+  expect shown(fields)[1..] == first_pictures(fields)[1..]
+}
+
+test "film that's cut in the middle of a picture takes nothing from the other scene" {
+  tape = each(Transfer.even, Transfer.ntsc).spread(film(:ball, 1, 20, size))
+  other = Transfer.ntsc.spread(film(:backdrop, 2, 20, size))
+  blank = List.filled(size.pixels(), u8(0))
+  cut = each(20..25)
+  split = cut.ceil_div(2)
+  expect shown(tape[..cut] + other[cut..])[..split]
+    == shown(tape[..cut] + List.filled(9, blank))[..split]
+  expect shown(other[..cut] + tape[cut..])[split..]
+    == shown(List.filled(cut, blank) + tape[cut..])[split..]
 }
 
 test "with repeats dropped, the output is the film itself" {

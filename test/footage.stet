@@ -48,6 +48,13 @@ pub fn film(look: Look, shot: Int, count: Int, size: Dimensions) -> List<Picture
   List.filled_by(count, time => picture(look, shot, time, size))
 }
 
+// Brightens each pixel by up to `depth` levels, differently in each picture.
+pub fn with_grain(pictures: [Picture], depth: u8) -> List<Picture> {
+  List.filled_by(pictures.size, n => List.filled_by(pictures[n].size, i => {
+    pictures[n][i].saturating_add(u8(scramble(n, i, 0) % (Int(depth) + 1)))
+  }))
+}
+
 // A way of putting film on tape. Its digits say how many fields each picture in turn lasts.
 pub table Transfer | lengths: Str {
   video            | "1"
