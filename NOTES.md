@@ -3,6 +3,7 @@
 ## Open questions
 - **Should repeated frames be dropped?** Undoing 3:2 pulldown leaves four film frames for every five that came in. Raw frames carry no times, so dropping some would put the sound out of step. One frame is written for each that's read, unless `--drop-repeats` is given.
 - **What is "raw grayscale"?** Taken as one byte a pixel, line by line, with no header. The size and the field order come from the command line.
+- **When is a pattern "clean" and "established"?** See the rules below. Their numbers were chosen on synthetic footage, and should be tried on the service's own tapes. When in doubt a frame is rebuilt, since a softer frame is better than a striped one.
 
 ## Rules that must always hold
 1. Once a clean pattern is established, I get the original frames back exactly, and none is missing.
@@ -11,3 +12,17 @@
 4. Whatever moves comes out without stripes, and filling a line never adds one.
 5. The output is the plain version's, byte for byte, on any processor and any number of cores.
 6. A run that fails never damages my footage, and never leaves half an output file.
+
+## Other rules
+- An output frame shows the moment of its input frame's first field, and always has that field's lines. In video, what moves in the second field is discarded.
+- A cut can fall between a frame's two fields. It's detected when the mean change across it is at least 8 levels more than twice the change in the calmer of the two scenes. A sudden start or stop of very fast motion counts as a cut too.
+- A field that combs four times as much with one neighbor as with the other scores 1 for the patterns that pair it with the other. A repeated field scores 2 for those that expect it. A score of 8 within one scene establishes a pattern, which takes about five frames of motion.
+- A pattern applies from up to 50 frames before it's established, and lasts through any pause, until a cut or a field that contradicts it. So an edit can change the pattern within a scene.
+- A picture that a cut or an edit has left with one field is rebuilt from that field. If that's a frame's second field, the picture isn't shown.
+- 2:2 film has no repeats to go by, so it isn't established while its only motion is too faint to comb, a scroll of about one line a picture, or within detail as fine as the lines. It's rebuilt there.
+- Video isn't told from film where pairing its fields makes no stripes above the noise level. Nor is a small video caption over 2:2 film that moves far more, and that caption keeps its stripes.
+- A scene of one or two fields can't show what's still, so all of its missing lines are interpolated.
+- A pixel whose motion is just above the noise level moves only part of the way from its captured value, by twice the excess.
+- Edges are followed up to two pixels sideways for each line, except within three pixels of the frame's sides.
+- A pipe has already been given some frames when the input turns out to end inside one. Only the exit code shows that, and no log is written.
+- Empty input gives empty output.
