@@ -5,7 +5,9 @@ import cli
 import io
 import sockets
 import system
-import ./repair { Repairer, Settings }
+import ./repair { Settings }
+import ./source { BadInput, Source }
+import ./threads
 import ./video { Dimensions, Format, Order }
 
 // Removes combing from raw 8-bit grayscale frames. INPUT and OUTPUT may be - for a pipe.
@@ -28,8 +30,7 @@ Options is cli.Cli {
   log as "--log FILE"
 }
 
-// The ways that a run can fail, apart from an io.Error in writing.
-type Failure = partial_frame(extra_bytes: Int) | unreadable(io.Error) | same_file(Text)
+type SameFile { message: Text }
 
 // The files needn't exist yet. A device, such as /dev/null, can be named twice.
 fn is_one_file(first: Path?, second: Path?) -> Bool {
@@ -42,54 +43,34 @@ fn refuse_overwriting(options: Options) {
   input = options.input.path()
   output = options.output.path()
   log = options.log?.path()
-  if is_one_file(output, input) { fail Failure.same_file("OUTPUT is the same file as INPUT") }
-  if is_one_file(log, input) { fail Failure.same_file("the log is the same file as INPUT") }
-  if is_one_file(log, output) { fail Failure.same_file("the log is the same file as OUTPUT") }
-}
-
-fn open_input(options: Options) -> io.Reader {
-  reader = io.reader_or_stdin(options.input.path()) catch e { fail Failure.unreadable(e) }
-
-  // A file's size shows a wrong --size at once. A pipe only shows it at its end.
-  if reader.size() is some(bytes) and bytes % options.size.pixels() != 0 {
-    fail Failure.partial_frame(bytes % options.size.pixels())
+  if is_one_file(output, input) {
+    fail SameFile { message: "OUTPUT is the same file as INPUT" }
   }
 
-  reader
-}
+  if is_one_file(log, input) {
+    fail SameFile { message: "the log is the same file as INPUT" }
+  }
 
-// Returns false at the end of the input. Otherwise the reader's buffer begins with a frame.
-fn buffer_frame(edit reader: io.Reader, size: Dimensions) -> Bool {
-  buffered = reader.fill(size.pixels()) catch e { fail Failure.unreadable(e) }
-  if 0 < buffered < size.pixels() { fail Failure.partial_frame(buffered) }
-  buffered > 0
+  if is_one_file(log, output) {
+    fail SameFile { message: "the log is the same file as OUTPUT" }
+  }
 }
 
 // Writes the output, and returns the log.
-fn repair_all(edit reader: io.Reader, options: Options) -> Text {
+fn repair_all(input: Source, options: Options) -> Text {
   format = Format { size: options.size, order: options.order }
-  var repairer =
-    Repairer.new(Settings { format, noise: options.noise, drops_repeats: options.drop_repeats })
-  io.save_or_print(options.output.path(), write => {
-    while buffer_frame(edit reader, options.size) {
-      repairer.add(reader.buffered()[..options.size.pixels()], write)
-      reader.skip(options.size.pixels())
-    }
-
-    repairer.finish(write)
-  })
-
-  repairer.journal.text()
+  settings = Settings { format, noise: options.noise, drops_repeats: options.drop_repeats }
+  threads.repair(input, options.output.path(), settings)
 }
 
 fn run(options: Options) {
-  var reader = open_input(options)
+  input = Source.open(options.input.path(), options.size)
   refuse_overwriting(options)
   if options.log is some(log) {
     // The log is opened first, so that a bad path is reported before the work and not after it.
-    io.save_or_print(log.path(), write => write(repair_all(edit reader, options)))
+    io.save_or_print(log.path(), write => write(repair_all(input, options)))
   } else {
-    io.print_error(repair_all(edit reader, options).trim_end())
+    io.print_error(repair_all(input, options).trim_end())
   }
 }
 
@@ -101,12 +82,12 @@ fn run_and_report() -> u8 {
   options = cli.read<Options>("decomb") catch e { return cli.report(e) }
   run(options) catch e {
     return match e {
-      Failure(:partial_frame(extra_bytes)) => {
+      BadInput(:partial_frame(extra_bytes)) => {
         extra = extra_bytes.with_noun("byte", "bytes")
         report(1, "the input isn't whole frames of {options.size}: {extra} left over")
       }
-      Failure(:unreadable(error)) => report(2, "can't read the input: {error}")
-      Failure(:same_file(message)) => report(2, message)
+      BadInput(:unreadable(error)) => report(2, "can't read the input: {error}")
+      SameFile { message } => report(2, message)
       io.Error(error) => report(3, "can't write: {error}")
     }
   }

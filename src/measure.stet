@@ -17,7 +17,7 @@ pub data Measure {
 pub fn measure(window: Window, field: Int, noise: u8) -> Measure {
   var change = 0
   for y in window.format.first_line(field + 1)..window.format.size.height by 2 {
-    change += difference(window.line(field - 1, y), window.line(field + 1, y))
+    change += difference(window.field(field - 1).line(y), window.field(field + 1).line(y))
   }
 
   (comb_earlier, comb_later) = stripes(window, field, field - 1, field + 1, noise)
@@ -43,12 +43,12 @@ fn stripes(window: Window, field: Int, earlier: Int, later: Int, noise: u8) -> (
   for y in 2 - window.format.first_line(later)..window.format.size.height - 3 by 2 {
     sums = combing(
       Own {
-        top: window.line(field, y - 1),
-        middle: window.line(field, y + 1),
-        bottom: window.line(field, y + 3),
+        top: window.field(field).line(y - 1),
+        middle: window.field(field).line(y + 1),
+        bottom: window.field(field).line(y + 3),
       },
-      Between { upper: window.line(earlier, y), lower: window.line(earlier, y + 2) },
-      Between { upper: window.line(later, y), lower: window.line(later, y + 2) },
+      Between { upper: window.field(earlier).line(y), lower: window.field(earlier).line(y + 2) },
+      Between { upper: window.field(later).line(y), lower: window.field(later).line(y + 2) },
       noise,
     )
 
@@ -67,8 +67,8 @@ fn Distances.is_copy(self) -> Bool { 2 * @near < @far }
 fn distances(window: Window, field: Int, other: Int) -> Distances {
   var above = 0, below = 0
   for y in 2 - window.format.first_line(other)..window.format.size.height - 1 by 2 {
-    above += difference(window.line(other, y), window.line(field, y - 1))
-    below += difference(window.line(other, y), window.line(field, y + 1))
+    above += difference(window.field(other).line(y), window.field(field).line(y - 1))
+    below += difference(window.field(other).line(y), window.field(field).line(y + 1))
   }
 
   Distances { near: min(above, below), far: max(above, below) }

@@ -3,7 +3,7 @@ import ./video { Dimensions, Format }
 // Measures field 1 of a clip that's one pixel wide and seven high. It has the odd lines, and the
 // fields before and after it have the even ones.
 fn measured(own: [u8; 3], earlier: [u8; 4], later: [u8; 4]) -> Measure {
-  var window = Window.new(Format { size: Dimensions { width: 1, height: 7 }, order: :top }, 2)
+  var window = Window.new(Format { size: Dimensions { width: 1, height: 7 }, order: :top }, 1)
   for even in [earlier, later] {
     window.add([even[0], own[0], even[1], own[1], even[2], own[2], even[3]])
   }

@@ -10,7 +10,7 @@ pub fn render(window: Window, field: Int, how: Recipe, noise: u8, edit frame: [u
   for y in 0..size.height {
     edit out = frame[y * size.width..][..size.width]
     if y % 2 == window.format.first_line(field) {
-      out.copy_from(window.line(field, y))
+      out.copy_from(window.field(field).line(y))
       continue
     }
 
@@ -18,9 +18,9 @@ pub fn render(window: Window, field: Int, how: Recipe, noise: u8, edit frame: [u
     above = if y > 0 { y - 1 } else { y + 1 }
     below = if y + 1 < size.height { y + 1 } else { y - 1 }
     match how {
-      :weave(partner) => out.copy_from(window.line(partner, y))
+      :weave(partner) => out.copy_from(window.field(partner).line(y))
       :interpolate =>
-        fill.interpolate(window.line(field, above), window.line(field, below), edit out)
+        fill.interpolate(window.field(field).line(above), window.field(field).line(below), edit out)
       :rebuild(sources) => {
         line = change(window, y, sources.filler, sources.witness)
         around = Surroundings {
@@ -30,7 +30,7 @@ pub fn render(window: Window, field: Int, how: Recipe, noise: u8, edit frame: [u
           below_after: change(window, below, field, sources.after),
         }
 
-        fill.interpolate(window.line(field, above), window.line(field, below), edit out)
+        fill.interpolate(window.field(field).line(above), window.field(field).line(below), edit out)
         fill.restore_still(line, around, noise, edit out)
       }
     }
@@ -38,5 +38,5 @@ pub fn render(window: Window, field: Int, how: Recipe, noise: u8, edit frame: [u
 }
 
 fn change(window: Window, y: Int, from: Int, to: Int) -> Change {
-  Change { from: window.line(from, y), to: window.line(to, y) }
+  Change { from: window.field(from).line(y), to: window.field(to).line(y) }
 }

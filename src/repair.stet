@@ -1,65 +1,168 @@
 // Repairs a stream of frames, holding only those near the one that's being written.
-import parallel
+//
+// Each block of frames is read, measured, decided on, drawn and written. A Repairer makes the
+// decisions, and hands out the other steps. They can run at the same time and end in any order,
+// which doesn't affect the output.
 import ./cadence { Pattern, Tracker, fields_ahead }
+import ./job { Job, Outcome }
 import ./journal { Decision, Journal }
-import ./measure { measure }
+import ./measure { Measure }
 import ./recipe
-import ./render { render }
 import ./survey { Survey, fields_to_settle }
 import ./video { Format }
-import ./window { Window }
+import ./window { Block, Window }
 
-// How many frames are needed on each side of the one that's being written. A recipe reaches back
-// three fields, and a pattern depends on clues far ahead.
+// A measure or a recipe reaches this many frames back, and a recipe this many forward.
 const frames_behind = 2
-const frames_ahead = (fields_ahead + fields_to_settle) / 2
+const frames_beyond = 1
 
-// This many frames are measured or drawn at once, on all cores. It doesn't affect the output.
-const batch_frames = 16
+// A frame's pattern depends on the clues in this many later frames.
+const frames_ahead = (fields_ahead + fields_to_settle) / 2
 
 pub data Settings { format: Format, noise: u8, drops_repeats: Bool = false }
 
+// How the work is divided, which affects only time and memory.
+pub data Layout {
+  block_frames: Size,
+  slack: Size,  // how many blocks each step may run ahead of the next
+} where block_frames > 0, slack > 0
+
+// A block of the output, which is the input's own if all of its frames were whole.
+type Output = untouched | drawn(Block)
+
 pub type Repairer {
   settings: Settings,
+  layout: Layout,
+  spare: List<Block> = [],  // finished with, and kept for their memory
+
   window: Window,
+  has_input_ended: Bool = false,
+
+  next_to_measure: Int = 0,
+  measured: Map<Int, List<Measure>> = Map(),  // blocks that wait for an earlier one
+  blocks_surveyed: Int = 0,
   survey: Survey,
+
   tracker: Tracker = Tracker.new(),
-  pub readonly journal: Journal = Journal.new(),
   last_pattern: Pattern? = none,
-  frames_done: Int = 0,
-  output: List<u8> = [],
+  journal: Journal = Journal.new(),
+
+  next_to_draw: Int = 0,
+  outputs: Map<Int, Output> = Map(),
+  blocks_written: Int = 0,
 }
 
-pub fn Repairer.new(settings: Settings) -> Repairer {
+pub fn Repairer.new(settings: Settings, layout: Layout) -> Repairer {
   Repairer {
     settings,
-    window: Window.new(settings.format, frames_behind + batch_frames + frames_ahead),
+    layout,
+    window: Window.new(settings.format, layout.block_frames),
     survey: Survey.new(settings.format.size),
   }
 }
 
-// Takes the next frame. Whenever a batch of frames is ready, it's passed to `write` in one piece.
-pub fn Repairer.add<E>(edit self, frame: [u8], write: fn([u8]) fails E) {
-  @window.add(frame)
-  if @window.frames_read % batch_frames == 0 {
-    @measure_new_fields()
-    @write_until(@window.frames_read - frames_ahead, write)
+// Memory to fill, of any size and contents.
+pub fn Repairer.buffer(edit self) -> List<u8> {
+  block = @spare.pop() else return []
+  block.into_owned()
+}
+
+pub fn Repairer.wants_input(self) -> Bool {
+  needed = @blocks_for(frames_behind) + @blocks_for(frames_ahead)
+  not @has_input_ended and @window.blocks_held() < needed + 2 * @layout.slack
+}
+
+fn Repairer.blocks_for(self, frames: Int) -> Int { frames.ceil_div(@layout.block_frames) }
+
+// Takes the next block. One that's short or empty ends the input.
+pub fn Repairer.add_input(edit self, take frames: List<u8>) {
+  @has_input_ended = frames.size < @layout.block_frames * @settings.format.size.pixels()
+  if not frames.is_empty() { @window.add(frames) }
+  @update_survey()
+}
+
+// Drawing comes first, since it frees memory.
+pub fn Repairer.next_job(edit self) -> Job? {
+  while @can_draw() {
+    if @start_drawing() is some(drawing) { return drawing }
+  }
+
+  if @can_measure() { @start_measuring() } else { none }
+}
+
+// Whether `next_job` has anything to do.
+pub fn Repairer.has_work(self) -> Bool { @can_draw() or @can_measure() }
+
+pub fn Repairer.finish_job(edit self, take outcome: Outcome) {
+  match take outcome {
+    :drawn(block, frames) => @outputs[block] = :drawn(frames)
+    :measured(block, measures) => {
+      @measured[block] = measures
+      @update_survey()
+    }
   }
 }
 
-// Writes the frames that were waiting for more input.
-pub fn Repairer.finish<E>(edit self, write: fn([u8]) fails E) {
-  @measure_new_fields()
-  @survey.finish(@window.fields_read())
-  @write_until(@window.frames_read, write)
+fn Repairer.can_measure(self) -> Bool { @next_to_measure < @window.blocks_read() }
+
+// A block's last field has to wait for the one after it, so it's measured with the next block.
+fn Repairer.start_measuring(edit self) -> Job {
+  block = @next_to_measure
+  @next_to_measure += 1
+
+  (first, end) = @frames_of(block)
+  first_field = max(2 * first - 1, 1)
+  Job {
+    block,
+    window: @window.part(first - frames_behind, end),
+    noise: @settings.noise,
+    work: :measure(first_field, 2 * end - 1 - first_field),
+  }
 }
 
-// The newest field has to wait for the one after it.
-fn Repairer.measure_new_fields(edit self) {
-  first = @survey.next_field()
-  count = max(@window.fields_read() - 1 - first, 0)
-  measures = parallel.filled_by(count, n => measure(@window, first + n, @settings.noise))
-  for measured in measures { @survey.add(measured) }
+fn Repairer.frames_of(self, block: Int) -> (Int, Int) {
+  first = block * @layout.block_frames
+  (first, min(first + @layout.block_frames, @window.frames_read))
+}
+
+fn Repairer.update_survey(edit self) {
+  while @measured.swap_remove(@blocks_surveyed) is some(measures) {
+    for measured in measures { @survey.add(measured) }
+    @blocks_surveyed += 1
+  }
+
+  if @is_all_surveyed() { @survey.finish(@window.fields_read()) }
+}
+
+fn Repairer.is_all_surveyed(self) -> Bool {
+  @has_input_ended and @blocks_surveyed == @window.blocks_read()
+}
+
+fn Repairer.can_draw(self) -> Bool {
+  undecided = if @is_all_surveyed() { 0 } else { @blocks_for(frames_ahead) }
+  @next_to_draw < min(@blocks_surveyed - undecided, @blocks_written + @layout.slack)
+}
+
+// Returns none if the block needs no drawing.
+fn Repairer.start_drawing(edit self) -> Job? {
+  block = @next_to_draw
+  @next_to_draw += 1
+
+  (first, end) = @frames_of(block)
+  var kept = List<Decision>()
+  for frame in first..end {
+    decision = @decide(frame)
+    @journal.add(decision)
+    if not decision.is_dropped { kept.push(decision) }
+  }
+
+  if kept.count(decision => decision.recipe == :weave(2 * decision.frame + 1)) == end - first {
+    @outputs[block] = :untouched
+    return none
+  }
+
+  window = @window.part(first - frames_behind, end + frames_beyond)
+  Job { block, window, noise: @settings.noise, work: :draw(kept, @buffer()) }
 }
 
 fn Repairer.decide(edit self, frame: Int) -> Decision {
@@ -83,28 +186,24 @@ fn Repairer.decide(edit self, frame: Int) -> Decision {
   }
 }
 
-fn Repairer.write_until<E>(edit self, end: Int, write: fn([u8]) fails E) {
-  var to_draw = List<Decision>()
-  for frame in @frames_done..end {
-    decision = @decide(frame)
-    @journal.add(decision)
-    if not decision.is_dropped { to_draw.push(decision) }
-    @frames_done += 1
-  }
-
-  pixels = @settings.format.size.pixels()
-  for batch in to_draw.chunks(batch_frames) {
-    @output.grow_to(batch.size * pixels, 0)
-    edit frames = @output[..batch.size * pixels]
-    draw(@window, batch, @settings.noise, edit frames)
-    write(frames)
+// The next frames to write, if they're ready. They stay the next until `finish_writing`.
+pub fn Repairer.next_output(self) -> Block? {
+  match try @outputs.get(@blocks_written) {
+    :untouched => @window.block(@blocks_written)
+    :drawn(frames) => frames
   }
 }
 
-fn draw(window: Window, batch: [Decision], noise: u8, edit frames: [u8]) {
-  pixels = window.format.size.pixels()
-  frames.parallel_chunks(pixels, (start, edit frame) => {
-    decision = batch[start / pixels]
-    render(window, 2 * decision.frame, decision.recipe, noise, edit frame)
-  })
+pub fn Repairer.finish_writing(edit self) {
+  if @outputs.swap_remove(@blocks_written) is some(:drawn(frames)) { @spare.push(frames) }
+  @blocks_written += 1
+
+  next_frame = min(@blocks_written * @layout.block_frames, @window.frames_read)
+  @window.release_before(next_frame - frames_behind, edit @spare)
 }
+
+pub fn Repairer.is_done(self) -> Bool {
+  @has_input_ended and @blocks_written == @window.blocks_read()
+}
+
+pub fn Repairer.log(self) -> Text { @journal.text() }

@@ -1,3 +1,4 @@
+import sim
 import /test/footage { Look, Picture, Transfer, film, interlace, with_grain }
 import /test/plain
 import ./video { Dimensions, Order }
@@ -6,23 +7,47 @@ const size = Dimensions { width: 48, height: 24 }
 
 fn usual(order: Order = :top) -> Settings { Settings { format: Format { size, order }, noise: 6 } }
 
-fn repaired(clip: [u8], settings: Settings) -> List<Picture> {
-  pixels = settings.format.size.pixels()
-  var repairer = Repairer.new(settings), output = List<u8>()
-  for frame in clip.chunks(pixels) { repairer.add(frame, ready => output.extend(ready)) }
-  repairer.finish(ready => output.extend(ready))
-  output.chunks(pixels).map(frame => copy frame)
-}
+type Step = read | start_job | finish_job(Int) | write
 
-fn log_of(clip: [u8], settings: Settings = usual()) -> Text {
-  var repairer = Repairer.new(settings)
-  for frame in clip.chunks(settings.format.size.pixels()) {
-    repairer.add(frame, _ => {})
+// Stands in for the threads. Of the steps that could come next, `pick` chooses one by its position.
+// Returns the output and the log.
+fn run(clip: [u8], settings: Settings, layout: Layout, pick: fn(Int) -> Int) -> (List<u8>, Text) {
+  block_bytes = layout.block_frames * settings.format.size.pixels()
+  var repairer = Repairer.new(settings, layout), jobs = List<Job>(), output = List<u8>(), at = 0
+  while not repairer.is_done() {
+    var steps: List<Step> = List.filled_by(jobs.size, n => Step.finish_job(n))
+    if repairer.next_output() is not none { steps.push(:write) }
+    if repairer.has_work() { steps.push(:start_job) }
+    if repairer.wants_input() { steps.push(:read) }
+
+    match steps[pick(steps.size)] {
+      :read => {
+        frames = clip[at..].first_items(block_bytes)
+        repairer.add_input(frames)
+        at += frames.size
+      }
+      :start_job => if repairer.next_job() is some(started) { jobs.push(started) }
+      :finish_job(n) => repairer.finish_job(jobs.remove(n).run())
+      :write => {
+        if repairer.next_output() is some(frames) { output.extend(frames.value) }
+        repairer.finish_writing()
+      }
+    }
   }
 
-  repairer.finish(_ => {})
-  repairer.journal.text()
+  (output, repairer.log())
 }
+
+// Decides on each frame as early as it can, with the least of the input read.
+fn run_eagerly(clip: [u8], settings: Settings) -> (List<u8>, Text) {
+  run(clip, settings, Layout { block_frames: 1, slack: 1 }, _ => 0)
+}
+
+fn repaired(clip: [u8], settings: Settings) -> List<Picture> {
+  run_eagerly(clip, settings).0.chunks(settings.format.size.pixels()).map(frame => copy frame)
+}
+
+fn log_of(clip: [u8], settings: Settings = usual()) -> Text { run_eagerly(clip, settings).1 }
 
 // Interlaces one picture for each field, and repairs the result.
 fn shown(fields: [Picture], settings: Settings = usual()) -> List<Picture> {
@@ -280,4 +305,19 @@ test "a pattern that starts late is picked up at the plain version's frame" {
   clip = interlace(fields, format)
   settings = Settings { format, noise: 6 }
   expect repaired(clip, settings).flat_map(frame => frame) == plainly_repaired(clip, settings)
+}
+
+test "however the steps interleave, they never stall, and give the same output and log" (
+  block_frames: u8,
+  slack: u8,
+  drops_repeats: Bool,
+) {
+  format = Format { size: Dimensions { width: 16, height: 12 }, order: :top }
+  fields = Transfer.even.spread(film(:pan, 1, 25, format.size))
+    + film(:ball, 2, 15, format.size)
+    + Transfer.ntsc.spread(film(:pan, 3, 40, format.size))
+  clip = interlace(fields[..fields.size - Sim.below(fields.size + 1)], format)
+  settings = Settings { format, noise: 6, drops_repeats }
+  layout = Layout { block_frames: 1 + block_frames % 70, slack: 1 + slack % 5 }
+  expect run(clip, settings, layout, count => Sim.below(count)) == run_eagerly(clip, settings)
 }

@@ -29,7 +29,7 @@ pub type Survey {
 pub fn Survey.new(size: Dimensions) -> Survey { Survey { field_pixels: size.pixels() / 2 } }
 
 // The field whose measure `add` expects.
-pub fn Survey.next_field(self) -> Int { @measures.size + 1 }
+fn Survey.next_field(self) -> Int { @measures.size + 1 }
 
 pub fn Survey.add(edit self, measured: Measure) {
   @measures.push(measured)

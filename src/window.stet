@@ -1,35 +1,72 @@
-// The latest frames of the input. Each new frame takes over the memory of the oldest.
-import ./video { Format }
+// A run of the input's frames. Windows share their frames, so a part is cheap to give to a thread.
+import ./video { Dimensions, Format }
+
+// Frames in a row that are read, worked on and written together.
+pub type Block = Frozen<List<u8>>
 
 pub type Window {
   pub readonly format: Format,
   pub readonly frames_read: Size = 0,
-  capacity: Size,
-  slots: List<List<u8>> = [],
-} where capacity > 0
+  block_frames: Size,  // in each block but the clip's last, which may have fewer
+  first_block: Size = 0,
+  blocks: List<Block> = [],
+} where block_frames > 0
 
-pub fn Window.new(format: Format, capacity: Size) -> Window { Window { format, capacity } }
+pub fn Window.new(format: Format, block_frames: Size) -> Window { Window { format, block_frames } }
 
-pub fn Window.add(edit self, frame: [u8]) {
-  require frame.size == @format.size.pixels()
+pub fn Window.blocks_read(self) -> Int { @first_block + @blocks.size }
 
-  if @slots.size < @capacity {
-    @slots.push(copy frame)
-  } else {
-    @slots[@frames_read % @capacity].copy_from(frame)
-  }
-
-  @frames_read += 1
-}
+pub fn Window.blocks_held(self) -> Int { @blocks.size }
 
 pub fn Window.fields_read(self) -> Int { 2 * @frames_read }
 
-// Line `y` of the picture, as `field` captured it. This is the only way to reach a pixel, so code
-// that names one field can't be given another's line, or one that has left the window.
-pub fn Window.line(self, field: Int, y: Int) -> [u8] {
-  require field >= 0, @frames_read - @capacity <= field / 2 < @frames_read
-  require 0 <= y < @format.size.height, y % 2 == @format.first_line(field)
+pub fn Window.add(edit self, take frames: List<u8>) {
+  require @frames_read == @blocks_read() * @block_frames
+  require frames.size % @format.size.pixels() == 0
+  require 0 < frames.size / @format.size.pixels() <= @block_frames
 
-  width = @format.size.width
-  @slots[field / 2 % @capacity][y * width..][..width]
+  @frames_read += frames.size / @format.size.pixels()
+  @blocks.push(Frozen.of(frames))
+}
+
+// Lets go of the blocks that end before `frame`, and adds them to `spare`.
+pub fn Window.release_before(edit self, frame: Int, edit spare: List<Block>) {
+  while @first_block < frame / @block_frames {
+    spare.push(@blocks.remove(0))
+    @first_block += 1
+  }
+}
+
+// A window that has the frames from `first` up to `end`, or as many of them as have been read.
+pub fn Window.part(self, first: Int, end: Int) -> Window {
+  first_block = max(first, 0) / @block_frames
+  frames_read = min(end, @frames_read)
+  end_block = frames_read.ceil_div(@block_frames)
+  blocks = copy @blocks[first_block - @first_block..end_block - @first_block]
+  Window { format: @format, frames_read, block_frames: @block_frames, first_block, blocks }
+}
+
+pub fn Window.block(self, index: Int) -> Block { @blocks[index - @first_block] }
+
+pub fn Window.field(self, field: Int) -> Field {
+  require field >= 0, @first_block * @block_frames <= field / 2 < @frames_read
+
+  frame = field / 2
+  pixels = @format.size.pixels()
+  Field {
+    size: @format.size,
+    first_line: @format.first_line(field),
+    frame: @blocks[frame / @block_frames - @first_block].value[frame % @block_frames
+      * pixels..][..pixels],
+  }
+}
+
+// Every second line of a frame.
+pub type Field { pub readonly size: Dimensions, pub readonly first_line: Int, frame: [u8] }
+
+// Line `y` of the picture. Code that names one field can't be given the other's line.
+pub inline fn Field.line(self, y: Int) -> [u8] {
+  require 0 <= y < @size.height, y % 2 == @first_line
+
+  @frame[y * @size.width..][..@size.width]
 }

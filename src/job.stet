@@ -1,0 +1,33 @@
+// The heavy work on one block of frames. A job holds all that it needs, so any thread can run it.
+import ./journal { Decision }
+import ./measure { Measure, measure }
+import ./render { render }
+import ./window { Block, Window }
+
+pub data Job { block: Int, window: Window, noise: u8, work: Work }
+
+pub type Work =
+  | measure(first_field: Int, count: Int)
+  | draw(decisions: List<Decision>, buffer: List<u8>)
+
+pub type Outcome = measured(block: Int, List<Measure>) | drawn(block: Int, Block)
+
+pub fn Job.run(take self) -> Outcome {
+  Job { block, window, noise, work } = take self
+  match take work {
+    :measure(first, count) =>
+      :measured(block, List.filled_by(count, n => measure(window, first + n, noise)))
+    :draw(decisions, buffer) => :drawn(block, Frozen.of(draw(window, decisions, noise, buffer)))
+  }
+}
+
+fn draw(window: Window, decisions: [Decision], noise: u8, take frames: List<u8>) -> List<u8> {
+  pixels = window.format.size.pixels()
+  frames.grow_to(decisions.size * pixels, 0)
+  frames.truncate(decisions.size * pixels)
+  for n, decision in decisions {
+    render(window, 2 * decision.frame, decision.recipe, noise, edit frames[n * pixels..][..pixels])
+  }
+
+  frames
+}
