@@ -1,5 +1,5 @@
 // Fills in one line that a field lacks. The loops have no branches, so that they run on vectors.
-import ./pixels { excess, gap, mean }
+import ./pixels { excess, gap, load, mean }
 
 // An edge is followed for up to two pixels sideways, and matched over one more.
 const margin = 3
@@ -9,14 +9,6 @@ const slope_penalty = 4
 
 // The number of pixels in a vector.
 const lanes = 32
-
-inline fn load<n>(line: [u8], at: Int) -> [u8; n] {
-  require 0 <= at <= line.size - n
-
-  var row = [u8(0); n]
-  for k in 0..n { row[k] = line[at + k] }
-  row
-}
 
 // For each of n missing pixels, the best value so far, and how badly the lines above and below
 // match in its direction.

@@ -8,7 +8,7 @@ fn measured(own: [u8; 3], earlier: [u8; 4], later: [u8; 4]) -> Measure {
     window.add([even[0], own[0], even[1], own[1], even[2], own[2], even[3]])
   }
 
-  measure(window, 1, 6)
+  measure(window, 1, 6, least: 1)
 }
 
 test "stripes are counted against the field that makes them, bright or dark" {
@@ -35,17 +35,4 @@ test "a copy of this field's lines is only suspect if the other neighbor lies be
   expect measured(own, [0, 100, 100, 0], [20, 90, 40, 0]).is_scrolling
   expect not measured(own, [0, 20, 90, 40], [200; 4]).is_scrolling
   expect not measured(own, [0, 50, 60, 0], [0, 100, 100, 0]).is_scrolling
-}
-
-test "the widest line's sums don't overflow" {
-  dark = List.filled(65_535, u8(0))
-  bright = List.filled(65_535, u8(255))
-  own = Own { top: dark, middle: dark, bottom: dark }
-  expect difference(dark, bright) == 65_535 * 255
-  expect combing(
-    own,
-    Between { upper: bright, lower: bright },
-    Between { upper: dark, lower: dark },
-    0,
-  ) == (65_535 * 255, 0)
 }

@@ -1,4 +1,23 @@
-// Arithmetic on gray levels that stays within a byte, so that a vector holds 32 pixels.
+// Arithmetic on gray levels that stays within a byte, so that a vector holds as many as it can.
+
+// The number of pixels in a row, which is one vector with AVX-512 and two with AVX2.
+pub const lanes = 64
+
+pub inline fn load<n>(line: [u8], at: Int) -> [u8; n] {
+  require 0 <= at <= line.size - n
+
+  var row = [u8(0); n]
+  for k in 0..n { row[k] = line[at + k] }
+  row
+}
+
+// Starts fetching the pixels at `x` a few lines further down the same field. A field skips every
+// second line of its frame, and the processor doesn't guess that well by itself.
+pub inline fn fetch_below(line: [u8], x: Int) {
+  require 0 <= x <= line.size
+
+  line.prefetch(x + 6 * line.size)
+}
 
 pub inline fn gap(a: u8, b: u8) -> u8 {
   claim result == (Int(a) - b).abs()

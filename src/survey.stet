@@ -1,6 +1,6 @@
 // Works out from the fields' measures where the cuts are, and what each field shows about its
 // neighbors.
-import ./measure { Amount, Measure }
+import ./measure { Amount, Measure, least_comb }
 import ./video { Dimensions, Scene }
 
 // What's concluded about a field is settled once this many later fields have been read.
@@ -21,12 +21,15 @@ pub type Clue =
 
 pub type Survey {
   field_pixels: Size,
+  least_comb: Int,
   measures: List<Measure> = [],  // from field 1 on, since field 0 has none before it
   scene_starts: List<Int> = [0],
   pub readonly clues: List<Clue> = [],  // for each field that's settled
 }
 
-pub fn Survey.new(size: Dimensions) -> Survey { Survey { field_pixels: size.pixels() / 2 } }
+pub fn Survey.new(size: Dimensions) -> Survey {
+  Survey { field_pixels: size.pixels() / 2, least_comb: least_comb(size) }
+}
 
 // The field whose measure `add` expects.
 fn Survey.next_field(self) -> Int { @measures.size + 1 }
@@ -61,9 +64,7 @@ fn Survey.clue(self, field: Int) -> Clue {
   earlier = measured.comb_earlier
   later = measured.comb_later
 
-  // Grain alone makes a few teeth.
-  least_comb = @field_pixels / 256 + 16
-  if max(earlier, later) < least_comb {
+  if max(earlier, later) < @least_comb {
     is_repeat = lesser(@change(field - 1), @change(field + 1)) is some(around)
       and 4 * measured.change < around
     return if is_repeat { :repeat } else { :calm }
@@ -72,7 +73,7 @@ fn Survey.clue(self, field: Int) -> Clue {
   clue = weigh(earlier, later)
   if clue is :torn { return :torn }
   if measured.is_scrolling { return :calm }
-  if measured.comb_if_swapped >= least_comb { :torn } else { clue }
+  if measured.comb_if_swapped >= @least_comb { :torn } else { clue }
 }
 
 // Real detail makes some teeth even with the right field, so the two are compared. Video can lean

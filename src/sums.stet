@@ -1,0 +1,163 @@
+// The sums along a line that fields are measured by.
+import ./pixels { excess, fetch_below, gap, lanes, load }
+
+pub inline fn difference(earlier: [u8], later: [u8]) -> u32 {
+  require earlier.size <= 65_535, later.size == earlier.size
+
+  var total: u32 = 0
+  for x in 0..earlier.size { total += u32((i32(earlier[x]) - i32(later[x])).abs()) }
+  total
+}
+
+// Three lines in a row of one field.
+pub data Own { top: [u8], middle: [u8], bottom: [u8] }
+  where middle.size == top.size, bottom.size == top.size
+
+// The two lines of another field that go between them.
+pub data Between { upper: [u8], lower: [u8] } where lower.size == upper.size
+
+// The teeth that each of two fields would make with a third, and the difference between the two.
+pub data Combing { change: Int = 0, with_earlier: Int = 0, with_later: Int = 0 }
+
+pub inline fn Combing.add(edit self, more: Combing) {
+  @change += more.change
+  @with_earlier += more.with_earlier
+  @with_later += more.with_later
+}
+
+// The depth of a zigzag over four lines in a row: the upper four of the five, or the lower four.
+// A single thin line in the picture doesn't make one. Each field has two of the four, so a pair of
+// fields measures the same from either side. A tooth has to pass three comparisons, which grain
+// seldom does, so only half of the noise level is taken off it.
+inline fn tooth(top: u8, upper: u8, middle: u8, lower: u8, bottom: u8, noise: u8) -> u8 {
+  brighter = min(excess(min(upper, lower), middle), max(excess(upper, top), excess(lower, bottom)))
+  darker = min(excess(middle, max(upper, lower)), max(excess(top, upper), excess(bottom, lower)))
+  excess(max(brighter, darker), noise / 2)
+}
+
+// Teeth count for no more than the motion between the two fields, so real stripes that stand still
+// count for nothing. The change is that of the upper line.
+inline fn plain_combing(own: Own, earlier: Between, later: Between, noise: u8) -> Combing {
+  require own.top.size <= 65_535
+  require earlier.upper.size == own.top.size, later.upper.size == own.top.size
+
+  var change: u32 = 0, with_earlier: u32 = 0, with_later: u32 = 0
+  for x in 0..own.top.size {
+    (top, middle, bottom) = (own.top[x], own.middle[x], own.bottom[x])
+    moved = gap(earlier.upper[x], later.upper[x])
+    limit = excess(min(moved, gap(earlier.lower[x], later.lower[x])), noise)
+    early = tooth(top, earlier.upper[x], middle, earlier.lower[x], bottom, noise)
+    late = tooth(top, later.upper[x], middle, later.lower[x], bottom, noise)
+    change += u32(moved)
+    with_earlier += u32(min(early, limit))
+    with_later += u32(min(late, limit))
+  }
+
+  Combing { change, with_earlier, with_later }
+}
+
+// Goes a row at a time, and looks for no teeth in a row where nothing moves.
+pub inline fn combing(own: Own, earlier: Between, later: Between, noise: u8) -> Combing {
+  require own.top.size <= 65_535
+  require earlier.upper.size == own.top.size, later.upper.size == own.top.size
+
+  width = own.top.size
+  if width < lanes { return plain_combing(own, earlier, later, noise) }
+
+  var total = Combing {}
+  for start in 0..width by most_rows * lanes {
+    end = min(start + most_rows * lanes, width)
+    var tallies = Tallies {}, x = start
+    while x <= end - lanes {
+      tallies.add_row(own, earlier, later, noise, x, [255; lanes])
+      x += lanes
+    }
+
+    // The last row overlaps the one before it, so the pixels that they share are masked out.
+    if x < end {
+      tallies.add_row(own, earlier, later, noise, end - lanes, load<lanes>(last_lanes, end - x))
+    }
+
+    total.add(tallies.total())
+  }
+
+  total
+}
+
+// The row at offset n here is a mask for the last n lanes.
+const last_lanes: List<u8> = List.filled(lanes, u8(0)) + List.filled(lanes, u8(255))
+
+// A running sum for each two lanes of a row. It has room for `most_rows` rows.
+const pairs = lanes / 2
+const most_rows = 65_535 / (2 * 255)
+type Tally = [u16; pairs]
+
+data Tallies {
+  change: Tally = [0; pairs],
+  with_earlier: Tally = [0; pairs],
+  with_later: Tally = [0; pairs],
+}
+
+inline fn tally(edit sums: Tally, row: [u8; lanes]) {
+  for k in 0..pairs { sums[k] += u16(row[2 * k]) + u16(row[2 * k + 1]) }
+}
+
+inline fn sum_of(sums: Tally) -> u32 {
+  var total: u32 = 0
+  for k in 0..pairs { total += u32(sums[k]) }
+  total
+}
+
+inline fn Tallies.total(self) -> Combing {
+  Combing {
+    change: sum_of(@change),
+    with_earlier: sum_of(@with_earlier),
+    with_later: sum_of(@with_later),
+  }
+}
+
+inline fn Tallies.add_row(
+  edit self,
+  own: Own,
+  earlier: Between,
+  later: Between,
+  noise: u8,
+  x: Int,
+  mask: [u8; lanes],
+) {
+  require 0 <= x <= own.top.size - lanes
+  require earlier.upper.size == own.top.size, later.upper.size == own.top.size
+
+  fetch_below(own.bottom, x)
+  fetch_below(earlier.lower, x)
+  fetch_below(later.lower, x)
+
+  (early_upper, early_lower) = (load<lanes>(earlier.upper, x), load<lanes>(earlier.lower, x))
+  (late_upper, late_lower) = (load<lanes>(later.upper, x), load<lanes>(later.lower, x))
+  var moved = [u8(0); lanes], limit = [u8(0); lanes], moving: u64 = 0
+  for k in 0..lanes {
+    moved[k] = gap(early_upper[k], late_upper[k]) & mask[k]
+    limit[k] = excess(min(moved[k], gap(early_lower[k], late_lower[k])), noise)
+  }
+
+  tally(edit @change, moved)
+  for k in 0..lanes {
+    moving |= if limit[k] != 0 { u64(1) << k } else { 0 }
+  }
+
+  if moving == 0 { return }
+
+  top = load<lanes>(own.top, x)
+  middle = load<lanes>(own.middle, x)
+  bottom = load<lanes>(own.bottom, x)
+  var early = [u8(0); lanes], late = [u8(0); lanes]
+  for k in 0..lanes {
+    early[k] =
+      min(tooth(top[k], early_upper[k], middle[k], early_lower[k], bottom[k], noise), limit[k])
+    late[k] =
+      min(tooth(top[k], late_upper[k], middle[k], late_lower[k], bottom[k], noise), limit[k])
+  }
+
+  tally(edit @with_earlier, early)
+  tally(edit @with_later, late)
+}
