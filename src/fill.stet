@@ -1,5 +1,6 @@
 // Fills in one line that a field lacks. The loops have no branches, so that they run on vectors.
-import ./pixels { excess, gap, load, mean }
+import cpu/simd512
+import ./pixels { excess, fetch_below, gap, lanes, load, mean }
 
 // An edge is followed for up to two pixels sideways, and matched over one more.
 const margin = 3
@@ -7,139 +8,192 @@ const margin = 3
 // A slope has to match better than the vertical by this much for each pixel that it leans.
 const slope_penalty = 4
 
-// The number of pixels in a vector.
-const lanes = 32
-
 // For each of n missing pixels, the best value so far, and how badly the lines above and below
 // match in its direction.
 data Guesses<n> { values: [u8; n], mismatches: [u8; n] }
 
-inline fn try_slope<n>(edit best: Guesses<n>, above: [u8], below: [u8], x: Int, slope: Int) {
-  require below.size == above.size, margin <= x <= above.size - margin - n, -2 <= slope <= 2
+// The first and last lanes lack a neighbor to match over, so their guesses aren't used.
+inline fn along_slope<n>(above: [u8], below: [u8], x: Int, slope: Int) -> Guesses<n> {
+  require below.size == above.size, 2 <= x <= above.size - 2 - n, -2 <= slope <= 2
 
   upper = load<n>(above, x + slope)
   lower = load<n>(below, x - slope)
-  left = gaps<n>(load<n>(above, x + slope - 1), load<n>(below, x - slope - 1))
-  right = gaps<n>(load<n>(above, x + slope + 1), load<n>(below, x - slope + 1))
-  mismatches = means<n>(means<n>(left, right), gaps<n>(upper, lower))
-  values = means<n>(upper, lower)
+  var gaps = [u8(0); n], left = [u8(0); n], right = [u8(0); n]
+  for k in 0..n { gaps[k] = gap(upper[k], lower[k]) }
+  for k in 0..n { left[k] = gaps[(k + n - 1) % n] }
+  for k in 0..n { right[k] = gaps[(k + 1) % n] }
+
+  var values = [u8(0); n], mismatches = [u8(0); n]
+  for k in 0..n {
+    values[k] = mean(upper[k], lower[k])
+    mismatches[k] = mean(mean(left[k], right[k]), gaps[k])
+  }
+
+  Guesses<n> { values, mismatches }
+}
+
+inline fn try_slope<n>(edit best: Guesses<n>, above: [u8], below: [u8], x: Int, slope: Int) {
+  require below.size == above.size, 2 <= x <= above.size - 2 - n, -2 <= slope <= 2
+
+  tried = along_slope<n>(above, below, x, slope)
   penalty = u8(slope_penalty * slope.abs())
   for k in 0..n {
-    mismatch = mismatches[k].saturating_add(penalty)
-    best.values[k] = if mismatch < best.mismatches[k] { values[k] } else { best.values[k] }
+    mismatch = tried.mismatches[k].saturating_add(penalty)
+    best.values[k] = if mismatch < best.mismatches[k] { tried.values[k] } else { best.values[k] }
     best.mismatches[k] = min(mismatch, best.mismatches[k])
   }
 }
 
-inline fn gaps<n>(a: [u8; n], b: [u8; n]) -> [u8; n] {
-  var row = [u8(0); n]
-  for k in 0..n { row[k] = gap(a[k], b[k]) }
-  row
+// Guesses the n - 2 pixels from x on, along the direction in which the lines above and below match
+// best. The last two lanes are left over.
+inline fn along_edges<n>(above: [u8], below: [u8], x: Int) -> [u8; n] {
+  require below.size == above.size, margin <= x <= above.size - margin - (n - 2)
+
+  var best = along_slope<n>(above, below, x - 1, 0)
+  try_slope<n>(edit best, above, below, x - 1, -1)
+  try_slope<n>(edit best, above, below, x - 1, 1)
+  try_slope<n>(edit best, above, below, x - 1, -2)
+  try_slope<n>(edit best, above, below, x - 1, 2)
+
+  var guesses = [u8(0); n]
+  for k in 0..n { guesses[k] = best.values[(k + 1) % n] }
+  guesses
 }
 
-inline fn means<n>(a: [u8; n], b: [u8; n]) -> [u8; n] {
-  var row = [u8(0); n]
-  for k in 0..n { row[k] = mean(a[k], b[k]) }
-  row
+// A line of the field that's being filled, and the same line just before and just after it.
+pub data Neighbor { now: [u8], before: [u8], after: [u8] }
+  where before.size == now.size, after.size == now.size
+
+// All that a missing line is made from.
+pub data Surroundings {
+  above: Neighbor,
+  below: Neighbor,
+  captured: [u8],  // the line itself, from a field beside this one
+  witness: [u8],   // the same line at another moment
+}
+  where above.now.size == captured.size,
+    below.now.size == captured.size,
+    witness.size == captured.size
+
+// The most that a pixel, or one above or below it, has changed.
+inline fn Surroundings.motion(self, x: Int) -> u8 {
+  require 0 <= x < @captured.size
+
+  above = max(gap(@above.now[x], @above.before[x]), gap(@above.now[x], @above.after[x]))
+  below = max(gap(@below.now[x], @below.before[x]), gap(@below.now[x], @below.after[x]))
+  max(gap(@captured[x], @witness[x]), max(above, below))
 }
 
-// Fills n pixels from x on.
-inline fn along_edges<n>(above: [u8], below: [u8], x: Int, edit out: [u8]) {
-  require above.size == out.size, below.size == out.size, margin <= x <= out.size - margin - n
+// A pixel may differ from the captured one by twice its motion beyond `noise`. That makes the
+// change from still to moving gradual, so grain near the limit doesn't flicker. It may always
+// differ by `least_leeway`, so if that's 255, the captured pixel counts for nothing.
+pub data Tolerance { noise: u8, least_leeway: u8 = 0 }
 
-  upper = load<n>(above, x)
-  lower = load<n>(below, x)
-  var best = Guesses<n> { values: means<n>(upper, lower), mismatches: [255; n] }
-  try_slope<n>(edit best, above, below, x, 0)
-  try_slope<n>(edit best, above, below, x, -1)
-  try_slope<n>(edit best, above, below, x, 1)
-  try_slope<n>(edit best, above, below, x, -2)
-  try_slope<n>(edit best, above, below, x, 2)
+inline fn settle(around: Surroundings, tolerance: Tolerance, x: Int, guess: u8) -> u8 {
+  require 0 <= x < around.captured.size
+
+  tested claim is_well_filled(around, tolerance, x, result)
 
   // A chance match in a texture could otherwise leave a speck.
-  for k in 0..n {
-    out[x + k] = min(max(best.values[k], min(upper[k], lower[k])), max(upper[k], lower[k]))
+  (upper, lower) = (around.above.now[x], around.below.now[x])
+  interpolated = min(max(guess, min(upper, lower)), max(upper, lower))
+
+  motion = excess(around.motion(x), tolerance.noise)
+  leeway = max(motion.saturating_add(motion), tolerance.least_leeway)
+  captured = around.captured[x]
+  min(max(interpolated, captured.saturating_sub(leeway)), captured.saturating_add(leeway))
+}
+
+spec fn distance(a: [u8], b: [u8], x: Int) -> Int { (Int(a[x]) - b[x]).abs() }
+
+spec fn is_still(around: Surroundings, x: Int, noise: u8) -> Bool {
+  distance(around.captured, around.witness, x) <= noise
+    and distance(around.above.now, around.above.before, x) <= noise
+    and distance(around.above.now, around.above.after, x) <= noise
+    and distance(around.below.now, around.below.before, x) <= noise
+    and distance(around.below.now, around.below.after, x) <= noise
+}
+
+// A still pixel keeps its captured value. One that moves strongly doesn't stand out from those
+// above and below it, as one in a stripe would. No other stands out more than it did as captured.
+spec fn is_well_filled(around: Surroundings, tolerance: Tolerance, x: Int, pixel: u8) -> Bool {
+  low = min(around.above.now[x], around.below.now[x])
+  high = max(around.above.now[x], around.below.now[x])
+  if tolerance.least_leeway == 0 and is_still(around, x, tolerance.noise) {
+    pixel == around.captured[x]
+  } else if tolerance.least_leeway == 255
+      or distance(around.captured, around.witness, x) >= Int(tolerance.noise) + 128 {
+    low <= pixel <= high
+  } else {
+    min(low, around.captured[x]) <= pixel <= max(high, around.captured[x])
   }
 }
 
-// Makes a line from those above and below it, along the direction in which they match best.
-pub simd fn interpolate(above: [u8], below: [u8], edit out: [u8]) {
+// Fills all but the margins. Each row's two leftover pixels are written over by what comes next.
+// The last row overlaps the one before it, which is far quicker than single pixels.
+inline fn fill_rows<n>(around: Surroundings, tolerance: Tolerance, edit out: [u8]) {
+  require around.captured.size == out.size, 3 <= n, n - 2 <= out.size - 2 * margin
+
+  tested claim every x in margin..out.size - margin { is_well_filled(around, tolerance, x, out[x]) }
+
+  last = out.size - margin - (n - 2)
+  for start in margin..out.size - margin by n - 2 {
+    x = min(start, last)
+    fetch_below(around.captured, x)
+    fetch_below(around.witness, x)
+    fetch_below(around.below.now, x)
+    fetch_below(around.below.before, x)
+    fetch_below(around.below.after, x)
+
+    var row = along_edges<n>(around.above.now, around.below.now, x)
+    for k in 0..n { row[k] = settle(around, tolerance, x + k, row[k]) }
+    for k in 0..n { out[x + k] = row[k] }
+  }
+}
+
+// Makes a line that follows the edges where the picture moves, and is as captured where it's still.
+pub simd fn fill_line(around: Surroundings, tolerance: Tolerance, edit out: [u8]) {
+  require around.captured.size == out.size
+
+  tested claim every x in 0..out.size { is_well_filled(around, tolerance, x, out[x]) }
+
+  simd512.enable()
+  inner = out.size - 2 * margin
+  if inner >= lanes - 2 {
+    fill_rows<lanes>(around, tolerance, edit out)
+  } else if inner >= 16 - 2 {
+    fill_rows<16>(around, tolerance, edit out)
+  } else if inner >= 1 {
+    fill_rows<3>(around, tolerance, edit out)
+  }
+
+  for x in 0..min(margin, out.size) { out[x] = vertical(around, tolerance, x) }
+  for x in max(out.size - margin, 0)..out.size { out[x] = vertical(around, tolerance, x) }
+}
+
+inline fn vertical(around: Surroundings, tolerance: Tolerance, x: Int) -> u8 {
+  require 0 <= x < around.captured.size
+
+  tested claim is_well_filled(around, tolerance, x, result)
+
+  settle(around, tolerance, x, mean(around.above.now[x], around.below.now[x]))
+}
+
+// Makes a line from just those above and below it.
+pub fn interpolate(above: [u8], below: [u8], edit out: [u8]) {
   require above.size == out.size, below.size == out.size
 
-  // No pixel stands out from its neighbors above and below, as one in a stripe would.
-  claim every x in 0..out.size { min(above[x], below[x]) <= out[x] <= max(above[x], below[x]) }
-
-  left = min(margin, out.size)
-  right = max(left, out.size - margin)
-  for x in 0..left { out[x] = mean(above[x], below[x]) }
-  if right - left < lanes {
-    for x in left..right { along_edges<1>(above, below, x, edit out) }
-  } else {
-    // The last vector overlaps the one before it, which is far quicker than single pixels.
-    for x in left..right by lanes {
-      along_edges<lanes>(above, below, min(x, right - lanes), edit out)
-    }
+  tested claim every x in 0..out.size {
+    min(above[x], below[x]) <= out[x] <= max(above[x], below[x])
   }
 
-  for x in right..out.size { out[x] = mean(above[x], below[x]) }
-}
-
-// One line of the picture, as it was captured at two moments.
-pub data Change { from: [u8], to: [u8] } where from.size == to.size
-
-inline fn Change.at(self, x: Int) -> u8 {
-  require 0 <= x < @from.size
-
-  gap(@from[x], @to[x])
-}
-
-spec fn is_still(change: Change, x: Int, noise: u8) -> Bool {
-  (Int(change.from[x]) - change.to[x]).abs() <= noise
-}
-
-// How the lines above and below a missing one changed, just before and just after their field.
-pub data Surroundings {
-  above_before: Change,
-  above_after: Change,
-  below_before: Change,
-  below_after: Change,
-}
-  where above_after.from.size == above_before.from.size,
-    below_before.from.size == above_before.from.size,
-    below_after.from.size == above_before.from.size
-
-// Puts the captured pixels, `line.from`, back into an interpolated line wherever nothing moves.
-// A pixel may differ from the captured one by twice its motion beyond `noise`. That makes the
-// change from still to moving gradual, so grain near the limit doesn't flicker.
-pub simd fn restore_still(line: Change, around: Surroundings, noise: u8, edit out: [u8]) {
-  require line.from.size == out.size, around.above_before.from.size == out.size
-
-  claim every x in 0..out.size {
-    if is_still(line, x, noise)
-        and is_still(around.above_before, x, noise)
-        and is_still(around.above_after, x, noise)
-        and is_still(around.below_before, x, noise)
-        and is_still(around.below_after, x, noise) {
-      out[x] == line.from[x]
-    }
+  // They stand in for the other lines, which are given no weight.
+  around = Surroundings {
+    above: Neighbor { now: above, before: above, after: above },
+    below: Neighbor { now: below, before: below, after: below },
+    captured: above,
+    witness: above,
   }
 
-  // Elsewhere, a pixel is nothing but a compromise between the two, and strong motion in its own
-  // line leaves it as it was interpolated.
-  claim every x in 0..out.size {
-    min((old out)[x], line.from[x]) <= out[x] <= max((old out)[x], line.from[x])
-  }
-
-  claim every x in 0..out.size {
-    if (Int(line.from[x]) - line.to[x]).abs() >= Int(noise) + 128 { out[x] == (old out)[x] }
-  }
-
-  for x in 0..out.size {
-    above = max(around.above_before.at(x), around.above_after.at(x))
-    below = max(around.below_before.at(x), around.below_after.at(x))
-    motion = excess(max(line.at(x), max(above, below)), noise)
-    leeway = motion.saturating_add(motion)
-    captured = line.from[x]
-    out[x] = min(max(out[x], captured.saturating_sub(leeway)), captured.saturating_add(leeway))
-  }
+  fill_line(around, Tolerance { noise: 0, least_leeway: 255 }, edit out)
 }

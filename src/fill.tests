@@ -24,16 +24,18 @@ test "a line that's too short for a slope gets the mean" {
 // Of the five lines that are watched, only the one numbered `moving` changes.
 fn restored(moving: Int, amount: u8) -> u8 {
   captured: List<u8> = [100]
-  later: List<List<u8>> = List.filled_by(5, i => [if i == moving { 100 + amount } else { 100 }])
+  now: List<u8> = [200]
+  witness: List<u8> = [if moving == 0 { 100 + amount } else { 100 }]
+  others: List<List<u8>> = List.filled_by(5, i => [if i == moving { 200 - amount } else { 200 }])
   around = Surroundings {
-    above_before: Change { from: captured, to: later[1] },
-    above_after: Change { from: captured, to: later[2] },
-    below_before: Change { from: captured, to: later[3] },
-    below_after: Change { from: captured, to: later[4] },
+    above: Neighbor { now, before: others[1], after: others[2] },
+    below: Neighbor { now, before: others[3], after: others[4] },
+    captured,
+    witness,
   }
 
-  var out: List<u8> = [200]
-  restore_still(Change { from: captured, to: later[0] }, around, 6, edit out)
+  var out: List<u8> = [0]
+  fill_line(around, Tolerance { noise: 6 }, edit out)
   out[0]
 }
 

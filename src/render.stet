@@ -1,42 +1,55 @@
 // Draws an output frame from its recipe.
-import ./fill { Change, Surroundings }
+import ./fill { Neighbor, Surroundings, Tolerance, fill_line }
 import ./recipe { Recipe, Sources }
-import ./window { Window }
+import ./window { Field, Window }
 
 pub fn render(window: Window, field: Int, how: Recipe, noise: u8, edit frame: [u8]) {
   require frame.size == window.format.size.pixels()
 
-  size = window.format.size
-  for y in 0..size.height {
-    edit out = frame[y * size.width..][..size.width]
-    if y % 2 == window.format.first_line(field) {
-      out.copy_from(window.field(field).line(y))
-      continue
-    }
-
-    // The top and bottom lines have one neighbor, which stands for both.
-    above = if y > 0 { y - 1 } else { y + 1 }
-    below = if y + 1 < size.height { y + 1 } else { y - 1 }
-    match how {
-      :weave(partner) => out.copy_from(window.field(partner).line(y))
-      :interpolate =>
-        fill.interpolate(window.field(field).line(above), window.field(field).line(below), edit out)
-      :rebuild(sources) => {
-        line = change(window, y, sources.filler, sources.witness)
-        around = Surroundings {
-          above_before: change(window, above, field, sources.before),
-          above_after: change(window, above, field, sources.after),
-          below_before: change(window, below, field, sources.before),
-          below_after: change(window, below, field, sources.after),
-        }
-
-        fill.interpolate(window.field(field).line(above), window.field(field).line(below), edit out)
-        fill.restore_still(line, around, noise, edit out)
-      }
-    }
+  match how {
+    :weave(partner) => weave(window.field(field), window.field(partner), edit frame)
+    :rebuild(sources) => rebuild(window, field, sources, Tolerance { noise }, edit frame)
+    :interpolate => interpolate(window.field(field), edit frame)
   }
 }
 
-fn change(window: Window, y: Int, from: Int, to: Int) -> Change {
-  Change { from: window.field(from).line(y), to: window.field(to).line(y) }
+// Copies the lines that `own` has, and calls `draw_line` for each of the others.
+inline fn around_field(own: Field, edit frame: [u8], draw_line: fn(Int, edit [u8])) {
+  for y in 0..own.size.height {
+    edit out = frame[y * own.size.width..][..own.size.width]
+    if y % 2 == own.first_line { out.copy_from(own.line(y)) } else { draw_line(y, edit out) }
+  }
+}
+
+// The lines above and below. The top and bottom lines have one neighbor, which stands for both.
+fn neighbors(y: Int, height: Int) -> (Int, Int) {
+  (if y > 0 { y - 1 } else { y + 1 }, if y + 1 < height { y + 1 } else { y - 1 })
+}
+
+fn weave(own: Field, partner: Field, edit frame: [u8]) {
+  around_field(own, edit frame, (y, edit out) => out.copy_from(partner.line(y)))
+}
+
+fn rebuild(window: Window, field: Int, sources: Sources, tolerance: Tolerance, edit frame: [u8]) {
+  own = window.field(field)
+  (before, after) = (window.field(sources.before), window.field(sources.after))
+  (filler, witness) = (window.field(sources.filler), window.field(sources.witness))
+  around_field(own, edit frame, (y, edit out) => {
+    (up, down) = neighbors(y, own.size.height)
+    around = Surroundings {
+      above: Neighbor { now: own.line(up), before: before.line(up), after: after.line(up) },
+      below: Neighbor { now: own.line(down), before: before.line(down), after: after.line(down) },
+      captured: filler.line(y),
+      witness: witness.line(y),
+    }
+
+    fill_line(around, tolerance, edit out)
+  })
+}
+
+fn interpolate(own: Field, edit frame: [u8]) {
+  around_field(own, edit frame, (y, edit out) => {
+    (up, down) = neighbors(y, own.size.height)
+    fill.interpolate(own.line(up), own.line(down), edit out)
+  })
 }

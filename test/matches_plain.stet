@@ -54,7 +54,9 @@ fn main() {
   compare(program, Format { size: Dimensions { width: 353, height: 241 }, order: :bottom }, 2, true)
 
   // These widths put the last pixels on each side of where a vector ends.
-  for width in [1, 6, 7, 21, 22, 23, 31, 32, 33, 37, 38, 39, 63, 64, 65, 69, 70, 71] {
+  narrow: List<Int> = [1, 6, 7, 19, 20, 21, 22, 23, 31, 32, 33, 34, 35, 37, 38, 39]
+  wide: List<Int> = [63, 64, 65, 67, 68, 69, 70, 71, 128, 130, 131]
+  for width in narrow + wide {
     compare(program, Format { size: Dimensions { width, height: 16 }, order: :top }, 6, false)
   }
 }
