@@ -25,7 +25,12 @@ pub data Settings { format: Format, noise: u8, drops_repeats: Bool = false }
 pub data Layout {
   block_frames: Size,
   slack: Size,  // how many blocks each step may run ahead of the next
+  reads_twice: Bool = false,
 } where block_frames > 0, slack > 0
+
+// A frame is drawn long after it's measured. If the input is read twice, it needn't be held so
+// long.
+pub type Pass = first | second
 
 // A block of the output, which is the input's own if all of its frames were whole.
 type Output = untouched | drawn(Block)
@@ -36,6 +41,7 @@ pub type Repairer {
   spare: List<Block> = [],  // finished with, and kept for their memory
 
   window: Window,
+  second_window: Window,  // stays empty unless the input is read twice
   has_input_ended: Bool = false,
 
   next_to_measure: Int = 0,
@@ -57,6 +63,7 @@ pub fn Repairer.new(settings: Settings, layout: Layout) -> Repairer {
     settings,
     layout,
     window: Window.new(settings.format, layout.block_frames),
+    second_window: Window.new(settings.format, layout.block_frames),
     survey: Survey.new(settings.format.size),
   }
 }
@@ -67,15 +74,30 @@ pub fn Repairer.buffer(edit self) -> List<u8> {
   block.into_owned()
 }
 
-pub fn Repairer.wants_input(self) -> Bool {
-  needed = @blocks_for(frames_behind) + @blocks_for(frames_ahead)
-  not @has_input_ended and @window.blocks_held() < needed + 2 * @layout.slack
+pub fn Repairer.wants_input(self, pass: Pass) -> Bool {
+  if pass is :second {
+    end = min(@blocks_written + @layout.slack + @blocks_for(frames_beyond), @window.blocks_read())
+    return @layout.reads_twice and @second_window.blocks_read() < end
+  }
+
+  end = if @layout.reads_twice { @blocks_surveyed + @layout.slack } else { Int.max_value() }
+  in_reach = @blocks_written + @blocks_for(frames_ahead) + 2 * @layout.slack
+  not @has_input_ended and @window.blocks_read() < min(end, in_reach)
+}
+
+fn Repairer.drawing_window(self) -> read Window {
+  if @layout.reads_twice { @second_window } else { @window }
 }
 
 fn Repairer.blocks_for(self, frames: Int) -> Int { frames.ceil_div(@layout.block_frames) }
 
 // Takes the next block. One that's short or empty ends the input.
-pub fn Repairer.add_input(edit self, take frames: List<u8>) {
+pub fn Repairer.add_input(edit self, pass: Pass, take frames: List<u8>) {
+  if pass is :second {
+    @second_window.add(frames)
+    return
+  }
+
   @has_input_ended = frames.size < @layout.block_frames * @settings.format.size.pixels()
   if not frames.is_empty() { @window.add(frames) }
   @update_survey()
@@ -114,7 +136,7 @@ fn Repairer.start_measuring(edit self) -> Job {
   first_field = max(2 * first - 1, 1)
   Job {
     block,
-    window: @window.part(first - frames_behind, end),
+    window: @window.part(@first_needed(block), end),
     noise: @settings.noise,
     work: :measure(first_field, 2 * end - 1 - first_field),
   }
@@ -125,10 +147,17 @@ fn Repairer.frames_of(self, block: Int) -> (Int, Int) {
   (first, min(first + @layout.block_frames, @window.frames_read))
 }
 
+// The earliest frame that the work on a block can use.
+fn Repairer.first_needed(self, block: Int) -> Int { block * @layout.block_frames - frames_behind }
+
 fn Repairer.update_survey(edit self) {
   while @measured.swap_remove(@blocks_surveyed) is some(measures) {
     for measured in measures { @survey.add(measured) }
     @blocks_surveyed += 1
+  }
+
+  if @layout.reads_twice {
+    @window.release_before(@first_needed(@blocks_surveyed), edit @spare)
   }
 
   if @is_all_surveyed() { @survey.finish(@window.fields_read()) }
@@ -139,8 +168,10 @@ fn Repairer.is_all_surveyed(self) -> Bool {
 }
 
 fn Repairer.can_draw(self) -> Bool {
+  needed = min(@next_to_draw + 1 + @blocks_for(frames_beyond), @window.blocks_read())
   undecided = if @is_all_surveyed() { 0 } else { @blocks_for(frames_ahead) }
   @next_to_draw < min(@blocks_surveyed - undecided, @blocks_written + @layout.slack)
+    and needed <= @drawing_window().blocks_read()
 }
 
 // Returns none if the block needs no drawing.
@@ -161,7 +192,7 @@ fn Repairer.start_drawing(edit self) -> Job? {
     return none
   }
 
-  window = @window.part(first - frames_behind, end + frames_beyond)
+  window = @drawing_window().part(@first_needed(block), end + frames_beyond)
   Job { block, window, noise: @settings.noise, work: :draw(kept, @buffer()) }
 }
 
@@ -189,7 +220,7 @@ fn Repairer.decide(edit self, frame: Int) -> Decision {
 // The next frames to write, if they're ready. They stay the next until `finish_writing`.
 pub fn Repairer.next_output(self) -> Block? {
   match try @outputs.get(@blocks_written) {
-    :untouched => @window.block(@blocks_written)
+    :untouched => @drawing_window().block(@blocks_written)
     :drawn(frames) => frames
   }
 }
@@ -198,8 +229,9 @@ pub fn Repairer.finish_writing(edit self) {
   if @outputs.swap_remove(@blocks_written) is some(:drawn(frames)) { @spare.push(frames) }
   @blocks_written += 1
 
-  next_frame = min(@blocks_written * @layout.block_frames, @window.frames_read)
-  @window.release_before(next_frame - frames_behind, edit @spare)
+  first = @first_needed(@blocks_written)
+  edit window = if @layout.reads_twice { @second_window } else { @window }
+  window.release_before(first, edit @spare)
 }
 
 pub fn Repairer.is_done(self) -> Bool {

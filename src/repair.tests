@@ -7,24 +7,29 @@ const size = Dimensions { width: 48, height: 24 }
 
 fn usual(order: Order = :top) -> Settings { Settings { format: Format { size, order }, noise: 6 } }
 
-type Step = read | start_job | finish_job(Int) | write
+type Step = read(Pass) | start_job | finish_job(Int) | write
 
 // Stands in for the threads. Of the steps that could come next, `pick` chooses one by its position.
 // Returns the output and the log.
 fn run(clip: [u8], settings: Settings, layout: Layout, pick: fn(Int) -> Int) -> (List<u8>, Text) {
   block_bytes = layout.block_frames * settings.format.size.pixels()
-  var repairer = Repairer.new(settings, layout), jobs = List<Job>(), output = List<u8>(), at = 0
+  var repairer = Repairer.new(settings, layout)
+  var jobs = List<Job>()
+  var output = List<u8>()
+  var at = [0, 0]
   while not repairer.is_done() {
     var steps: List<Step> = List.filled_by(jobs.size, n => Step.finish_job(n))
     if repairer.next_output() is not none { steps.push(:write) }
     if repairer.has_work() { steps.push(:start_job) }
-    if repairer.wants_input() { steps.push(:read) }
+    for pass in Pass.all {
+      if repairer.wants_input(pass) { steps.push(:read(pass)) }
+    }
 
     match steps[pick(steps.size)] {
-      :read => {
-        frames = clip[at..].first_items(block_bytes)
-        repairer.add_input(frames)
-        at += frames.size
+      :read(pass) => {
+        frames = clip[at[Int(pass)]..].first_items(block_bytes)
+        repairer.add_input(pass, frames)
+        at[Int(pass)] += frames.size
       }
       :start_job => if repairer.next_job() is some(started) { jobs.push(started) }
       :finish_job(n) => repairer.finish_job(jobs.remove(n).run())
@@ -310,6 +315,7 @@ test "a pattern that starts late is picked up at the plain version's frame" {
 test "however the steps interleave, they never stall, and give the same output and log" (
   block_frames: u8,
   slack: u8,
+  reads_twice: Bool,
   drops_repeats: Bool,
 ) {
   format = Format { size: Dimensions { width: 16, height: 12 }, order: :top }
@@ -318,6 +324,6 @@ test "however the steps interleave, they never stall, and give the same output a
     + Transfer.ntsc.spread(film(:pan, 3, 40, format.size))
   clip = interlace(fields[..fields.size - Sim.below(fields.size + 1)], format)
   settings = Settings { format, noise: 6, drops_repeats }
-  layout = Layout { block_frames: 1 + block_frames % 70, slack: 1 + slack % 5 }
+  layout = Layout { block_frames: 1 + block_frames % 70, slack: 1 + slack % 5, reads_twice }
   expect run(clip, settings, layout, count => Sim.below(count)) == run_eagerly(clip, settings)
 }

@@ -8,8 +8,8 @@ pub type BadInput = partial_frame(extra_bytes: Int) | unreadable(io.Error)
 const most_growth = 64 << 20
 
 pub type Source {
-  file: io.File?,  // none for standard input, unless that's a file
-  size: Size?,     // none for a pipe or a device
+  file: io.File?,            // none for standard input, unless that's a file
+  pub readonly size: Size?,  // none for a pipe or a device
   frame_size: Dimensions,
 }
 

@@ -4,7 +4,7 @@ import cores
 import io
 import tasks { Notify }
 import ./job { Job, Outcome }
-import ./repair { Layout, Repairer, Settings }
+import ./repair { Layout, Pass, Repairer, Settings }
 import ./source { BadInput, Source }
 import ./window { Block }
 
@@ -17,7 +17,7 @@ const most_workers = 3
 // The Repairer that the threads share. Each change to it wakes those who can now go on.
 type Shared { repairer: Repairer, bells: Bells }
 
-data Bells { reader: Notify, workers: Notify, writer: Notify }
+data Bells { readers: [Notify; 2], workers: Notify, writer: Notify }
 
 locked port Board = Shared {
   input_buffer,
@@ -30,7 +30,10 @@ locked port Board = Shared {
 }
 
 fn Shared.ring(self) {
-  if @repairer.wants_input() { @bells.reader.wake_all() }
+  for pass in Pass.all {
+    if @repairer.wants_input(pass) or @repairer.is_done() { @bells.readers[Int(pass)].wake_all() }
+  }
+
   if @repairer.has_work() or @repairer.is_done() { @bells.workers.wake_all() }
   if @next_output() is not none { @bells.writer.wake_all() }
 }
@@ -38,12 +41,13 @@ fn Shared.ring(self) {
 // A thread is given an item or told to stop. Until then it's given none, and waits.
 type Turn<T> = go(T) | stop
 
-fn Shared.input_buffer(edit self) -> List<u8>? {
-  if @repairer.wants_input() { @repairer.buffer() } else { none }
+fn Shared.input_buffer(edit self, pass: Pass) -> Turn<List<u8>>? {
+  if @repairer.is_done() { return :stop }
+  if @repairer.wants_input(pass) { :go(@repairer.buffer()) } else { none }
 }
 
-fn Shared.add_input(edit self, take frames: List<u8>) {
-  @repairer.add_input(frames)
+fn Shared.add_input(edit self, pass: Pass, take frames: List<u8>) {
+  @repairer.add_input(pass, frames)
   @ring()
 }
 
@@ -76,12 +80,19 @@ fn Shared.log(self) -> Text { @repairer.log() }
 pub fn repair(input: Source, output: Path?, settings: Settings) -> Text {
   workers = min(cores.count(), most_workers)
   block_frames = max(block_bytes / settings.format.size.pixels(), 1)
-  repairer = Repairer.new(settings, Layout { block_frames, slack: workers + 1 })
-  bells = Bells { reader: Notify.new(), workers: Notify.new(), writer: Notify.new() }
+  reads_twice = input.size is not none
+  repairer = Repairer.new(settings, Layout { block_frames, slack: workers + 1, reads_twice })
+  bells = Bells {
+    readers: [Notify.new(), Notify.new()],
+    workers: Notify.new(),
+    writer: Notify.new(),
+  }
+
   with Board = Shared { repairer, bells } {
-    cores.each(2 + workers, thread => match thread {
+    cores.each(2 + Int(reads_twice) + workers, thread => match thread {
       0 => write_all(output, bells.writer)
-      1 => read_all(input, block_frames, bells.reader)
+      1 => read_all(input, :first, block_frames, bells)
+      2 if reads_twice => read_all(input, :second, block_frames, bells)
       else => work(bells.workers)
     })
 
@@ -89,13 +100,14 @@ pub fn repair(input: Source, output: Path?, settings: Settings) -> Text {
   }
 }
 
-fn read_all(input: Source, block_frames: Int, bell: Notify) {
+fn read_all(input: Source, pass: Pass, block_frames: Int, bells: Bells) {
+  bell = bells.readers[Int(pass)]
   var first = 0
   loop {
-    :ok(spare) = bell.wait_for_item(() => Board.input_buffer()) else return
+    :ok(:go(spare)) = bell.wait_for_item(() => Board.input_buffer(pass)) else return
     var frames = spare
     count = input.read_frames(first, block_frames, edit frames)
-    Board.add_input(frames)
+    Board.add_input(pass, frames)
     if count < block_frames { return }
     first += count
   }
