@@ -92,7 +92,7 @@ pub data Tolerance { noise: u8, least_leeway: u8 = 0 }
 inline fn settle(around: Surroundings, tolerance: Tolerance, x: Int, guess: u8) -> u8 {
   require 0 <= x < around.captured.size
 
-  tested claim is_well_filled(around, tolerance, x, result)
+  claim is_well_filled(around, tolerance, x, result)
 
   // A chance match in a texture could otherwise leave a speck.
   (upper, lower) = (around.above.now[x], around.below.now[x])
@@ -134,7 +134,7 @@ spec fn is_well_filled(around: Surroundings, tolerance: Tolerance, x: Int, pixel
 inline fn fill_rows<n>(around: Surroundings, tolerance: Tolerance, edit out: [u8]) {
   require around.captured.size == out.size, 3 <= n, n - 2 <= out.size - 2 * margin
 
-  tested claim every x in margin..out.size - margin { is_well_filled(around, tolerance, x, out[x]) }
+  claim every x in margin..out.size - margin { is_well_filled(around, tolerance, x, out[x]) }
 
   last = out.size - margin - (n - 2)
   for start in margin..out.size - margin by n - 2 {
@@ -155,7 +155,7 @@ inline fn fill_rows<n>(around: Surroundings, tolerance: Tolerance, edit out: [u8
 pub simd fn fill_line(around: Surroundings, tolerance: Tolerance, edit out: [u8]) {
   require around.captured.size == out.size
 
-  tested claim every x in 0..out.size { is_well_filled(around, tolerance, x, out[x]) }
+  claim every x in 0..out.size { is_well_filled(around, tolerance, x, out[x]) }
 
   simd512.enable()
   inner = out.size - 2 * margin
@@ -174,7 +174,7 @@ pub simd fn fill_line(around: Surroundings, tolerance: Tolerance, edit out: [u8]
 inline fn vertical(around: Surroundings, tolerance: Tolerance, x: Int) -> u8 {
   require 0 <= x < around.captured.size
 
-  tested claim is_well_filled(around, tolerance, x, result)
+  claim is_well_filled(around, tolerance, x, result)
 
   settle(around, tolerance, x, mean(around.above.now[x], around.below.now[x]))
 }
@@ -183,9 +183,7 @@ inline fn vertical(around: Surroundings, tolerance: Tolerance, x: Int) -> u8 {
 pub fn interpolate(above: [u8], below: [u8], edit out: [u8]) {
   require above.size == out.size, below.size == out.size
 
-  tested claim every x in 0..out.size {
-    min(above[x], below[x]) <= out[x] <= max(above[x], below[x])
-  }
+  claim every x in 0..out.size { min(above[x], below[x]) <= out[x] <= max(above[x], below[x]) }
 
   // They stand in for the other lines, which are given no weight.
   around = Surroundings {

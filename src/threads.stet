@@ -1,4 +1,4 @@
-// Runs a Repairer's steps side by side. One thread reads, one writes, and the rest measure and
+// Runs a Repairer's steps side by side. A thread or two read, one writes, and the rest measure and
 // draw.
 import cores
 import io
@@ -14,10 +14,15 @@ const block_bytes = 256 << 10
 // Reading and writing can't keep more workers than this busy, and each takes memory.
 const most_workers = 3
 
-// The Repairer that the threads share. Each change to it wakes those who can now go on.
-type Shared { repairer: Repairer, bells: Bells }
+type Role = writer | reader(Pass) | worker
 
-data Bells { readers: [Notify; 2], workers: Notify, writer: Notify }
+// A thread that has nothing to do sleeps until its bell is rung.
+data Thread { role: Role, bell: Notify }
+
+// A thread is given an item or told to stop. Until then it's given none, and sleeps.
+type Turn<T> = go(T) | stop
+
+type Shared { repairer: Repairer, sleepers: List<Thread> = [] }
 
 locked port Board = Shared {
   input_buffer,
@@ -26,114 +31,124 @@ locked port Board = Shared {
   finish_job,
   next_output,
   finish_writing,
+  bells_to_ring,
   log,
 }
 
-fn Shared.ring(self) {
-  for pass in Pass.all {
-    if @repairer.wants_input(pass) or @repairer.is_done() { @bells.readers[Int(pass)].wake_all() }
+fn Shared.can_go(self, role: Role) -> Bool {
+  match role {
+    :writer => @repairer.next_output() is not none
+    :reader(pass) => @repairer.wants_input(pass)
+    :worker => @repairer.has_work()
   }
-
-  if @repairer.has_work() or @repairer.is_done() { @bells.workers.wake_all() }
-  if @next_output() is not none { @bells.writer.wake_all() }
 }
 
-// A thread is given an item or told to stop. Until then it's given none, and waits.
-type Turn<T> = go(T) | stop
-
-fn Shared.input_buffer(edit self, pass: Pass) -> Turn<List<u8>>? {
+fn Shared.turn_away<T>(edit self, thread: Thread) -> Turn<T>? {
   if @repairer.is_done() { return :stop }
-  if @repairer.wants_input(pass) { :go(@repairer.buffer()) } else { none }
+  @sleepers.push_unique(thread)
+  none
+}
+
+fn Shared.input_buffer(edit self, thread: Thread) -> Turn<List<u8>>? {
+  if @can_go(thread.role) { :go(@repairer.buffer()) } else { @turn_away(thread) }
 }
 
 fn Shared.add_input(edit self, pass: Pass, take frames: List<u8>) {
   @repairer.add_input(pass, frames)
-  @ring()
 }
 
-fn Shared.next_job(edit self) -> Turn<Job>? {
-  if @repairer.is_done() { return :stop }
-  if not @repairer.has_work() { return none }
-
-  next = @repairer.next_job()
-  @ring()
-  :go(try next)
+fn Shared.next_job(edit self, thread: Thread) -> Turn<Job?>? {
+  if @can_go(thread.role) { :go(@repairer.next_job()) } else { @turn_away(thread) }
 }
 
-fn Shared.finish_job(edit self, take outcome: Outcome) {
-  @repairer.finish_job(outcome)
-  @ring()
+fn Shared.finish_job(edit self, take outcome: Outcome) { @repairer.finish_job(outcome) }
+
+fn Shared.next_output(edit self, thread: Thread) -> Turn<Block>? {
+  if @repairer.next_output() is some(frames) { :go(frames) } else { @turn_away(thread) }
 }
 
-fn Shared.next_output(self) -> Turn<Block>? {
-  if @repairer.is_done() { :stop } else { :go(try @repairer.next_output()) }
-}
-
-fn Shared.finish_writing(edit self) {
-  @repairer.finish_writing()
-  @ring()
-}
+fn Shared.finish_writing(edit self) { @repairer.finish_writing() }
 
 fn Shared.log(self) -> Text { @repairer.log() }
+
+// Picks one sleeper for each role that can go on, apart from `covered`. If there's more than one
+// job, the worker that takes the first wakes the next.
+fn Shared.bells_to_ring(edit self, covered: Role?) -> List<Notify> {
+  var woken = List<Thread>()
+  for thread in reverse @sleepers {
+    is_covered = covered == thread.role or woken.any(other => other.role == thread.role)
+    if @repairer.is_done() or (not is_covered and @can_go(thread.role)) { woken.push(thread) }
+  }
+
+  @sleepers.retain(thread => not woken.has(thread))
+  woken.map(thread => thread.bell)
+}
+
+// Follows each change. The bells are rung outside the lock, or a woken thread would wait for it.
+fn wake_others(covered: Role? = none) {
+  for bell in Board.bells_to_ring(covered) { bell.wake_all() }
+}
 
 // Writes the repaired frames to `output`, or prints them if it's none. Returns the log.
 pub fn repair(input: Source, output: Path?, settings: Settings) -> Text {
   workers = min(cores.count(), most_workers)
   block_frames = max(block_bytes / settings.format.size.pixels(), 1)
-  reads_twice = input.size is not none
-  repairer = Repairer.new(settings, Layout { block_frames, slack: workers + 1, reads_twice })
-  bells = Bells {
-    readers: [Notify.new(), Notify.new()],
-    workers: Notify.new(),
-    writer: Notify.new(),
-  }
+  layout = Layout { block_frames, slack: workers + 1, reads_twice: input.size is not none }
 
-  with Board = Shared { repairer, bells } {
-    cores.each(2 + Int(reads_twice) + workers, thread => match thread {
-      0 => write_all(output, bells.writer)
-      1 => read_all(input, :first, block_frames, bells)
-      2 if reads_twice => read_all(input, :second, block_frames, bells)
-      else => work(bells.workers)
+  var roles: List<Role> = [:writer, :reader(:first)]
+  if layout.reads_twice { roles.push(:reader(:second)) }
+  roles.grow_by(workers, :worker)
+
+  with Board = Shared { repairer: Repairer.new(settings, layout) } {
+    cores.each(roles.size, n => {
+      thread = Thread { role: roles[n], bell: Notify.new() }
+      match thread.role {
+        :writer => write_all(thread, output)
+        :reader(pass) => read_all(thread, input, pass, block_frames)
+        :worker => work(thread)
+      }
     })
 
     Board.log()
   }
 }
 
-fn read_all(input: Source, pass: Pass, block_frames: Int, bells: Bells) {
-  bell = bells.readers[Int(pass)]
+fn read_all(thread: Thread, input: Source, pass: Pass, block_frames: Int) {
   var first = 0
   loop {
-    :ok(:go(spare)) = bell.wait_for_item(() => Board.input_buffer(pass)) else return
+    :ok(:go(spare)) = thread.bell.wait_for_item(() => Board.input_buffer(thread)) else return
     var frames = spare
     count = input.read_frames(first, block_frames, edit frames)
     Board.add_input(pass, frames)
+    wake_others()
     if count < block_frames { return }
     first += count
   }
 }
 
-fn work(bell: Notify) {
+fn work(thread: Thread) {
   loop {
-    :ok(:go(next)) = bell.wait_for_item(() => Board.next_job()) else return
-    Board.finish_job(next.run())
+    :ok(:go(next)) = thread.bell.wait_for_item(() => Board.next_job(thread)) else return
+    wake_others()
+    started = next else continue
+    Board.finish_job(started.run())
+    wake_others(covered: :worker)
   }
 }
 
-fn write_all(output: Path?, bell: Notify) {
-  io.save_or_print(
-    output,
-    write => loop {
-      match bell.wait_for_item(() => Board.next_output()) {
+fn write_all(thread: Thread, output: Path?) {
+  io.save_or_print(output, write => {
+    loop {
+      match thread.bell.wait_for_item(() => Board.next_output(thread)) {
         :ok(:go(frames)) => write(frames.value)
         :ok(:stop) => break
 
-        // After a signal or another thread's failure, this has to fail too, so that nothing is
-        // saved.
+        // After a signal or another thread's failure, this has to fail too, so nothing is saved.
         else => fail io.Error { path: "the output", reason: :canceled }
       }
 
       Board.finish_writing()
-    },
-  )
+      wake_others()
+    }
+  })
 }
