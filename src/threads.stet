@@ -5,11 +5,15 @@ import io
 import tasks { Notify }
 import ./job { Job, Outcome }
 import ./repair { Layout, Pass, Repairer, Settings }
+import ./sink
 import ./source { BadInput, Source }
 import ./window { Block }
 
 // Small frames are handed from thread to thread in blocks of about this size.
 const block_bytes = 256 << 10
+
+// An output file is sent to the disk in steps of about this size.
+const sync_bytes = 16 << 20
 
 // Reading and writing can't keep more workers than this busy, and each takes memory.
 const most_workers = 3
@@ -137,7 +141,7 @@ fn work(thread: Thread) {
 }
 
 fn write_all(thread: Thread, output: Path?) {
-  io.save_or_print(output, write => {
+  sink.save(output, sync_bytes, write => {
     loop {
       match thread.bell.wait_for_item(() => Board.next_output(thread)) {
         :ok(:go(frames)) => write(frames.value)
