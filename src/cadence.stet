@@ -87,6 +87,8 @@ table fit(role: Role, clue: Clue) -> Fit {
 
 // Returns none if the field contradicts the pattern.
 fn Pattern.points(self, clues: [Clue], field: Int, scene: Scene) -> Int? {
+  if clues[field] is :calm { return 0 }  // Most are, and the role takes a division to find.
+
   match fit(@role(field), clues[field]) {
     :agrees(points) => points
     :doubtful => if @is_vouched_for(clues, field, scene) { 0 } else { none }

@@ -11,6 +11,7 @@ import ./window { Block }
 
 // Small frames are handed from thread to thread in blocks of about this size.
 const block_bytes = 256 << 10
+const most_block_frames = 256
 
 // An output file is sent to the disk in steps of about this size.
 const sync_bytes = 16 << 20
@@ -96,7 +97,7 @@ fn wake_others(covered: Role? = none) {
 // Writes the repaired frames to `output`, or prints them if it's none. Returns the log.
 pub fn repair(input: Source, output: Path?, settings: Settings) -> Text {
   workers = min(cores.count(), most_workers)
-  block_frames = max(block_bytes / settings.format.size.pixels(), 1)
+  block_frames = (block_bytes / settings.format.size.pixels()).clamp(1, most_block_frames)
   layout = Layout { block_frames, slack: workers + 1, reads_twice: input.size is not none }
 
   var roles: List<Role> = [:writer, :reader(:first)]
