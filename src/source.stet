@@ -16,7 +16,7 @@ pub type Source {
 // Opens standard input if there's no path.
 pub fn Source.open(path: Path?, frame_size: Dimensions) -> Source {
   file = open_file(path) catch e { fail BadInput.unreadable(e) }
-  size = if file is some(opened) { opened.reader().size() } else { none }
+  size = true_size(file) catch e { fail BadInput.unreadable(e) }
 
   // A file's size shows a wrong --size at once. A pipe only shows it at its end.
   if size is some(bytes) { check_whole_frames(bytes, frame_size) }
@@ -25,6 +25,14 @@ pub fn Source.open(path: Path?, frame_size: Dimensions) -> Source {
 
 fn open_file(path: Path?) -> io.File? {
   if path is some(named) { io.open(named) } else { io.open_stdin() }
+}
+
+// Some files, as in /proc and /sys, give their size as 0 or as more than they hold. Those are read
+// to their end, as a pipe is.
+fn true_size(file: io.File?) -> Size? {
+  opened = try file
+  size = try opened.reader().size()
+  if size > 0 and opened.read_exact(size - 1, 1) is not none { size } else { none }
 }
 
 fn check_whole_frames(bytes: Int, frame_size: Dimensions) {

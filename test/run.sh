@@ -12,6 +12,13 @@ cat in | STET_CORES=1 "$PROGRAM" --size 720x576 - - --log piped.log | cmp - out
 cmp log piped.log
 "$PROGRAM" --size 720x576 in /dev/null --log /dev/null
 
+# A file that gives its size as 0 is still read to its end. This one holds "Linux" and a newline.
+sizeless=/proc/sys/kernel/ostype
+if [ -r $sizeless ]; then
+  "$PROGRAM" --size 1x2 $sizeless out --log log
+  grep -q '^3 frames read' log || fail "unexpected log: $(cat log)"
+fi
+
 # The widest and the tallest frames, with nothing moving, come out as they went in.
 for size in 65535x8 8x65535; do
   head -c $((65535 * 8)) in > frame
