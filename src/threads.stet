@@ -13,6 +13,10 @@ import ./window { Block }
 const block_bytes = 256 << 10
 const most_block_frames = 256
 
+// A file whose frames are larger than this is read twice, to save memory. Smaller frames can wait
+// in the processor's cache until they're drawn, which is quicker.
+const most_held_pixels = 512 << 10
+
 // An output file is sent to the disk in steps of about this size.
 const sync_bytes = 16 << 20
 
@@ -98,10 +102,11 @@ fn wake_others(covered: Role? = none) {
 pub fn repair(input: Source, output: Path?, settings: Settings) -> Text {
   workers = min(cores.count(), most_workers)
   block_frames = (block_bytes / settings.format.size.pixels()).clamp(1, most_block_frames)
-  layout = Layout { block_frames, slack: workers + 1, reads_twice: input.size is not none }
+  reads_twice = input.size is not none and settings.format.size.pixels() > most_held_pixels
+  layout = Layout { block_frames, slack: workers + 1, reads_twice }
 
   var roles: List<Role> = [:writer, :reader(:first)]
-  if layout.reads_twice { roles.push(:reader(:second)) }
+  if reads_twice { roles.push(:reader(:second)) }
   roles.grow_by(workers, :worker)
 
   with Board = Shared { repairer: Repairer.new(settings, layout) } {

@@ -12,6 +12,12 @@ cat in | STET_CORES=1 "$PROGRAM" --size 720x576 - - --log piped.log | cmp - out
 cmp log piped.log
 "$PROGRAM" --size 720x576 in /dev/null --log /dev/null
 
+# A file of large frames is read twice, and a pipe once.
+cat in in in in > large
+"$PROGRAM" --size 1920x1080 large out --log log
+cat large | "$PROGRAM" --size 1920x1080 - - --log piped.log | cmp - out
+cmp log piped.log
+
 # A file that gives its size as 0 is still read to its end. This one holds "Linux" and a newline.
 sizeless=/proc/sys/kernel/ostype
 if [ -r $sizeless ]; then
