@@ -24,5 +24,6 @@
 - A scene of one or two fields can't show what's still, so all of its missing lines are interpolated.
 - A pixel whose motion is just above the noise level moves only part of the way from its captured value, by twice the excess.
 - Edges are followed up to two pixels sideways for each line, except within three pixels of the frame's sides.
-- A pipe has already been given some frames when the input turns out to end inside one. Only the exit code shows that, and no log is written.
+- A pipe may already have been given some frames when the input turns out to end inside one. Only the exit code shows that, and no log is written.
+- An input file mustn't be changed during a run, since it may be read twice. It's read up to the size that it had at the start, and the run fails if it has become shorter.
 - Empty input gives empty output.
