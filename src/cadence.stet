@@ -81,6 +81,7 @@ table fit(role: Role, clue: Clue) -> Fit {
   :last           | :fits_earlier    => :agrees(1)
   :first          | :leans_later     => :agrees(0)
   :last           | :leans_earlier   => :agrees(0)
+  :first or :last | :scrolls         => :agrees(0)
   :first or :last | :torn            => :doubtful
   _               | _                => :contradicts
 }

@@ -4,6 +4,7 @@ table clue_for(symbol: u8) -> Clue {
   '}'  => :leans_later
   '{'  => :leans_earlier
   '='  => :repeat
+  '^'  => :scrolls
   'x'  => :torn
   else => :calm
 }
@@ -41,6 +42,11 @@ test "stripes that fit no pattern end it, and another can start" {
 test "a lean can keep a pattern going or end it, but can't establish it" {
   expect roles(`}{}{}{}{}{}{`) == "????????????"
   expect roles(`><><><><}{}{{}`) == "()()()()()()??"
+}
+
+test "a scroll keeps a pattern going, unless it comes in place of a repeat" {
+  expect roles("><><><><^^^^^^") == "()()()()()()()"
+  expect roles("^=^^^^=^^^^=^^^^=^^^^^^^^") == "(=)()(=)()(=)()(=)()?????"
 }
 
 test "repeats vouch for torn fields only while they keep coming" {

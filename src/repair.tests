@@ -200,6 +200,16 @@ test "film that rises by one line in each picture isn't paired wrongly" {
   expect log_of(without).ends_with(" 0 re-paired, 16 rebuilt\n")
 }
 
+// The scroll hides the edit, which isn't found as a cut.
+test "a pattern doesn't outlast an edit in film that rises by one line in each picture" {
+  before = Transfer.ntsc.spread(film(:tilt, 1, 24, size))
+  fields = before + Transfer.advanced.spread(film(:tilt, 1, 24, size))[8..]
+  expect not log_of(interlace(fields, usual().format)).contains("cut ")
+
+  settled = before.size / 2 + 2
+  expect shown(fields)[settled..] == first_pictures(fields)[settled..]
+}
+
 // Only the box's top and bottom edges are combed, in bands that are four lines high.
 test "a box that falls straight down is told apart in video and in film" {
   tall = Settings {

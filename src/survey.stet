@@ -13,6 +13,7 @@ const least_cut = 8
 pub type Clue =
   | calm           // neither would make stripes, or there's no telling, as beside a cut
   | repeat         // they're the same, although the picture moves just before and just after
+  | scrolls        // they differ, but one is a copy of this field, so there's no telling which fits
   | fits_earlier   // only the later one would make stripes
   | fits_later     // only the earlier one would
   | leans_earlier  // both would, but the later one far more
@@ -72,7 +73,7 @@ fn Survey.clue(self, field: Int) -> Clue {
 
   clue = weigh(earlier, later)
   if clue is :torn { return :torn }
-  if measured.is_scrolling { return :calm }
+  if measured.is_scrolling { return :scrolls }
   if measured.comb_if_swapped >= @least_comb { :torn } else { clue }
 }
 

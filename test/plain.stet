@@ -165,7 +165,12 @@ fn Clip.is_scrolling(self, field: Int, other: Int) -> Bool {
     and 4 * to_opposite[1] <= 5 * to_other[1]
 }
 
-type Clue = nothing | repeat | goes_with(other: Int, is_clear: Bool) | goes_with_neither
+type Clue =
+  | nothing
+  | repeat
+  | goes_with(other: Int, is_clear: Bool)
+  | goes_with_just_one
+  | goes_with_neither
 
 fn Clip.clue(self, changes: [Int?], field: Int) -> Clue {
   earlier = @combing(field, field - 1, field + 1)
@@ -185,7 +190,7 @@ fn Clip.clue(self, changes: [Int?], field: Int) -> Clue {
   if more < 2 * fewer { return :goes_with_neither }
 
   other = if earlier < later { field - 1 } else { field + 1 }
-  if @is_scrolling(field, other) { return :nothing }
+  if @is_scrolling(field, other) { return :goes_with_just_one }
 
   // A whole frame has to look whole in the other field order too.
   if field >= 3 and other / 2 == field / 2 and other < field {
@@ -240,6 +245,7 @@ fn Trial.points(self, field: Int) -> Int? {
     } else {
       none
     }
+    :goes_with_just_one => if is_middle { none } else { 0 }
     :goes_with_neither => {
       if @lengths.sum() is 5 | 10 and @is_vouched_for(field) { 0 } else { none }
     }
