@@ -59,7 +59,7 @@ fn shown(fields: [Picture], settings: Settings = usual()) -> List<Picture> {
   repaired(interlace(fields, settings.format), settings)
 }
 
-fn plainly_repaired(bytes: [u8], settings: Settings) -> List<u8> {
+fn plainly_repaired(bytes: [u8], settings: Settings) -> (List<u8>, Text) {
   plain.repair(plain.Clip {
     bytes,
     width: settings.format.size.width,
@@ -278,7 +278,7 @@ test "any bytes come out as the plain version has them" (
   settings = Settings { format, noise }
   palette = levels + [0, 255]
   clip = List.filled_by(frames % 8 * width * height, i => palette[i * i / 7 % palette.size])
-  expect repaired(clip, settings).flat_map(frame => frame) == plainly_repaired(clip, settings)
+  expect run_eagerly(clip, settings) == plainly_repaired(clip, settings)
 }
 
 type ShotLength = Int where 1 <= it <= 30
@@ -308,7 +308,7 @@ test "edited footage comes out as the plain version has it" (
 
   clip = interlace(fields, Format { ..format, order: true_order })
   settings = Settings { format, noise: noise % 16, drops_repeats }
-  expect repaired(clip, settings).flat_map(frame => frame) == plainly_repaired(clip, settings)
+  expect run_eagerly(clip, settings) == plainly_repaired(clip, settings)
 }
 
 // Wherever the batches fall, a decision has to see exactly as far ahead as the plain version's.
@@ -319,7 +319,7 @@ test "a pattern that starts late is picked up at the plain version's frame" {
   fields = Transfer.even.spread(grainy + film(:ball, 1, 24, format.size))[1..]
   clip = interlace(fields, format)
   settings = Settings { format, noise: 6 }
-  expect repaired(clip, settings).flat_map(frame => frame) == plainly_repaired(clip, settings)
+  expect run_eagerly(clip, settings) == plainly_repaired(clip, settings)
 }
 
 test "however the steps interleave, they never stall, and give the same output and log" (

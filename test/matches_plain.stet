@@ -1,5 +1,5 @@
 // Runs the built program, with its real vector instructions and threads, on an edited reel at
-// broadcast sizes, and compares what it writes with the plain version's output.
+// broadcast sizes, and compares what it writes with the plain version's frames and log.
 import error
 import exec
 import io
@@ -29,14 +29,14 @@ fn compare(program: Setting, format: Format, noise: Int, drops_repeats: Bool) {
   size = exec.any_argument("{format.size}")
   order = exec.any_argument(format.order.name)
   command: Command = if drops_repeats {
-    "{program} in out --size {size} --order {order} --noise {noise} --drop-repeats"
+    "{program} in out --log log --size {size} --order {order} --noise {noise} --drop-repeats"
   } else {
-    "{program} in out --size {size} --order {order} --noise {noise}"
+    "{program} in out --log log --size {size} --order {order} --noise {noise}"
   }
 
   _ = exec.output(command, timeout: 2m)
 
-  expected = plain.repair(plain.Clip {
+  (frames, log) = plain.repair(plain.Clip {
     bytes,
     width: format.size.width,
     height: format.size.height,
@@ -45,7 +45,8 @@ fn compare(program: Setting, format: Format, noise: Int, drops_repeats: Bool) {
     drops_repeats,
   })
 
-  if io.read("out") != expected { fail error.other("the output differs at {format.size}") }
+  if io.read("out") != frames { fail error.other("the output differs at {format.size}") }
+  if io.read_text("log") != log { fail error.other("the log differs at {format.size}") }
 }
 
 fn main() {

@@ -1,5 +1,5 @@
-// The plain version, which the program has to match byte for byte. It holds the whole clip, works
-// a pixel at a time in exact arithmetic, and shares no code with the program.
+// The plain version, whose frames and log the program has to match byte for byte. It holds the
+// whole clip, works a pixel at a time in exact arithmetic, and shares no code with the program.
 
 pub data Clip {
   bytes: [u8],
@@ -292,32 +292,113 @@ fn Clip.draw(self, field: Int, missing: fn(Int, Int) -> Int) -> List<u8> {
   frame
 }
 
-pub fn repair(clip: Clip) -> List<u8> {
+// The letters of the pictures from `field` on, for two frames or until the pattern repeats.
+fn Trial.letters(self, field: Int) -> Text {
+  var frames = List<Text>(), letters = Map<(Int, Int), Char>()
+  while frames.size < 2 or 2 * frames.size % @lengths.sum() != 0 {
+    [first, second] = [0, 1].map(half => {
+      picture = @picture(field + 2 * frames.size + half)
+      letters.get_or_insert(picture, Char('A' + u8(letters.size)))
+    }) else panic("a frame has two fields")
+
+    frames.push("{first}{second}")
+  }
+
+  frames.join(" ")
+}
+
+// What was done with one frame. It has a trial only if it was woven.
+data Entry { frame: Int, how: Str, trial: Trial?, is_dropped: Bool }
+
+fn counted(count: Int, noun: Str) -> Text {
+  if count == 1 { "1 {noun}" } else { "{count} {noun}s" }
+}
+
+fn dropped(entries: [Entry]) -> Text {
+  count = entries.count(entry => entry.is_dropped)
+  if count == 0 { "" } else { ", {counted(count, "repeat")} dropped" }
+}
+
+fn stretch_line(entries: [Entry]) -> Text {
+  first = entries[0]
+  last = entries[entries.size - 1]
+  var line = "  frame {first.frame}: {first.how}"
+  if entries.size > 1 { line = "  frames {first.frame}-{last.frame}: {first.how}" }
+  if first.trial is some(trial) {
+    title = match trial.lengths.sum() {
+      2 => "2:2"
+      5 => "3:2"
+      10 => "2:3:3:2"
+      else => "24-in-25"
+    }
+
+    line.add(", {title} pattern {trial.letters(2 * first.frame)}")
+  }
+
+  "{line}{dropped(entries)}\n"
+}
+
+// The lines of the log for a scene that starts with field `first`.
+fn scene_log(number: Int, first: Int, entries: [Entry]) -> Text {
+  place = if first % 2 == 0 { "before" } else { "between the fields of" }
+  var log = "scene {number}, cut {place} frame {first / 2}\n"
+  if first == 0 { log = "scene {number}, from the start\n" }
+
+  stretches = entries.chunks_by(entry => (entry.how, entry.trial?.lengths, entry.trial?.phase))
+  for stretch in stretches { log.add(stretch_line(stretch)) }
+  log
+}
+
+// Returns the output and the log.
+pub fn repair(clip: Clip) -> (List<u8>, Text) {
   changes = List.filled_by(clip.fields(), field => clip.change(field))
-  var out = List<u8>(), clues = List<Clue>()
+  var clues = List<Clue>()
   for (first, last) in clip.scenes(changes) {
     for field in first..=last {
       clues.push(if first < field < last { clip.clue(changes, field) } else { :nothing })
     }
+  }
 
+  var out = List<u8>(), log = "", entries = List<Entry>(), scenes = 0
+  for (first, last) in clip.scenes(changes) {
     var previous: Trial? = none
     for field in first..=last {
       if field % 2 == 1 { continue }
       trial = best_trial(clues, field, first, last)
-      is_repeat = trial is some(now)
+      is_dropped = clip.drops_repeats
+        and trial is some(now)
         and previous is some(before)
         and (now.lengths, now.phase) == (before.lengths, before.phase)
         and now.picture(field) == now.picture(field - 2)
       previous = trial
-      if is_repeat and clip.drops_repeats { continue }
 
+      frame = field / 2
       if trial?.partner(field) is some(partner) and first <= partner <= last {
-        out.append(clip.draw(field, (x, y) => clip.pixel(partner, x, y)))
+        entries.push(Entry { frame, how: "re-paired", trial, is_dropped })
+        if not is_dropped {
+          out.append(clip.draw(field, (x, y) => clip.pixel(partner, x, y)))
+        }
       } else {
+        how = if trial is none {
+          "rebuilt, no pattern"
+        } else {
+          "rebuilt, the other half of the picture was cut off"
+        }
+
+        entries.push(Entry { frame, how, trial: none, is_dropped: false })
         out.append(clip.draw(field, (x, y) => clip.rebuilt(field, first, last, x, y)))
       }
     }
+
+    // A scene that's just a frame's second field isn't shown, and isn't logged.
+    in_scene = entries[(first + 1) / 2..]
+    if in_scene.is_empty() { continue }
+    scenes += 1
+    log.add(scene_log(scenes, first, in_scene))
   }
 
-  out
+  woven = entries.count(entry => entry.trial is not none)
+  log.add("{counted(entries.size, "frame")} read: {woven} re-paired, ")
+  log.add("{entries.size - woven} rebuilt{dropped(entries)}\n")
+  (out, log)
 }
