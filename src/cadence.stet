@@ -12,6 +12,9 @@ pub const fields_ahead = 100
 // A pattern is established by this score, which takes about five frames of motion.
 const established = 8
 
+// A lean contradicts every pattern if this many fields on each side of it lean too.
+const lean_reach = 4
+
 // A cycle has a character for each field, and each picture is in brackets: `(` is its first field,
 // `)` is its last, and `=` is one between them. On a tie, the earlier row wins.
 //
@@ -72,15 +75,15 @@ pub fn Pattern.letters(self, start: Int) -> Text {
   text
 }
 
-type Fit = agrees(points: Int) | doubtful | contradicts
+type Fit = agrees(points: Int) | leans | doubtful | contradicts
 
 table fit(role: Role, clue: Clue) -> Fit {
   :middle         | :repeat          => :agrees(2)
   _               | :calm or :repeat => :agrees(0)
   :first          | :fits_later      => :agrees(1)
   :last           | :fits_earlier    => :agrees(1)
-  :first          | :leans_later     => :agrees(0)
-  :last           | :leans_earlier   => :agrees(0)
+  :first          | :leans_later     => :leans
+  :last           | :leans_earlier   => :leans
   :first or :last | :scrolls         => :agrees(0)
   :first or :last | :torn            => :doubtful
   _               | _                => :contradicts
@@ -92,8 +95,16 @@ fn Pattern.points(self, clues: [Clue], field: Int, scene: Scene) -> Int? {
 
   match fit(@role(field), clues[field]) {
     :agrees(points) => points
+    :leans => if is_amid_leans(clues, field, scene) { none } else { 0 }
     :doubtful => if @is_vouched_for(clues, field, scene) { 0 } else { none }
     :contradicts => none
+  }
+}
+
+// Film leans now and then. Video can lean by turns for as long as it moves, just as 2:2 would.
+fn is_amid_leans(clues: [Clue], field: Int, scene: Scene) -> Bool {
+  every at in field - lean_reach..=field + lean_reach {
+    scene.has(at) and clues[at] is :leans_earlier | :leans_later
   }
 }
 

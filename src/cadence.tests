@@ -44,6 +44,11 @@ test "a lean can keep a pattern going or end it, but can't establish it" {
   expect roles(`><><><><}{}{{}`) == "()()()()()()??"
 }
 
+test "nine leans in a row end a pattern" {
+  expect roles(`><><><><}{}{}{}{><`) == "()()()()()()()()()"
+  expect roles(`><><><><}{}{}{}{}{`) == "()()()()()()??????"
+}
+
 test "a scroll keeps a pattern going, unless it comes in place of a repeat" {
   expect roles("><><><><^^^^^^") == "()()()()()()()"
   expect roles("^=^^^^=^^^^=^^^^=^^^^^^^^") == "(=)()(=)()(=)()(=)()?????"

@@ -210,6 +210,16 @@ test "a pattern doesn't outlast an edit in film that rises by one line in each p
   expect shown(fields)[settled..] == first_pictures(fields)[settled..]
 }
 
+// This pan's lines come in pairs, so as video its fields lean by turns.
+test "film that turns into video without a cut doesn't leave the video striped" {
+  pictures = film(:pan, 11, 30, size)
+  tape = each(Transfer.even, Transfer.ntsc).spread(pictures[..each(10, 11)])
+  fields = tape + pictures[each(11, 12)..]
+  for n, frame in shown(fields, usual(each(Order.all))) {
+    if 2 * n > tape.size + 4 { expect wrong_pixels(frame, fields[2 * n]) == 0 }
+  }
+}
+
 // Only the box's top and bottom edges are combed, in bands that are four lines high.
 test "a box that falls straight down is told apart in video and in film" {
   tall = Settings {

@@ -233,6 +233,11 @@ fn Trial.is_vouched_for(self, field: Int) -> Bool {
   seen.has(:repeat) and seen.all(clue => clue is :repeat | :nothing)
 }
 
+fn Trial.leans_near(self, field: Int) -> Int {
+  near = @clues[max(field - 4, @first)..min(field + 4, @last) + 1]
+  near.count(clue => clue is :goes_with(_, false))
+}
+
 // None if the field contradicts the pattern.
 fn Trial.points(self, field: Int) -> Int? {
   (start, end) = @picture(field)
@@ -240,10 +245,9 @@ fn Trial.points(self, field: Int) -> Int? {
   match @clues[field] {
     :nothing => 0
     :repeat => if is_middle { 2 } else { 0 }
-    :goes_with(other, is_clear) => if not is_middle and start <= other <= end {
-      Int(is_clear)
-    } else {
-      none
+    :goes_with(other, is_clear) => {
+      fits = not is_middle and start <= other <= end
+      if fits and @leans_near(field) < 9 { Int(is_clear) } else { none }
     }
     :goes_with_just_one => if is_middle { none } else { 0 }
     :goes_with_neither => {
