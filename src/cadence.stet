@@ -84,7 +84,7 @@ table fit(role: Role, clue: Clue) -> Fit {
   :last           | :fits_earlier    => :agrees(1)
   :first          | :leans_later     => :leans
   :last           | :leans_earlier   => :leans
-  :first or :last | :scrolls         => :agrees(0)
+  :first or :last | :differ          => :agrees(0)
   :first or :last | :torn            => :doubtful
   _               | _                => :contradicts
 }

@@ -4,7 +4,7 @@ table clue_for(symbol: u8) -> Clue {
   '}'  => :leans_later
   '{'  => :leans_earlier
   '='  => :repeat
-  '^'  => :scrolls
+  '^'  => :differ
   'x'  => :torn
   else => :calm
 }

@@ -64,7 +64,7 @@ pub fn Repairer.new(settings: Settings, layout: Layout) -> Repairer {
     layout,
     window: Window.new(settings.format, layout.block_frames),
     second_window: Window.new(settings.format, layout.block_frames),
-    survey: Survey.new(settings.format.size),
+    survey: Survey.new(settings.format.size, settings.noise),
   }
 }
 

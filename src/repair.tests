@@ -210,6 +210,20 @@ test "a pattern doesn't outlast an edit in film that rises by one line in each p
   expect shown(fields)[settled..] == first_pictures(fields)[settled..]
 }
 
+// Both neighbors are then copies of each field, so neither makes stripes, as with rolling titles.
+test "video that rises by a line in each field loses no frame to the film's pattern before it" {
+  pictures = film(:tilt, 1, 60, size)
+  tape = each(Transfer.ntsc, Transfer.advanced).spread(pictures[..20])
+  log = log_of(interlace(tape + pictures[20..], usual().format), Settings {
+    ..usual(),
+    drops_repeats: true,
+  })
+
+  expect not log.contains("cut ")
+  expect log.contains("-44: rebuilt, no pattern\n")
+  expect log.ends_with(", 5 repeats dropped\n")
+}
+
 // This pan's lines come in pairs, so as video its fields lean by turns.
 test "film that turns into video without a cut doesn't leave the video striped" {
   pictures = film(:pan, 11, 30, size)

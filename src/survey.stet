@@ -13,7 +13,7 @@ const least_cut = 8
 pub type Clue =
   | calm           // neither would make stripes, or there's no telling, as beside a cut
   | repeat         // they're the same, although the picture moves just before and just after
-  | scrolls        // they differ, but one is a copy of this field, so there's no telling which fits
+  | differ         // they aren't the same, but there's no telling which fits, as in a scroll
   | fits_earlier   // only the later one would make stripes
   | fits_later     // only the earlier one would
   | leans_earlier  // both would, but the later one far more
@@ -23,13 +23,14 @@ pub type Clue =
 pub type Survey {
   field_pixels: Size,
   least_comb: Int,
+  noise: u8,
   measures: List<Measure> = [],  // from field 1 on, since field 0 has none before it
   scene_starts: List<Int> = [0],
   pub readonly clues: List<Clue> = [],  // for each field that's settled
 }
 
-pub fn Survey.new(size: Dimensions) -> Survey {
-  Survey { field_pixels: size.pixels() / 2, least_comb: least_comb(size) }
+pub fn Survey.new(size: Dimensions, noise: u8) -> Survey {
+  Survey { field_pixels: size.pixels() / 2, least_comb: least_comb(size), noise }
 }
 
 // The field whose measure `add` expects.
@@ -68,12 +69,13 @@ fn Survey.clue(self, field: Int) -> Clue {
   if max(earlier, later) < @least_comb {
     is_repeat = lesser(@change(field - 1), @change(field + 1)) is some(around)
       and 4 * measured.change < around
-    return if is_repeat { :repeat } else { :calm }
+    if is_repeat { return :repeat }
+    return if measured.change > @noise * @field_pixels { :differ } else { :calm }
   }
 
   clue = weigh(earlier, later)
   if clue is :torn { return :torn }
-  if measured.is_scrolling { return :scrolls }
+  if measured.is_scrolling { return :differ }
   if measured.comb_if_swapped >= @least_comb { :torn } else { clue }
 }
 

@@ -1,6 +1,6 @@
 // Where scenes start, given the mean change of each field but the first and the last.
 fn starts(changes: [Int]) -> List<Int> {
-  var survey = Survey.new(Dimensions { width: 10, height: 20 })
+  var survey = Survey.new(Dimensions { width: 10, height: 20 }, noise: 6)
   for change in changes { survey.add(Measure { change: 100 * change }) }
   survey.finish(changes.size + 2)
   survey.scene_starts
@@ -26,9 +26,9 @@ test "fast action, repeated fields and small changes aren't cuts" {
   expect starts([0, 0, 8, 8, 0, 0]) == [0, 4]
 }
 
-// The clue of a field whose neighbors each changed by 400.
+// The clue of a field whose neighbors each changed by 400. It has 1,024 pixels.
 fn clue_of(change: Int, comb_earlier: Int, comb_later: Int) -> Clue {
-  var survey = Survey.new(Dimensions { width: 64, height: 32 })
+  var survey = Survey.new(Dimensions { width: 64, height: 32 }, noise: 6)
   survey.add(Measure { change: 400 })
   survey.add(Measure { change, comb_earlier, comb_later })
   survey.add(Measure { change: 400 })
@@ -40,6 +40,8 @@ test clue_of {
   99, 0, 0    => :repeat
   100, 0, 0   => :calm
   400, 19, 19 => :calm
+  6144, 0, 0  => :calm
+  6145, 0, 0  => :differ
   400, 5, 20  => :fits_earlier
   400, 20, 5  => :fits_later
   400, 6, 20  => :leans_earlier
@@ -51,7 +53,7 @@ test clue_of {
 }
 
 test "what's measured across a cut is no clue" {
-  var survey = Survey.new(Dimensions { width: 10, height: 20 })
+  var survey = Survey.new(Dimensions { width: 10, height: 20 }, noise: 6)
   for change in [1, 1, 40, 40, 1, 1] {
     survey.add(Measure { change: 100 * change, comb_later: 99 })
   }

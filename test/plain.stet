@@ -179,11 +179,8 @@ fn Clip.clue(self, changes: [Int?], field: Int) -> Clue {
   if earlier < floor and later < floor {
     own = known(changes, [field])[0]
     around = known(changes, [field - 1, field + 1])
-    return if around.size > 0 and around.all(change => change > 4 * own) {
-      :repeat
-    } else {
-      :nothing
-    }
+    if around.size > 0 and around.all(change => change > 4 * own) { return :repeat }
+    return if own > @noise * (@width * @height / 2) { :goes_with_just_one } else { :nothing }
   }
 
   (fewer, more) = (min(earlier, later), max(earlier, later))
