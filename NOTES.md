@@ -18,7 +18,7 @@
 - A cut can fall between a frame's two fields. It's detected when the mean change across it is at least 8 levels more than twice the change in the calmer of the two scenes. A sudden start or stop of very fast motion counts as a cut too.
 - A field that combs four times as much with one neighbor as with the other scores 1 for the patterns that pair it with the other. A repeated field scores 2 for those that expect it. A score of 8 within one scene establishes a pattern, which takes about five frames of motion.
 - A field that combs only two to four times as much *leans*. That scores nothing, and nine leans in a row end a pattern, since some video leans by turns. So 2:2 film with that much fine detail is rebuilt.
-- A pattern applies from up to 50 frames before it's established, and lasts through any pause, until a cut or a field that contradicts it. So an edit can change the pattern within a scene. Where a repeated field is due, a scroll contradicts it too, and so does a mean change above the noise level.
+- A pattern applies from up to 50 frames before it's established, and lasts through any pause, until a cut or a field that contradicts it. So an edit can change the pattern within a scene. Where a repeated field is due, a scroll contradicts it too, and so does a mean change above the noise level. Within a scroll, so does a repeat where none is due.
 - A picture that a cut or an edit has left with one field is rebuilt from that field. If that's a frame's second field, the picture isn't shown.
 - 2:2 film has no repeats to go by, so it isn't established while its only motion is too faint to comb, a scroll of about one line a picture, or within detail as fine as the lines. It's rebuilt there.
 - Video isn't told from film where pairing its fields makes no stripes above the noise level. Nor is a small video caption over 2:2 film that moves far more, and that caption keeps its stripes.

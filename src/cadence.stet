@@ -75,18 +75,19 @@ pub fn Pattern.letters(self, start: Int) -> Text {
   text
 }
 
-type Fit = agrees(points: Int) | leans | doubtful | contradicts
+type Fit = agrees(points: Int) | leans | extra_repeat | doubtful | contradicts
 
 table fit(role: Role, clue: Clue) -> Fit {
-  :middle         | :repeat          => :agrees(2)
-  _               | :calm or :repeat => :agrees(0)
-  :first          | :fits_later      => :agrees(1)
-  :last           | :fits_earlier    => :agrees(1)
-  :first          | :leans_later     => :leans
-  :last           | :leans_earlier   => :leans
-  :first or :last | :differ          => :agrees(0)
-  :first or :last | :torn            => :doubtful
-  _               | _                => :contradicts
+  :middle         | :repeat        => :agrees(2)
+  _               | :repeat        => :extra_repeat
+  _               | :calm          => :agrees(0)
+  :first          | :fits_later    => :agrees(1)
+  :last           | :fits_earlier  => :agrees(1)
+  :first          | :leans_later   => :leans
+  :last           | :leans_earlier => :leans
+  :first or :last | :differ        => :agrees(0)
+  :first or :last | :torn          => :doubtful
+  _               | _              => :contradicts
 }
 
 // Returns none if the field contradicts the pattern.
@@ -96,6 +97,7 @@ fn Pattern.points(self, clues: [Clue], field: Int, scene: Scene) -> Int? {
   match fit(@role(field), clues[field]) {
     :agrees(points) => points
     :leans => if is_amid_leans(clues, field, scene) { none } else { 0 }
+    :extra_repeat => if is_amid_scroll(clues, field, scene) { none } else { 0 }
     :doubtful => if @is_vouched_for(clues, field, scene) { 0 } else { none }
     :contradicts => none
   }
@@ -106,6 +108,11 @@ fn is_amid_leans(clues: [Clue], field: Int, scene: Scene) -> Bool {
   every at in field - lean_reach..=field + lean_reach {
     scene.has(at) and clues[at] is :leans_earlier | :leans_later
   }
+}
+
+// A scroll has nothing but its repeats to show that the pattern has changed.
+fn is_amid_scroll(clues: [Clue], field: Int, scene: Scene) -> Bool {
+  [field - 1, field + 1].all(at => scene.has(at) and clues[at] is :differ)
 }
 
 // Very fine detail looks striped however it's paired. It's still film if the nearest middle field

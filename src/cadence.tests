@@ -54,6 +54,11 @@ test "a scroll keeps a pattern going, unless it comes in place of a repeat" {
   expect roles("^=^^^^=^^^^=^^^^=^^^^^^^^") == "(=)()(=)()(=)()(=)()?????"
 }
 
+test "within a scroll, a repeat where none is due ends a pattern" {
+  expect roles("><><><><^^=^^^^=^^") == "()()()()()????????"
+  expect roles("><><><><..=.......") == "()()()()()()()()()"
+}
+
 test "repeats vouch for torn fields only while they keep coming" {
   expect roles("x=xxxx=xxxx=xxxx=xxx") == "(=)()(=)()(=)()(=)()"
   expect roles("x=xxxx=xxxx=xxxx=xxxxxxxx") == "(=)()(=)()(=)()(?????????"

@@ -210,6 +210,19 @@ test "a pattern doesn't outlast an edit in film that rises by one line in each p
   expect shown(fields)[settled..] == first_pictures(fields)[settled..]
 }
 
+// Neither edit is found as a cut, and the last shot has a repeat just where 24-in-25 expects one.
+test "24-in-25 doesn't go on through another pattern's repeats in a scroll" {
+  shots = [
+    Transfer.ntsc.spread(film(:tilt, 230, 24, size))[5..],
+    Transfer.euro.spread(film(:tilt, 231, 29, size)),
+    Transfer.advanced.spread(film(:tilt, 231, 14, size))[3..],
+  ]
+
+  fields = shots.flat_map(shot => shot)
+  settled = (shots[0].size + shots[1].size) / 2 + 2
+  expect shown(fields)[settled..] == first_pictures(fields)[settled..]
+}
+
 // Both neighbors are then copies of each field, so neither makes stripes, as with rolling titles.
 test "video that rises by a line in each field loses no frame to the film's pattern before it" {
   pictures = film(:tilt, 1, 60, size)

@@ -230,9 +230,8 @@ fn Trial.is_vouched_for(self, field: Int) -> Bool {
   seen.has(:repeat) and seen.all(clue => clue is :repeat | :nothing)
 }
 
-fn Trial.leans_near(self, field: Int) -> Int {
-  near = @clues[max(field - 4, @first)..min(field + 4, @last) + 1]
-  near.count(clue => clue is :goes_with(_, false))
+fn Trial.near(self, field: Int, reach: Int) -> [Clue] {
+  @clues[max(field - reach, @first)..min(field + reach, @last) + 1]
 }
 
 // None if the field contradicts the pattern.
@@ -241,10 +240,16 @@ fn Trial.points(self, field: Int) -> Int? {
   is_middle = start < field < end
   match @clues[field] {
     :nothing => 0
-    :repeat => if is_middle { 2 } else { 0 }
+    :repeat if is_middle => 2
+    :repeat => if @near(field, 1).count(clue => clue is :goes_with_just_one) == 2 {
+      none
+    } else {
+      0
+    }
     :goes_with(other, is_clear) => {
       fits = not is_middle and start <= other <= end
-      if fits and @leans_near(field) < 9 { Int(is_clear) } else { none }
+      leans = @near(field, 4).count(clue => clue is :goes_with(_, false))
+      if fits and leans < 9 { Int(is_clear) } else { none }
     }
     :goes_with_just_one => if is_middle { none } else { 0 }
     :goes_with_neither => {
