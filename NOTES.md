@@ -4,6 +4,7 @@
 - **Should repeated frames be dropped?** Undoing 3:2 pulldown leaves four film frames for every five that came in. Raw frames carry no times, so dropping some would put the sound out of step. One frame is written for each that's read, unless `--drop-repeats` is given.
 - **What is "raw grayscale"?** Taken as one byte a pixel, line by line, with no header. The size and the field order come from the command line.
 - **When is a pattern "clean" and "established"?** See the rules below. Their numbers were chosen on synthetic footage, and should be tried on the service's own tapes. When in doubt a frame is rebuilt, since a softer frame is better than a striped one.
+- **What should happen beside an edit that doesn't look like a cut?** A few fields there can't be told from the film next to them, so rules 1 and 4 can fail for up to five frames. Rebuilding every doubtful frame would avoid that, but would lose whole pictures of clean film with fine detail, so they're re-paired.
 
 ## Rules that must always hold
 1. Once a clean pattern is established, I get the original frames back exactly, and none is missing.
@@ -21,6 +22,7 @@
 - A pattern applies from up to 50 frames before it's established, and lasts through any pause, until a cut or a field that contradicts it. So an edit can change the pattern within a scene. Where a repeated field is due, a scroll contradicts it too, and so does a mean change above the noise level. Within a scroll, so does a repeat where none is due.
 - A picture that a cut or an edit has left with one field is rebuilt from that field. If that's a frame's second field, the picture isn't shown.
 - 2:2 film has no repeats to go by, so it isn't established while its only motion is too faint to comb, a scroll of about one line a picture, or within detail as fine as the lines. It's rebuilt there.
+- Within five frames of an edit that isn't found as a cut, fields of different pictures may be re-paired. So may any in a still or a one-line scroll on either side of that edit, unless it's a scroll in 3:2 or 2:3:3:2.
 - Video isn't told from film where pairing its fields makes no stripes above the noise level. Nor is a small video caption over 2:2 film that moves far more, and that caption keeps its stripes.
 - A scene of one or two fields can't show what's still, so all of its missing lines are interpolated.
 - A pixel whose motion is just above the noise level moves only part of the way from its captured value, by twice the excess.

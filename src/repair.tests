@@ -328,6 +328,27 @@ data Shot {
   is_new_place: Bool,
 }
 
+// Joins the shots end to end. Returns the picture of each field, and where each shot starts and
+// ends.
+fn spliced(
+  shots: [Shot],
+  first_place: Int,
+  grain: u8,
+  frame_size: Dimensions,
+) -> (List<Picture>, List<(Int, Int)>) {
+  var fields = List<Picture>(), spans = List<(Int, Int)>(), place = first_place
+  for shot in shots {
+    place += Int(shot.is_new_place)
+    tape =
+      shot.transfer.spread(with_grain(film(shot.look, place, shot.pictures, frame_size), grain))
+    start = fields.size
+    fields.extend(tape[shot.skipped_fields % tape.size..])
+    spans.push((start, fields.size))
+  }
+
+  (fields, spans)
+}
+
 test "edited footage comes out as the plain version has it" (
   shots: (Shot, Shot, Shot),
   order: Order,
@@ -336,16 +357,95 @@ test "edited footage comes out as the plain version has it" (
   true_order: Order,
 ) {
   format = Format { size: Dimensions { width: 16, height: 12 }, order }
-  var fields = List<Picture>(), place = 0
-  for shot in [shots.0, shots.1, shots.2] {
-    place += Int(shot.is_new_place)
-    tape = shot.transfer.spread(film(shot.look, place, shot.pictures, format.size))
-    fields.extend(tape[shot.skipped_fields % tape.size..])
-  }
-
+  (fields, _) = spliced([shots.0, shots.1, shots.2], 0, 0, format.size)
   clip = interlace(fields, Format { ..format, order: true_order })
   settings = Settings { format, noise: noise % 16, drops_repeats }
   expect run_eagerly(clip, settings) == plainly_repaired(clip, settings)
+}
+
+// Grain up to the usual noise level.
+type Grain = u8 where it <= 6
+
+fn largest_gap(a: [u8], b: [u8]) -> Int {
+  List.filled_by(a.size, i => (Int(a[i]) - b[i]).abs()).max() else 0
+}
+
+// What a user reads from a log: the frames that were re-paired, and the field after each cut.
+data Logged { re_paired: Set<Int> = Set(), cuts: Set<Int> = Set() }
+
+fn read_log(log: Str) -> Logged {
+  var logged = Logged {}
+  for line in log.lines() {
+    (head, how) = line.cut(':')
+    numbers = head.split_in(ascii_set(" -")).filter_map(word => word.to_int())
+    last = numbers.last() else continue
+    if line.contains(", cut ") { logged.cuts.add(2 * last + Int(line.contains("between"))) }
+    if how?.starts_with(" re-paired") == true {
+      for frame in numbers[0]..=last { logged.re_paired.add(frame) }
+    }
+  }
+
+  logged
+}
+
+// NOTES.md says what can't be decided beside an edit that isn't found as a cut: the fields this
+// near to it, and all of a scroll that has no repeats close together.
+const edit_reach = 10
+
+test "a frame is its true picture if it's logged as re-paired, and clean film always is" (
+  drawn_shots: (Shot, Shot, Shot),
+  place: u8,
+  grain: Grain,
+  order: Order,
+) {
+  shots = [drawn_shots.0, drawn_shots.1, drawn_shots.2]
+  (fields, spans) = spliced(shots, place, grain, size)
+  (output, log) = run_eagerly(interlace(fields, usual(order).format), usual(order))
+  logged = read_log(log)
+  hidden_edits = spans[1..].map(span => span.0).filter(start => not logged.cuts.has(start))
+
+  for n, shot in shots {
+    (start, end) = spans[n]
+    has_hidden_end = hidden_edits.has(start) or hidden_edits.has(end)
+    if has_hidden_end and shot.look is :tilt and shot.transfer is :video | :even | :euro {
+      continue
+    }
+
+    // Nor does a still show its pattern, but then a frame can only have the next picture's grain.
+    slack = if has_hidden_end and shot.look is :backdrop { grain } else { 0 }
+
+    is_clean = shot.look is :ball | :pan and shot.transfer is not :video and end - start >= 20
+    for frame in start.ceil_div(2)..min(end.ceil_div(2), fields.size / 2) {
+      field = 2 * frame
+      if hidden_edits.any(at => at - edit_reach <= field < at + edit_reach) { continue }
+      if is_clean and start < field < end - 1 { expect logged.re_paired.has(frame) }
+      if logged.re_paired.has(frame) {
+        expect largest_gap(output[frame * size.pixels()..][..size.pixels()], fields[field]) <= slack
+      }
+    }
+  }
+}
+
+test "dropping repeats loses no picture, however the footage is edited" (
+  shots: (Shot, Shot, Shot),
+  place: u8,
+  grain: Grain,
+  order: Order,
+) {
+  (fields, _) = spliced([shots.0, shots.1, shots.2], place, grain, size)
+  all = shown(fields, usual(order))
+  kept = shown(fields, Settings { ..usual(order), drops_repeats: true })
+  var matched = 0
+  for n, frame in all {
+    if kept.get(matched) == frame {
+      matched += 1
+    } else {
+      // Two pictures of a still differ only in their grain.
+      expect n > 0 and largest_gap(frame, all[n - 1]) <= grain
+    }
+  }
+
+  expect matched == kept.size
 }
 
 // Wherever the batches fall, a decision has to see exactly as far ahead as the plain version's.
