@@ -37,8 +37,27 @@ const patterns: List<Pattern> = Cadence.all.flat_map(cadence => {
   List.filled_by(cadence.cycle.size, phase => Pattern { cadence, phase: u8(phase) })
 })
 
+// Which film picture a field is from. It's worked out from each cadence's name, and not from its
+// cycle, so that a slip in the table can't be proved.
+pub spec fn Pattern.picture(self, field: Int) -> Int {
+  n = field + @phase
+  match @cadence {
+    :even => n.floor_div(2)
+    :ntsc => 2 * n.floor_div(5) + if n.floor_mod(5) < 3 { 0 } else { 1 }
+    :advanced => 4 * n.floor_div(10) + (n.floor_mod(10) + 1) / 3
+    :euro => 12 * n.floor_div(25) + max(n.floor_mod(25) - 1, 0) / 2
+  }
+}
+
+pub spec fn Pattern.joins(self, field: Int, other: Int) -> Bool {
+  @picture(field) == @picture(other)
+}
+
 pub fn Pattern.role(self, field: Int) -> Role {
   require field >= 0
+
+  claim (result is :first) == not @joins(field, field - 1)
+  claim (result is :last) == not @joins(field, field + 1)
 
   match @cadence.cycle[(field + @phase) % @cadence.cycle.size] {
     '(' => :first
@@ -49,6 +68,8 @@ pub fn Pattern.role(self, field: Int) -> Role {
 
 // The field that completes this one's picture, which may be outside the scene.
 pub fn Pattern.partner(self, field: Int, scene: Scene) -> Int {
+  claim (result - field).abs() == 1 and @joins(field, result)
+
   match @role(field) {
     :first => field + 1
     :middle => if scene.has(field + 1) { field + 1 } else { field - 1 }
@@ -58,6 +79,8 @@ pub fn Pattern.partner(self, field: Int, scene: Scene) -> Int {
 
 // Whether a frame that starts with this field shows the same picture as the frame before it.
 pub fn Pattern.repeats_frame(self, field: Int) -> Bool {
+  claim result == (field >= 2 and @joins(field, field - 2))
+
   field >= 2 and @role(field - 1) is :middle
 }
 
@@ -154,6 +177,20 @@ pub fn Tracker.new() -> Tracker { Tracker {} }
 // asked about in order.
 pub fn Tracker.pattern_at(edit self, clues: [Clue], field: Int, scene: Scene) -> Pattern? {
   require @fields_passed <= field, scene.has(field), 0 <= scene.first, scene.end <= clues.size
+
+  // Two fields are never paired if either one was measured to go with its other neighbor.
+  claim if result is some(pattern) {
+    partner = pattern.partner(field, scene)
+    if scene.has(partner) {
+      clues[min(field, partner)] is not :fits_earlier | :leans_earlier
+        and clues[max(field, partner)] is not :fits_later | :leans_later
+    }
+  }
+
+  // A frame only counts as a repeat if its first field was measured to be like the last frame's.
+  claim if result is some(pattern) and pattern.joins(field, field - 2) and scene.has(field - 2) {
+    clues[field - 1] is :repeat | :calm
+  }
 
   in_view = Scene { first: scene.first, end: min(scene.end, field + fields_ahead + 1) }
   @pass_until(clues, field, in_view)

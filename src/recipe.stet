@@ -36,8 +36,18 @@ pub fn choose(field: Int, pattern: Pattern?, scene: Scene) -> Recipe {
 
   claim stays_in(result, scene)
 
-  // Two fields are only woven under a pattern, and always are unless a cut is next to the field.
-  claim if result is :weave(partner) { pattern is not none and (partner - field).abs() == 1 }
+  // A field is only woven under a pattern, and with a neighbor from the same picture.
+  claim if result is :weave(partner) {
+    pattern is some(found) and (partner - field).abs() == 1 and found.joins(field, partner)
+  }
+
+  // It always is if the scene has such a neighbor, as it does unless a cut is next to the field.
+  claim if pattern is some(found) {
+    every other in [field - 1, field + 1] {
+      if scene.has(other) and found.joins(field, other) { result is :weave(_) }
+    }
+  }
+
   claim if pattern is not none and scene.first < field < scene.end - 1 { result is :weave(_) }
 
   if pattern?.partner(field, scene) is some(partner) and scene.has(partner) {
