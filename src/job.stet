@@ -1,5 +1,5 @@
 // The heavy work on one block of frames. A job holds all that it needs, so any thread can run it.
-import ./journal { Decision }
+import ./decider { Decision }
 import ./measure { Measure, least_comb, measure }
 import ./render { render }
 import ./window { Block, Window }

@@ -1,21 +1,13 @@
 // The log of decisions. It has a heading for each scene, and a line for each stretch of frames that
 // were treated alike. Frames are numbered as in the input, from 0.
 import ./cadence { Pattern }
-import ./recipe { Recipe }
-
-pub data Decision {
-  frame: Int,
-  scene_start: Int,
-  pattern: Pattern?,
-  recipe: Recipe,
-  is_dropped: Bool,
-}
+import ./decider { Decision }
 
 type Treatment = re_paired(Pattern) | partner_cut_off | no_pattern
 
-fn Decision.treatment(self) -> Treatment {
-  pattern = @pattern else return :no_pattern
-  if @recipe is :weave(_) { :re_paired(pattern) } else { :partner_cut_off }
+fn treatment_of(decision: Decision) -> Treatment {
+  pattern = decision.pattern else return :no_pattern
+  if decision.recipe is :weave(_) { :re_paired(pattern) } else { :partner_cut_off }
 }
 
 data Stretch {
@@ -31,7 +23,7 @@ pub type Journal { stretches: List<Stretch> = [] }
 pub fn Journal.new() -> Journal { Journal {} }
 
 pub fn Journal.add(edit self, decision: Decision) {
-  treatment = decision.treatment()
+  treatment = treatment_of(decision)
   continues = @stretches.last() is some(last)
     and last.scene_start == decision.scene_start
     and last.treatment == treatment

@@ -3,11 +3,11 @@
 // Each block of frames is read, measured, decided on, drawn and written. A Repairer makes the
 // decisions, and hands out the other steps. They can run at the same time and end in any order,
 // which doesn't affect the output.
-import ./cadence { Pattern, Tracker, fields_ahead }
+import ./cadence { fields_ahead }
+import ./decider { Decider, Decision }
 import ./job { Job, Outcome }
-import ./journal { Decision, Journal }
+import ./journal { Journal }
 import ./measure { Measure }
-import ./recipe
 import ./survey { Survey, fields_to_settle }
 import ./video { Format }
 import ./window { Block, Window }
@@ -49,8 +49,7 @@ pub type Repairer {
   blocks_surveyed: Int = 0,
   survey: Survey,
 
-  tracker: Tracker = Tracker.new(),
-  last_pattern: Pattern? = none,
+  decider: Decider,
   journal: Journal = Journal.new(),
 
   next_to_draw: Int = 0,
@@ -65,6 +64,7 @@ pub fn Repairer.new(settings: Settings, layout: Layout) -> Repairer {
     window: Window.new(settings.format, layout.block_frames),
     second_window: Window.new(settings.format, layout.block_frames),
     survey: Survey.new(settings.format.size, settings.noise),
+    decider: Decider.new(settings.drops_repeats),
   }
 }
 
@@ -181,8 +181,8 @@ fn Repairer.start_drawing(edit self) -> Job? {
 
   (first, end) = @frames_of(block)
   var kept = List<Decision>()
-  for frame in first..end {
-    decision = @decide(frame)
+  for _ in first..end {
+    decision = @decider.decide_next(@survey)
     @journal.add(decision)
     if not decision.is_dropped { kept.push(decision) }
   }
@@ -194,27 +194,6 @@ fn Repairer.start_drawing(edit self) -> Job? {
 
   window = @drawing_window().part(@first_needed(block), end + frames_beyond)
   Job { block, window, noise: @settings.noise, work: :draw(kept, @buffer()) }
-}
-
-fn Repairer.decide(edit self, frame: Int) -> Decision {
-  field = 2 * frame
-  scene = @survey.scene_of(field)
-  pattern = @tracker.pattern_at(@survey.clues, field, scene)
-
-  // A frame is only a repeat if the one before it was woven from the same picture.
-  is_repeat = pattern is some(current)
-    and current.repeats_frame(field)
-    and scene.has(field - 2)
-    and pattern == @last_pattern
-  @last_pattern = pattern
-
-  Decision {
-    frame,
-    scene_start: scene.first,
-    pattern,
-    recipe: recipe.choose(field, pattern, scene),
-    is_dropped: is_repeat and @settings.drops_repeats,
-  }
 }
 
 // The next frames to write, if they're ready. They stay the next until `finish_writing`.
