@@ -32,6 +32,13 @@ pub fn Decider.decide_next(edit self, survey: Survey) -> Decision {
   claim @last == result and @drops_repeats == old @drops_repeats
   claim result.frame == if old @last is some(before) { before.frame + 1 } else { 0 }
 
+  // The recipe names no field from the other side of a detected cut.
+  claim every other: Int {
+    if recipe.names(result.recipe, other) {
+      0 <= other < survey.clues.size and not survey.separates(2 * result.frame, other)
+    }
+  }
+
   // No picture is lost: a frame is only dropped if the one before it is kept, and shows its
   // picture.
   claim if result.is_dropped {

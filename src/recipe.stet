@@ -15,19 +15,21 @@ pub data Sources {
   after: Int,
 }
 
-// Whether all that the recipe reads, even just to compare, is within the scene.
-pub spec fn stays_in(recipe: Recipe, scene: Scene) -> Bool {
+// Whether the recipe reads a field, even just to compare, besides the frame's own.
+pub spec fn names(recipe: Recipe, field: Int) -> Bool {
   match recipe {
-    :weave(partner) => scene.first <= partner < scene.end
-    :rebuild(sources) => every field in [
-      sources.filler,
-      sources.witness,
-      sources.before,
-      sources.after,
-    ] {
-      scene.first <= field < scene.end
-    }
-    :interpolate => true
+    :weave(partner) => field == partner
+    :rebuild(sources) => field == sources.filler
+      or field == sources.witness
+      or field == sources.before
+      or field == sources.after
+    :interpolate => false
+  }
+}
+
+spec fn stays_in(recipe: Recipe, scene: Scene) -> Bool {
+  every field: Int {
+    if names(recipe, field) { scene.first <= field < scene.end }
   }
 }
 
@@ -49,6 +51,12 @@ pub fn choose(field: Int, pattern: Pattern?, scene: Scene) -> Recipe {
   }
 
   claim if pattern is not none and scene.first < field < scene.end - 1 { result is :weave(_) }
+
+  // Away from a cut, a rebuilt field is compared with the two fields on each side of it.
+  claim if result is :rebuild(sources) and scene.has(field - 2) and scene.has(field + 2) {
+    sources
+      == Sources { filler: field + 1, witness: field - 1, before: field - 2, after: field + 2 }
+  }
 
   if pattern?.partner(field, scene) is some(partner) and scene.has(partner) {
     :weave(partner)

@@ -6,6 +6,11 @@ import ./window { Field, Window }
 pub fn render(window: Window, field: Int, how: Recipe, noise: u8, edit frame: [u8]) {
   require frame.size == window.format.size.pixels()
 
+  // It reads no fields but its own and the recipe's. A Field only gives out its own lines.
+  claim before Window.field(_, wanted) { wanted == field or recipe.names(how, wanted) }
+  claim never uses Window.block
+  claim never uses Window.release_before
+
   match how {
     :weave(partner) => weave(window.field(field), window.field(partner), edit frame)
     :rebuild(sources) => rebuild(window, field, sources, Tolerance { noise }, edit frame)

@@ -28,6 +28,15 @@ pub type Survey {
   scene_starts: List<Int> = [0],
   pub readonly clues: List<Clue> = [],  // for each field that's settled
 }
+  claim every j in 0..@scene_starts.size {
+    every i in 0..j { @scene_starts[i] < @scene_starts[j] }
+  }
+  claim every start in @scene_starts { 0 <= start <= @clues.size }
+
+// Whether a cut has been found between two fields, which may be in either order.
+pub spec fn Survey.separates(self, field: Int, other: Int) -> Bool {
+  any start in @scene_starts { min(field, other) < start <= max(field, other) }
+}
 
 pub fn Survey.new(size: Dimensions, noise: u8) -> Survey {
   Survey { field_pixels: size.pixels() / 2, least_comb: least_comb(size), noise }
@@ -47,6 +56,10 @@ pub fn Survey.finish(edit self, fields: Int) { @settle_until(fields) }
 // If no later cut is known yet, the scene ends with the last field that's settled.
 pub fn Survey.scene_of(self, field: Int) -> Scene {
   require 0 <= field < @clues.size
+
+  claim result.has(field)
+  claim every other in 0..@clues.size { result.has(other) == not @separates(field, other) }
+  claim 0 <= result.first and result.end <= @clues.size
 
   next = @scene_starts.partition_point(start => start <= field)
   Scene { first: @scene_starts[next - 1], end: @scene_starts.get(next) else @clues.size }
