@@ -1,7 +1,7 @@
 // The heavy work on one block of frames. A job holds all that it needs, so any thread can run it.
 import ./decider { Decision }
 import ./measure { Measure, least_comb, measure }
-import ./render { render }
+import ./render { is_drawn, render }
 import ./window { Block, Window }
 
 pub data Job { block: Int, window: Window, noise: u8, work: Work }
@@ -23,6 +23,12 @@ pub fn Job.run(take self) -> Outcome {
 }
 
 fn draw(window: Window, decisions: [Decision], noise: u8, take frames: List<u8>) -> List<u8> {
+  spec size = window.format.size.pixels()
+  claim result.size == decisions.size * size
+  claim every n, decision in decisions {
+    is_drawn(window, 2 * decision.frame, decision.recipe, noise, result[n * size..(n + 1) * size])
+  }
+
   pixels = window.format.size.pixels()
   frames.grow_to(decisions.size * pixels, 0)
   frames.truncate(decisions.size * pixels)

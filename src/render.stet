@@ -3,8 +3,88 @@ import ./fill { Neighbor, Surroundings, Tolerance, fill_line }
 import ./recipe { Recipe, Sources }
 import ./window { Field, Window }
 
+// The lines that a missing line `y` lies between.
+spec fn line_above(y: Int) -> Int { (y - 1).abs() }
+spec fn line_below(y: Int, height: Int) -> Int { height - 1 - (height - 2 - y).abs() }
+
+spec fn change(window: Window, field: Int, other: Int, x: Int, y: Int) -> Int {
+  (Int(window.pixel(field, x, y)) - window.pixel(other, x, y)).abs()
+}
+
+// Whether neither a missing pixel nor those above and below it change by more than `noise`.
+spec fn stands_still(
+  window: Window,
+  field: Int,
+  sources: Sources,
+  noise: u8,
+  x: Int,
+  y: Int,
+) -> Bool {
+  (up, down) = (line_above(y), line_below(y, window.format.size.height))
+  change(window, sources.filler, sources.witness, x, y) <= noise
+    and change(window, field, sources.before, x, up) <= noise
+    and change(window, field, sources.after, x, up) <= noise
+    and change(window, field, sources.before, x, down) <= noise
+    and change(window, field, sources.after, x, down) <= noise
+}
+
+// What one pixel of an output frame has to be, in terms of the input.
+spec fn is_right(
+  window: Window,
+  field: Int,
+  how: Recipe,
+  noise: u8,
+  x: Int,
+  y: Int,
+  pixel: u8,
+) -> Bool {
+  if (y + field) % 2 == Int(window.format.order is :bottom) {
+    return pixel == window.pixel(field, x, y)
+  }
+
+  above = window.pixel(field, x, line_above(y))
+  below = window.pixel(field, x, line_below(y, window.format.size.height))
+  (low, high) = (min(above, below), max(above, below))
+  match how {
+    :weave(partner) => pixel == window.pixel(partner, x, y)
+    :interpolate => low <= pixel <= high
+    :rebuild(sources) => {
+      captured = window.pixel(sources.filler, x, y)
+      if stands_still(window, field, sources, noise, x, y) {
+        pixel == captured
+      } else if change(window, sources.filler, sources.witness, x, y) >= Int(noise) + 128 {
+        low <= pixel <= high
+      } else {
+        min(low, captured) <= pixel <= max(high, captured)
+      }
+    }
+  }
+}
+
+pub spec fn is_drawn(window: Window, field: Int, how: Recipe, noise: u8, frame: [u8]) -> Bool {
+  is_drawn_above(window.format.size.height, window, field, how, noise, frame)
+}
+
+spec fn is_drawn_above(
+  end: Int,
+  window: Window,
+  field: Int,
+  how: Recipe,
+  noise: u8,
+  frame: [u8],
+) -> Bool {
+  width = window.format.size.width
+  every y in 0..end {
+    every x in 0..width {
+      frame.get(y * width + x) is some(pixel) and is_right(window, field, how, noise, x, y, pixel)
+    }
+  }
+}
+
 pub fn render(window: Window, field: Int, how: Recipe, noise: u8, edit frame: [u8]) {
   require frame.size == window.format.size.pixels()
+
+  claim is_drawn(window, field, how, noise, frame)
 
   // It reads no fields but its own and the recipe's. A Field only gives out its own lines.
   claim before Window.field(_, wanted) { wanted == field or recipe.names(how, wanted) }
@@ -12,9 +92,9 @@ pub fn render(window: Window, field: Int, how: Recipe, noise: u8, edit frame: [u
   claim never uses Window.release_before
 
   match how {
-    :weave(partner) => weave(window.field(field), window.field(partner), edit frame)
-    :rebuild(sources) => rebuild(window, field, sources, Tolerance { noise }, edit frame)
-    :interpolate => interpolate(window.field(field), edit frame)
+    :weave(partner) => weave(window, field, partner, edit frame)
+    :rebuild(sources) => rebuild(window, field, sources, noise, edit frame)
+    :interpolate => interpolate(window, field, edit frame)
   }
 }
 
@@ -31,15 +111,33 @@ fn neighbors(y: Int, height: Int) -> (Int, Int) {
   (if y > 0 { y - 1 } else { y + 1 }, if y + 1 < height { y + 1 } else { y - 1 })
 }
 
-fn weave(own: Field, partner: Field, edit frame: [u8]) {
-  around_field(own, edit frame, (y, edit out) => out.copy_from(partner.line(y)))
+fn weave(window: Window, field: Int, partner: Int, edit frame: [u8]) {
+  require frame.size == window.format.size.pixels()
+
+  claim is_drawn(window, field, :weave(partner), 0, frame)
+
+  (own, other) = (window.field(field), window.field(partner))
+  around_field(own, edit frame, (y, edit out) => out.copy_from(other.line(y)))
 }
 
-fn rebuild(window: Window, field: Int, sources: Sources, tolerance: Tolerance, edit frame: [u8]) {
+// This has its own loop in place of `around_field`, since its proof needs an invariant.
+fn rebuild(window: Window, field: Int, sources: Sources, noise: u8, edit frame: [u8]) {
+  require frame.size == window.format.size.pixels()
+
+  claim is_drawn(window, field, :rebuild(sources), noise, frame)
+
   own = window.field(field)
   (before, after) = (window.field(sources.before), window.field(sources.after))
   (filler, witness) = (window.field(sources.filler), window.field(sources.witness))
-  around_field(own, edit frame, (y, edit out) => {
+  for y in 0..own.size.height {
+    invariant is_drawn_above(y, window, field, :rebuild(sources), noise, frame)
+
+    edit out = frame[y * own.size.width..][..own.size.width]
+    if y % 2 == own.first_line {
+      out.copy_from(own.line(y))
+      continue
+    }
+
     (up, down) = neighbors(y, own.size.height)
     around = Surroundings {
       above: Neighbor { now: own.line(up), before: before.line(up), after: after.line(up) },
@@ -48,11 +146,19 @@ fn rebuild(window: Window, field: Int, sources: Sources, tolerance: Tolerance, e
       witness: witness.line(y),
     }
 
-    fill_line(around, tolerance, edit out)
-  })
+    fill_line(around, Tolerance { noise }, edit out)
+    prove every x in 0..out.size {
+      is_right(window, field, :rebuild(sources), noise, x, y, out[x])
+    }
+  }
 }
 
-fn interpolate(own: Field, edit frame: [u8]) {
+fn interpolate(window: Window, field: Int, edit frame: [u8]) {
+  require frame.size == window.format.size.pixels()
+
+  claim is_drawn(window, field, :interpolate, 0, frame)
+
+  own = window.field(field)
   around_field(own, edit frame, (y, edit out) => {
     (up, down) = neighbors(y, own.size.height)
     fill.interpolate(own.line(up), own.line(down), edit out)

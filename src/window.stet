@@ -39,6 +39,11 @@ pub fn Window.release_before(edit self, frame: Int, edit spare: List<Block>) {
 
 // A window that has the frames from `first` up to `end`, or as many of them as have been read.
 pub fn Window.part(self, first: Int, end: Int) -> Window {
+  claim result.format == @format
+  claim every field in 2 * max(first, 0)..2 * min(end, @frames_read) {
+    every x: Int, y: Int { result.pixel(field, x, y) == @pixel(field, x, y) }
+  }
+
   first_block = max(first, 0) / @block_frames
   frames_read = min(end, @frames_read)
   end_block = frames_read.ceil_div(@block_frames)
@@ -48,8 +53,20 @@ pub fn Window.part(self, first: Int, end: Int) -> Window {
 
 pub fn Window.block(self, index: Int) -> Block { @blocks[index - @first_block] }
 
+// The gray level at a place in the frame that holds a field.
+pub spec fn Window.pixel(self, field: Int, x: Int, y: Int) -> u8 {
+  block = @blocks.get(field / 2 / @block_frames - @first_block) else return 0
+  start = field / 2 % @block_frames * (@format.size.width * @format.size.height)
+  block.value.get(start + y * @format.size.width + x) else 0
+}
+
 pub fn Window.field(self, field: Int) -> Field {
   require field >= 0, @first_block * @block_frames <= field / 2 < @frames_read
+
+  claim result.size == @format.size and result.first_line == @format.first_line(field)
+  claim every y in 0..@format.size.height {
+    every x in 0..@format.size.width { result.pixel(x, y) == @pixel(field, x, y) }
+  }
 
   frame = field / 2
   pixels = @format.size.pixels()
@@ -64,9 +81,14 @@ pub fn Window.field(self, field: Int) -> Field {
 // Every second line of a frame.
 pub type Field { pub readonly size: Dimensions, pub readonly first_line: Int, frame: [u8] }
 
+pub spec fn Field.pixel(self, x: Int, y: Int) -> u8 { @frame.get(y * @size.width + x) else 0 }
+
 // Line `y` of the picture. Code that names one field can't be given the other's line.
 pub inline fn Field.line(self, y: Int) -> [u8] {
   require 0 <= y < @size.height, y % 2 == @first_line
+
+  claim result.size == @size.width
+  claim every x in 0..@size.width { result[x] == @pixel(x, y) }
 
   @frame[y * @size.width..][..@size.width]
 }
