@@ -6,6 +6,8 @@ pub const lanes = 64
 pub inline fn load<n>(line: [u8], at: Int) -> [u8; n] {
   require 0 <= at <= line.size - n
 
+  claim every k in 0..n { result[k] == line[at + k] }
+
   var row = [u8(0); n]
   for k in 0..n { row[k] = line[at + k] }
   row

@@ -4,6 +4,8 @@ import ./pixels { excess, fetch_below, gap, lanes, load }
 pub inline fn difference(earlier: [u8], later: [u8]) -> u32 {
   require earlier.size <= 65_535, later.size == earlier.size
 
+  claim result == range_list(0, earlier.size).sum(x => (Int(earlier[x]) - later[x]).abs())
+
   var total: u32 = 0
   for x in 0..earlier.size { total += u32((i32(earlier[x]) - i32(later[x])).abs()) }
   total
@@ -35,11 +37,39 @@ inline fn tooth(top: u8, upper: u8, middle: u8, lower: u8, bottom: u8, noise: u8
   excess(max(brighter, darker), noise / 2)
 }
 
+// What one pixel adds to each sum.
+spec fn change_at(earlier: Between, later: Between, x: Int) -> Int {
+  gap(level(earlier.upper, x), level(later.upper, x))
+}
+
+spec fn teeth_at(own: Own, other: Between, rival: Between, noise: u8, x: Int) -> Int {
+  (upper, lower) = (level(other.upper, x), level(other.lower, x))
+  motion = min(gap(upper, level(rival.upper, x)), gap(lower, level(rival.lower, x)))
+  min(
+    tooth(level(own.top, x), upper, level(own.middle, x), lower, level(own.bottom, x), noise),
+    excess(motion, noise),
+  )
+}
+
+spec fn level(line: [u8], x: Int) -> u8 { line.get(x) else 0 }
+
+spec fn change_in(earlier: Between, later: Between, start: Int, end: Int) -> Int {
+  range_list(start, end).sum(x => change_at(earlier, later, x))
+}
+
+spec fn teeth_in(own: Own, other: Between, rival: Between, noise: u8, start: Int, end: Int) -> Int {
+  range_list(start, end).sum(x => teeth_at(own, other, rival, noise, x))
+}
+
 // Teeth count for no more than the motion between the two fields, so real stripes that stand still
 // count for nothing. The change is that of the upper line.
 inline fn plain_combing(own: Own, earlier: Between, later: Between, noise: u8) -> Combing {
   require own.top.size <= 65_535
   require earlier.upper.size == own.top.size, later.upper.size == own.top.size
+
+  claim result.change == change_in(earlier, later, 0, own.top.size)
+  claim result.with_earlier == teeth_in(own, earlier, later, noise, 0, own.top.size)
+  claim result.with_later == teeth_in(own, later, earlier, noise, 0, own.top.size)
 
   var change: u32 = 0, with_earlier: u32 = 0, with_later: u32 = 0
   for x in 0..own.top.size {
@@ -61,21 +91,46 @@ pub inline fn combing(own: Own, earlier: Between, later: Between, noise: u8) -> 
   require own.top.size <= 65_535
   require earlier.upper.size == own.top.size, later.upper.size == own.top.size
 
+  claim result.change == change_in(earlier, later, 0, own.top.size)
+  claim result.with_earlier == teeth_in(own, earlier, later, noise, 0, own.top.size)
+  claim result.with_later == teeth_in(own, later, earlier, noise, 0, own.top.size)
+
   width = own.top.size
   if width < lanes { return plain_combing(own, earlier, later, noise) }
 
   var total = Combing {}
   for start in 0..width by most_rows * lanes {
+    invariant total.change == change_in(earlier, later, 0, min(start, width))
+    invariant total.with_earlier == teeth_in(own, earlier, later, noise, 0, min(start, width))
+    invariant total.with_later == teeth_in(own, later, earlier, noise, 0, min(start, width))
+
     end = min(start + most_rows * lanes, width)
     var tallies = Tallies {}, x = start
     while x <= end - lanes {
-      tallies.add_row(own, earlier, later, noise, x, [255; lanes])
+      invariant start <= x <= end
+      invariant tallies.change.sum() == change_in(earlier, later, start, x)
+      invariant tallies.with_earlier.sum() == teeth_in(own, earlier, later, noise, start, x)
+      invariant tallies.with_later.sum() == teeth_in(own, later, earlier, noise, start, x)
+
+      tallies.add_row(own, earlier, later, noise, x, [255; lanes], proof_only(0))
       x += lanes
     }
 
     // The last row overlaps the one before it, so the pixels that they share are masked out.
     if x < end {
-      tallies.add_row(own, earlier, later, noise, end - lanes, load<lanes>(last_lanes, end - x))
+      prove every i in 0..2 * lanes {
+        last_lanes[i] == if i < lanes { 0 } else { 255 }
+      }
+
+      tallies.add_row(
+        own,
+        earlier,
+        later,
+        noise,
+        end - lanes,
+        load<lanes>(last_lanes, end - x),
+        proof_only(x - (end - lanes)),
+      )
     }
 
     total.add(tallies.total())
@@ -99,10 +154,14 @@ data Tallies {
 }
 
 inline fn tally(edit sums: Tally, row: [u8; lanes]) {
+  claim sums.sum() == (old sums).sum() + row.sum()
+
   for k in 0..pairs { sums[k] += u16(row[2 * k]) + u16(row[2 * k + 1]) }
 }
 
 inline fn sum_of(sums: Tally) -> u32 {
+  claim result == sums.sum()
+
   var total: u32 = 0
   for k in 0..pairs { total += u32(sums[k]) }
   total
@@ -124,9 +183,22 @@ inline fn Tallies.add_row(
   noise: u8,
   x: Int,
   mask: [u8; lanes],
+  skipped: ProofOnly<Int>,
 ) {
   require 0 <= x <= own.top.size - lanes
   require earlier.upper.size == own.top.size, later.upper.size == own.top.size
+  proved require 0 <= skipped <= lanes
+  proved require every k in 0..lanes {
+    mask[k] == if k < skipped { 0 } else { 255 }
+  }
+
+  spec start = x + skipped
+  spec end = x + lanes
+  claim @change.sum() == (old @change).sum() + change_in(earlier, later, start, end)
+  claim @with_earlier.sum()
+    == (old @with_earlier).sum() + teeth_in(own, earlier, later, noise, start, end)
+  claim @with_later.sum()
+    == (old @with_later).sum() + teeth_in(own, later, earlier, noise, start, end)
 
   fetch_below(own.bottom, x)
   fetch_below(earlier.lower, x)
@@ -140,12 +212,31 @@ inline fn Tallies.add_row(
     limit[k] = excess(min(moved[k], gap(early_lower[k], late_lower[k])), noise)
   }
 
+  prove every k in 0..lanes {
+    moved[k] == if k < skipped { 0 } else { change_at(earlier, later, x + k) }
+  }
+
+  proof masked_sum(moved, x, skipped, at => change_at(earlier, later, at))
   tally(edit @change, moved)
   for k in 0..lanes {
+    invariant if moving == 0 {
+      every done in 0..k { limit[done] == 0 }
+    }
+
     moving |= if limit[k] != 0 { u64(1) << k } else { 0 }
   }
 
-  if moving == 0 { return }
+  if moving == 0 {
+    prove every at in start..end {
+      teeth_at(own, earlier, later, noise, at) == 0 and limit[at - x] == 0
+    }
+
+    prove every at in start..end {
+      teeth_at(own, later, earlier, noise, at) == 0 and limit[at - x] == 0
+    }
+
+    return
+  }
 
   top = load<lanes>(own.top, x)
   middle = load<lanes>(own.middle, x)
@@ -158,6 +249,18 @@ inline fn Tallies.add_row(
       min(tooth(top[k], late_upper[k], middle[k], late_lower[k], bottom[k], noise), limit[k])
   }
 
+  proof masked_sum(early, x, skipped, at => teeth_at(own, earlier, later, noise, at))
+  proof masked_sum(late, x, skipped, at => teeth_at(own, later, earlier, noise, at))
   tally(edit @with_earlier, early)
   tally(edit @with_later, late)
+}
+
+// A row that holds the values from `x` on, with its first lanes masked out, adds up the rest.
+proof fn masked_sum(row: [u8], x: Int, skipped: Int, value: fn(Int) -> Int) {
+  require 0 <= skipped <= row.size
+  require every k in 0..row.size {
+    row[k] == if k < skipped { 0 } else { value(x + k) }
+  }
+
+  claim row.sum() == range_list(x + skipped, x + row.size).sum(value)
 }
