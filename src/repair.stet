@@ -56,6 +56,30 @@ pub type Repairer {
   outputs: Map<Int, Output> = Map(),
   blocks_written: Int = 0,
 }
+  claim 0 <= @blocks_written <= @next_to_draw <= @blocks_surveyed <= @next_to_measure
+  claim @next_to_measure <= @window.blocks_read()
+  claim every block, _ in @measured { @blocks_surveyed < block < @next_to_measure }
+  claim every block, _ in @outputs { @blocks_written <= block < @next_to_draw }
+
+// Whether a block's job has been handed out, and hasn't come back.
+spec fn Repairer.is_measuring(self, block: Int) -> Bool {
+  @blocks_surveyed <= block < @next_to_measure and not @measured.has(block)
+}
+
+spec fn Repairer.is_drawing(self, block: Int) -> Bool {
+  @blocks_written <= block < @next_to_draw and not @outputs.has(block)
+}
+
+// Until it's done, there's always a step to take or a job to wait for.
+pub proof fn never_stalls(repairer: Repairer) {
+  claim repairer.is_done()
+    or repairer.wants_input(:first)
+    or repairer.wants_input(:second)
+    or repairer.has_work()
+    or repairer.outputs.has(repairer.blocks_written)
+    or repairer.is_measuring(repairer.blocks_surveyed)
+    or repairer.is_drawing(repairer.blocks_written)
+}
 
 pub fn Repairer.new(settings: Settings, layout: Layout) -> Repairer {
   Repairer {
@@ -100,11 +124,27 @@ pub fn Repairer.add_input(edit self, pass: Pass, take frames: List<u8>) {
 
   @has_input_ended = frames.size < @layout.block_frames * @settings.format.size.pixels()
   if not frames.is_empty() { @window.add(frames) }
-  @update_survey()
 }
 
 // Drawing comes first, since it frees memory.
 pub fn Repairer.next_job(edit self) -> Job? {
+  claim if (old self).has_work() {
+    @next_to_draw + @next_to_measure > old @next_to_draw + old @next_to_measure
+  }
+
+  // It only waits for the jobs that it hands out.
+  claim every block: Int {
+    @is_measuring(block)
+      == ((old self).is_measuring(block)
+        or (result is some(job) and job.work is :measure(_, _) and job.block == block))
+  }
+
+  claim every block: Int {
+    @is_drawing(block)
+      == ((old self).is_drawing(block)
+        or (result is some(job) and job.work is :draw(_, _) and job.block == block))
+  }
+
   while @can_draw() {
     if @start_drawing() is some(drawing) { return drawing }
   }
@@ -117,11 +157,36 @@ pub fn Repairer.has_work(self) -> Bool { @can_draw() or @can_measure() }
 
 pub fn Repairer.finish_job(edit self, take outcome: Outcome) {
   match take outcome {
-    :drawn(block, frames) => @outputs[block] = :drawn(frames)
-    :measured(block, measures) => {
-      @measured[block] = measures
-      @update_survey()
-    }
+    :drawn(block, frames) => @finish_drawing(block, frames)
+    :measured(block, measures) => @finish_measuring(block, measures)
+  }
+}
+
+fn Repairer.finish_drawing(edit self, block: Int, take frames: Block) {
+  require @blocks_written <= block < @next_to_draw, not @outputs.has(block)
+
+  claim every other: Int {
+    @is_drawing(other) == ((old self).is_drawing(other) and other != block)
+  }
+
+  @outputs[block] = :drawn(frames)
+}
+
+fn Repairer.finish_measuring(edit self, block: Int, take measures: List<Measure>) {
+  require @blocks_surveyed <= block < @next_to_measure, not @measured.has(block)
+
+  claim every other: Int {
+    @is_measuring(other) == ((old self).is_measuring(other) and other != block)
+  }
+
+  @measured[block] = measures
+  while @measured.swap_remove(@blocks_surveyed) is some(next) {
+    for measured in next { @survey.add(measured) }
+    @blocks_surveyed += 1
+  }
+
+  if @layout.reads_twice {
+    @window.release_before(@first_needed(@blocks_surveyed), edit @spare)
   }
 }
 
@@ -129,6 +194,8 @@ fn Repairer.can_measure(self) -> Bool { @next_to_measure < @window.blocks_read()
 
 // A block's last field has to wait for the one after it, so it's measured with the next block.
 fn Repairer.start_measuring(edit self) -> Job {
+  proved require @can_measure()
+
   block = @next_to_measure
   @next_to_measure += 1
 
@@ -150,19 +217,6 @@ fn Repairer.frames_of(self, block: Int) -> (Int, Int) {
 // The earliest frame that the work on a block can use.
 fn Repairer.first_needed(self, block: Int) -> Int { block * @layout.block_frames - frames_behind }
 
-fn Repairer.update_survey(edit self) {
-  while @measured.swap_remove(@blocks_surveyed) is some(measures) {
-    for measured in measures { @survey.add(measured) }
-    @blocks_surveyed += 1
-  }
-
-  if @layout.reads_twice {
-    @window.release_before(@first_needed(@blocks_surveyed), edit @spare)
-  }
-
-  if @is_all_surveyed() { @survey.finish(@window.fields_read()) }
-}
-
 fn Repairer.is_all_surveyed(self) -> Bool {
   @has_input_ended and @blocks_surveyed == @window.blocks_read()
 }
@@ -176,6 +230,10 @@ fn Repairer.can_draw(self) -> Bool {
 
 // Returns none if the block needs no drawing.
 fn Repairer.start_drawing(edit self) -> Job? {
+  proved require @can_draw()
+
+  if @is_all_surveyed() { @survey.finish(@window.fields_read()) }
+
   block = @next_to_draw
   @next_to_draw += 1
 
@@ -205,6 +263,11 @@ pub fn Repairer.next_output(self) -> Block? {
 }
 
 pub fn Repairer.finish_writing(edit self) {
+  require @outputs.has(@blocks_written)
+
+  claim @blocks_written == old @blocks_written + 1
+  claim every block: Int { @is_drawing(block) == (old self).is_drawing(block) }
+
   if @outputs.swap_remove(@blocks_written) is some(:drawn(frames)) { @spare.push(frames) }
   @blocks_written += 1
 
