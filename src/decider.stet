@@ -21,7 +21,13 @@ spec fn show_one_picture(earlier: Decision, later: Decision) -> Bool {
     and pattern.joins(2 * earlier.frame, 2 * later.frame)
 }
 
-pub type Decider { drops_repeats: Bool, tracker: Tracker = Tracker.new(), last: Decision? = none }
+pub type Decider {
+  pub readonly next_frame: Int = 0,
+  drops_repeats: Bool,
+  tracker: Tracker = Tracker.new(),
+  last: Decision? = none,
+}
+  claim @next_frame == if @last is some(last) { last.frame + 1 } else { 0 }
   claim if @last is some(last) and last.is_dropped {
     last.pattern is some(pattern) and pattern.joins(2 * last.frame, 2 * last.frame - 2)
   }
@@ -30,7 +36,7 @@ pub fn Decider.new(drops_repeats: Bool) -> Decider { Decider { drops_repeats } }
 
 pub fn Decider.decide_next(edit self, survey: Survey) -> Decision {
   claim @last == result and @drops_repeats == old @drops_repeats
-  claim result.frame == if old @last is some(before) { before.frame + 1 } else { 0 }
+  claim result.frame == old @next_frame
 
   // The recipe names no field from the other side of a detected cut.
   claim every other: Int {
@@ -53,7 +59,7 @@ pub fn Decider.decide_next(edit self, survey: Survey) -> Decision {
     result.is_dropped
   }
 
-  frame = if @last is some(before) { before.frame + 1 } else { 0 }
+  frame = @next_frame
   field = 2 * frame
   scene = survey.scene_of(field)
   pattern = @tracker.pattern_at(survey.clues, field, scene)
@@ -75,5 +81,6 @@ pub fn Decider.decide_next(edit self, survey: Survey) -> Decision {
   }
 
   @last = decision
+  @next_frame += 1
   decision
 }

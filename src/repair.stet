@@ -61,6 +61,25 @@ pub type Repairer {
   claim every block, _ in @measured { @blocks_surveyed < block < @next_to_measure }
   claim every block, _ in @outputs { @blocks_written <= block < @next_to_draw }
 
+  // Every block but the last is whole.
+  claim @window.block_frames == @layout.block_frames and @window.format == @settings.format
+  claim @has_input_ended or @window.frames_read == @window.blocks_read() * @layout.block_frames
+  claim @window.frames_read > (@window.blocks_read() - 1) * @layout.block_frames
+  claim @window.frames_read <= @window.blocks_read() * @layout.block_frames
+
+  // The survey and the decider have got as far as the counts of blocks say.
+  claim every block, measures in @measured {
+    measures.size == fields_to_measure(@window, block + 1) - fields_to_measure(@window, block)
+  }
+  claim @survey.next_field() == fields_to_measure(@window, @blocks_surveyed) + 1
+  claim @survey.clues.size > @survey.next_field() - fields_to_settle
+  claim @decider.next_frame == min(@next_to_draw * @layout.block_frames, @window.frames_read)
+
+// How many fields are measured with the first `blocks` blocks.
+spec fn fields_to_measure(window: Window, blocks: Int) -> Int {
+  max(2 * min(blocks * window.block_frames, window.frames_read) - 2, 0)
+}
+
 // Whether a block's job has been handed out, and hasn't come back.
 spec fn Repairer.is_measuring(self, block: Int) -> Bool {
   @blocks_surveyed <= block < @next_to_measure and not @measured.has(block)
@@ -117,6 +136,8 @@ fn Repairer.blocks_for(self, frames: Int) -> Int { frames.ceil_div(@layout.block
 
 // Takes the next block. One that's short or empty ends the input.
 pub fn Repairer.add_input(edit self, pass: Pass, take frames: List<u8>) {
+  require pass is :second or not @has_input_ended
+
   if pass is :second {
     @second_window.add(frames)
     return
@@ -174,6 +195,7 @@ fn Repairer.finish_drawing(edit self, block: Int, take frames: Block) {
 
 fn Repairer.finish_measuring(edit self, block: Int, take measures: List<Measure>) {
   require @blocks_surveyed <= block < @next_to_measure, not @measured.has(block)
+  require measures.size == @fields_measured_with(block).1
 
   claim every other: Int {
     @is_measuring(other) == ((old self).is_measuring(other) and other != block)
@@ -181,7 +203,22 @@ fn Repairer.finish_measuring(edit self, block: Int, take measures: List<Measure>
 
   @measured[block] = measures
   while @measured.swap_remove(@blocks_surveyed) is some(next) {
-    for measured in next { @survey.add(measured) }
+    invariant old @blocks_surveyed <= @blocks_surveyed <= @next_to_measure
+    invariant every other: Int {
+      (other >= @blocks_surveyed and not @measured.has(other))
+        == (other >= old @blocks_surveyed and not (old @measured).has(other) and other != block)
+    }
+
+    invariant every other, waiting in @measured {
+      @blocks_surveyed <= other < @next_to_measure
+        and waiting.size
+          == fields_to_measure(@window, other + 1) - fields_to_measure(@window, other)
+    }
+
+    invariant @survey.next_field() == fields_to_measure(@window, @blocks_surveyed) + 1
+    invariant @survey.clues.size > @survey.next_field() - fields_to_settle
+
+    @survey.add_all(next)
     @blocks_surveyed += 1
   }
 
@@ -192,21 +229,27 @@ fn Repairer.finish_measuring(edit self, block: Int, take measures: List<Measure>
 
 fn Repairer.can_measure(self) -> Bool { @next_to_measure < @window.blocks_read() }
 
-// A block's last field has to wait for the one after it, so it's measured with the next block.
 fn Repairer.start_measuring(edit self) -> Job {
   proved require @can_measure()
 
   block = @next_to_measure
   @next_to_measure += 1
 
-  (first, end) = @frames_of(block)
-  first_field = max(2 * first - 1, 1)
+  (first_field, count) = @fields_measured_with(block)
   Job {
     block,
-    window: @window.part(@first_needed(block), end),
+    window: @window.part(@first_needed(block), @frames_of(block).1),
     noise: @settings.noise,
-    work: :measure(first_field, 2 * end - 1 - first_field),
+    work: :measure(first_field, count),
   }
+}
+
+// The first of them, and how many. A block's last field has to wait for the one after it, so it's
+// measured with the next block.
+fn Repairer.fields_measured_with(self, block: Int) -> (Int, Int) {
+  (first, end) = @frames_of(block)
+  first_field = max(2 * first - 1, 1)
+  (first_field, 2 * end - 1 - first_field)
 }
 
 fn Repairer.frames_of(self, block: Int) -> (Int, Int) {
@@ -232,19 +275,37 @@ fn Repairer.can_draw(self) -> Bool {
 fn Repairer.start_drawing(edit self) -> Job? {
   proved require @can_draw()
 
+  claim @next_to_draw == old @next_to_draw + 1 and @blocks_written == old @blocks_written
+  claim @next_to_measure == old @next_to_measure and @blocks_surveyed == old @blocks_surveyed
+  claim identical(@measured, old @measured)
+  claim if result is some(job) { job.block == old @next_to_draw and job.work is :draw(_, _) }
+  claim every block: Int {
+    @outputs.has(block)
+      == ((old @outputs).has(block) or (result is none and block == old @next_to_draw))
+  }
+
+  // No frame is decided on before all the clues that count toward it are settled.
+  claim before decide(_, _, survey, end) {
+    survey.clues.size > 2 * (end - 1) + fields_ahead
+      or (old @has_input_ended and survey.clues.size >= 2 * old @window.frames_read)
+  }
+
+  prove if not @is_all_surveyed() {
+    (@next_to_draw + 1) * @layout.block_frames + frames_ahead
+      <= @blocks_surveyed * @layout.block_frames
+  }
+
+  prove if not @is_all_surveyed() {
+    @blocks_surveyed * @layout.block_frames <= @window.frames_read
+  }
+
   if @is_all_surveyed() { @survey.finish(@window.fields_read()) }
 
   block = @next_to_draw
+  (first, end) = @frames_of(block)
   @next_to_draw += 1
 
-  (first, end) = @frames_of(block)
-  var kept = List<Decision>()
-  for _ in first..end {
-    decision = @decider.decide_next(@survey)
-    @journal.add(decision)
-    if not decision.is_dropped { kept.push(decision) }
-  }
-
+  kept = decide(edit @decider, edit @journal, @survey, end)
   if kept.count(decision => decision.recipe == :weave(2 * decision.frame + 1)) == end - first {
     @outputs[block] = :untouched
     return none
@@ -252,6 +313,28 @@ fn Repairer.start_drawing(edit self) -> Job? {
 
   window = @drawing_window().part(@first_needed(block), end + frames_beyond)
   Job { block, window, noise: @settings.noise, work: :draw(kept, @buffer()) }
+}
+
+// Decides on the frames up to `end`, and logs them. Returns those that aren't dropped.
+fn decide(
+  edit decider: Decider,
+  edit journal: Journal,
+  survey: Survey,
+  end: Int,
+) -> List<Decision> {
+  claim decider.next_frame == max(old decider.next_frame, end)
+  claim every Decider.decide_next(_, _) returned decision {
+    decision.is_dropped or result.has(decision)
+  }
+
+  var kept = List<Decision>()
+  while decider.next_frame < end {
+    decision = decider.decide_next(survey)
+    journal.add(decision)
+    if not decision.is_dropped { kept.push(decision) }
+  }
+
+  kept
 }
 
 // The next frames to write, if they're ready. They stay the next until `finish_writing`.

@@ -43,15 +43,31 @@ pub fn Survey.new(size: Dimensions, noise: u8) -> Survey {
 }
 
 // The field whose measure `add` expects.
-fn Survey.next_field(self) -> Int { @measures.size + 1 }
+pub fn Survey.next_field(self) -> Int { @measures.size + 1 }
 
-pub fn Survey.add(edit self, measured: Measure) {
+fn Survey.add(edit self, measured: Measure) {
+  claim @next_field() == (old self).next_field() + 1
+  claim @clues.size > @next_field() - fields_to_settle
+
   @measures.push(measured)
   @settle_until(@next_field() + 1 - fields_to_settle)
 }
 
+pub fn Survey.add_all(edit self, measures: [Measure]) {
+  claim @next_field() == (old self).next_field() + measures.size
+  claim if not measures.is_empty() { @clues.size > @next_field() - fields_to_settle }
+  claim @clues.size >= (old @clues).size
+
+  for measured in measures { @add(measured) }
+}
+
 // Settles the last fields of a clip that has `fields` in all.
-pub fn Survey.finish(edit self, fields: Int) { @settle_until(fields) }
+pub fn Survey.finish(edit self, fields: Int) {
+  claim @clues.size >= fields and @clues.size >= (old @clues).size
+  claim @next_field() == (old self).next_field()
+
+  @settle_until(fields)
+}
 
 // If no later cut is known yet, the scene ends with the last field that's settled.
 pub fn Survey.scene_of(self, field: Int) -> Scene {
@@ -66,6 +82,8 @@ pub fn Survey.scene_of(self, field: Int) -> Scene {
 }
 
 fn Survey.settle_until(edit self, end: Int) {
+  claim @clues.size == max((old @clues).size, end) and @measures == old @measures
+
   for field in @clues.size..end {
     is_first = @scene_starts.last() == field
     is_last = @is_cut_before(field + 1)

@@ -7,7 +7,7 @@ pub type Block = Frozen<List<u8>>
 pub type Window {
   pub readonly format: Format,
   pub readonly frames_read: Size = 0,
-  block_frames: Size,  // in each block but the clip's last, which may have fewer
+  pub readonly block_frames: Size,  // in each block but the clip's last, which may have fewer
   first_block: Size = 0,
   blocks: List<Block> = [],
 } where block_frames > 0
@@ -31,6 +31,9 @@ pub fn Window.add(edit self, take frames: List<u8>) {
 
 // Lets go of the blocks that end before `frame`, and adds them to `spare`.
 pub fn Window.release_before(edit self, frame: Int, edit spare: List<Block>) {
+  claim @blocks_read() == (old self).blocks_read() and @frames_read == old @frames_read
+  claim @format == old @format and @block_frames == old @block_frames
+
   while @first_block < frame / @block_frames {
     spare.push(@blocks.remove(0))
     @first_block += 1
