@@ -53,6 +53,11 @@ fn Shared.can_go(self, role: Role) -> Bool {
 }
 
 fn Shared.turn_away<T>(edit self, thread: Thread) -> Turn<T>? {
+  // A thread only sleeps while there's more to do, and once it's listed to be woken.
+  claim (result is none) == not @repairer.is_done()
+  claim if result is none { @sleepers.has(thread) }
+  claim every other in old @sleepers { @sleepers.has(other) }
+
   if @repairer.is_done() { return :stop }
   @sleepers.push_unique(thread)
   none
@@ -83,6 +88,17 @@ fn Shared.log(self) -> Text { @repairer.log() }
 // Picks one sleeper for each role that can go on, apart from `covered`. If there's more than one
 // job, the worker that takes the first wakes the next.
 fn Shared.bells_to_ring(edit self, covered: Role?) -> List<Notify> {
+  // No sleeper is forgotten, and at the end they're all woken.
+  claim every thread in old @sleepers { @sleepers.has(thread) or result.has(thread.bell) }
+  claim if @repairer.is_done() { @sleepers.is_empty() }
+
+  // If a sleeper could go on, one with its role is woken.
+  claim every thread in old @sleepers {
+    if covered != thread.role and (old self).can_go(thread.role) {
+      any other in old @sleepers { other.role == thread.role and result.has(other.bell) }
+    }
+  }
+
   var woken = List<Thread>()
   for thread in reverse @sleepers {
     is_covered = covered == thread.role or woken.any(other => other.role == thread.role)
@@ -124,6 +140,8 @@ pub fn repair(input: Source, output: Path?, settings: Settings) -> Text {
 }
 
 fn read_all(thread: Thread, input: Source, pass: Pass, block_frames: Int) {
+  claim after Board.add_input(_, _) returned _ { wake_others called }
+
   var first = 0
   loop {
     :ok(:go(spare)) = thread.bell.wait_for_item(() => Board.input_buffer(thread)) else return
@@ -137,6 +155,8 @@ fn read_all(thread: Thread, input: Source, pass: Pass, block_frames: Int) {
 }
 
 fn work(thread: Thread) {
+  claim after Board.finish_job(_) returned _ { wake_others called }
+
   loop {
     :ok(:go(next)) = thread.bell.wait_for_item(() => Board.next_job(thread)) else return
     wake_others()
@@ -147,6 +167,8 @@ fn work(thread: Thread) {
 }
 
 fn write_all(thread: Thread, output: Path?) {
+  claim after Board.finish_writing() returned _ { wake_others called }
+
   sink.save(output, sync_bytes, write => {
     loop {
       match thread.bell.wait_for_item(() => Board.next_output(thread)) {
