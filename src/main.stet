@@ -39,15 +39,14 @@ fn is_one_file(first: Path?, second: Path?) -> Bool {
   io.is_same_file(a, b) or (io.is_within(a, b) and io.is_within(b, a))
 }
 
-fn refuse_overwriting(options: Options) {
-  input = options.input.path()
+fn refuse_overwriting(input: Source, options: Options) {
   output = options.output.path()
   log = options.log?.path()
-  if is_one_file(output, input) {
+  if input.is_at(output) {
     fail SameFile { message: "OUTPUT is the same file as INPUT" }
   }
 
-  if is_one_file(log, input) {
+  if input.is_at(log) {
     fail SameFile { message: "the log is the same file as INPUT" }
   }
 
@@ -65,7 +64,7 @@ fn repair_all(input: Source, options: Options) -> Text {
 
 fn run(options: Options) {
   input = Source.open(options.input.path(), options.size)
-  refuse_overwriting(options)
+  refuse_overwriting(input, options)
   if options.log is some(log) {
     // The log is opened first, so that a bad path is reported before the work and not after it.
     io.save_or_print(log.path(), write => write(repair_all(input, options)))

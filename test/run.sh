@@ -32,6 +32,16 @@ for size in 65535x8 8x65535; do
   "$PROGRAM" --size $size still - --log log | cmp - still
 done
 
+# The input isn't written over, whether it's named by a link or comes as standard input.
+cp still kept
+ln -s still link
+for arguments in "- still" "- out --log still" "link still" "still out --log link"; do
+  code=0
+  "$PROGRAM" --size 8x65535 $arguments < still 2> err || code=$?
+  [ $code = 2 ] && grep -q 'the same file as INPUT' err || fail "$arguments gave $code: $(cat err)"
+  cmp still kept
+done
+
 # A run that's stopped leaves no file behind.
 mkdir stopped
 mkfifo pipe
