@@ -120,9 +120,18 @@ pub fn repair(input: Source, output: Path?, settings: Settings) -> Text {
   block_frames = (block_bytes / settings.format.size.pixels()).clamp(1, most_block_frames)
   reads_twice = input.size is not none and settings.format.size.pixels() > most_held_pixels
   layout = Layout { block_frames, slack: workers + 1, reads_twice }
+  run_threads(input, output, settings, layout, workers)
+}
 
+fn run_threads(
+  input: Source,
+  output: Path?,
+  settings: Settings,
+  layout: Layout,
+  workers: Int,
+) -> Text {
   var roles: List<Role> = [:writer, :reader(:first)]
-  if reads_twice { roles.push(:reader(:second)) }
+  if layout.reads_twice { roles.push(:reader(:second)) }
   roles.grow_by(workers, :worker)
 
   with Board = Shared { repairer: Repairer.new(settings, layout) } {
@@ -130,7 +139,7 @@ pub fn repair(input: Source, output: Path?, settings: Settings) -> Text {
       thread = Thread { role: roles[n], bell: Notify.new() }
       match thread.role {
         :writer => write_all(thread, output)
-        :reader(pass) => read_all(thread, input, pass, block_frames)
+        :reader(pass) => read_all(thread, input, pass, layout.block_frames)
         :worker => work(thread)
       }
     })
