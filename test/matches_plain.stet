@@ -54,6 +54,9 @@ fn main() {
   compare(program, Format { size: Dimensions { width: 720, height: 576 }, order: :top }, 6, false)
   compare(program, Format { size: Dimensions { width: 353, height: 241 }, order: :bottom }, 2, true)
 
+  // A file whose frames are over 512 KiB is read twice.
+  compare(program, Format { size: Dimensions { width: 960, height: 547 }, order: :bottom }, 6, true)
+
   // These widths put the last pixels on each side of where a vector ends.
   narrow: List<Int> = [1, 6, 7, 19, 20, 21, 22, 23, 31, 32, 33, 34, 35, 37, 38, 39]
   wide: List<Int> = [63, 64, 65, 67, 68, 69, 70, 71, 128, 130, 131]

@@ -18,6 +18,21 @@ cat in in in in > large
 cat large | "$PROGRAM" --size 1920x1080 - - --log piped.log | cmp - out
 cmp log piped.log
 
+# A file that becomes shorter fails the run. It's cut while the pipe holds up the first frame, so
+# the second reading is still far from the new end.
+mkfifo frames
+"$PROGRAM" --size 1920x1080 large - --log shortened.log > frames 2> err &
+running=$!
+{
+  head -c 1 > /dev/null
+  truncate -s $((1920 * 1080 * 40)) large
+  cat > /dev/null
+} < frames
+code=0
+wait $running || code=$?
+[ $code = 2 ] && grep -q "can't read the input" err || fail "expected 2, but got $code: $(cat err)"
+[ ! -e shortened.log ] || fail "a failed run wrote its log"
+
 # A file that gives its size as 0 is still read to its end. This one holds "Linux" and a newline.
 sizeless=/proc/sys/kernel/ostype
 if [ -r $sizeless ]; then
