@@ -98,16 +98,16 @@ pub fn Pattern.letters(self, start: Int) -> Text {
   text
 }
 
-type Fit = agrees(points: Int) | leans | extra_repeat | doubtful | contradicts
+type Fit = agrees(points: Int) | doubtful | contradicts
 
 table fit(role: Role, clue: Clue) -> Fit {
   :middle         | :repeat        => :agrees(2)
-  _               | :repeat        => :extra_repeat
+  _               | :repeat        => :doubtful
   _               | :calm          => :agrees(0)
   :first          | :fits_later    => :agrees(1)
   :last           | :fits_earlier  => :agrees(1)
-  :first          | :leans_later   => :leans
-  :last           | :leans_earlier => :leans
+  :first          | :leans_later   => :doubtful
+  :last           | :leans_earlier => :doubtful
   :first or :last | :differ        => :agrees(0)
   :first or :last | :torn          => :doubtful
   _               | _              => :contradicts
@@ -119,10 +119,17 @@ fn Pattern.points(self, clues: [Clue], field: Int, scene: Scene) -> Int? {
 
   match fit(@role(field), clues[field]) {
     :agrees(points) => points
-    :leans => if is_amid_leans(clues, field, scene) { none } else { 0 }
-    :extra_repeat => if is_amid_scroll(clues, field, scene) { none } else { 0 }
-    :doubtful => if @is_vouched_for(clues, field, scene) { 0 } else { none }
+    :doubtful => if @is_excused(clues, field, scene) { 0 } else { none }
     :contradicts => none
+  }
+}
+
+// Whether the fields around a doubtful one let the pattern go on.
+fn Pattern.is_excused(self, clues: [Clue], field: Int, scene: Scene) -> Bool {
+  match clues[field] {
+    :repeat => not is_amid_scroll(clues, field, scene)
+    :leans_earlier | :leans_later => not is_amid_leans(clues, field, scene)
+    else => @is_vouched_for(clues, field, scene)
   }
 }
 
