@@ -28,6 +28,7 @@ pub type Survey {
   scene_starts: List<Int> = [0],
   pub readonly clues: List<Clue> = [],  // for each field that's settled
 }
+  claim @scene_starts.first() == 0
   claim every j in 0..@scene_starts.size {
     every i in 0..j { @scene_starts[i] < @scene_starts[j] }
   }
