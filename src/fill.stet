@@ -138,6 +138,11 @@ inline fn fill_rows<n>(around: Surroundings, tolerance: Tolerance, edit out: [u8
 
   last = out.size - margin - (n - 2)
   for start in margin..out.size - margin by n - 2 {
+    // The search only just finds this by itself.
+    invariant every done in margin..min(start, out.size - margin) {
+      is_well_filled(around, tolerance, done, out[done])
+    }
+
     x = min(start, last)
     fetch_below(around.captured, x)
     fetch_below(around.witness, x)
@@ -147,6 +152,7 @@ inline fn fill_rows<n>(around: Surroundings, tolerance: Tolerance, edit out: [u8
 
     var row = along_edges<n>(around.above.now, around.below.now, x)
     for k in 0..n { row[k] = settle(around, tolerance, x + k, row[k]) }
+    prove every k in 0..n { is_well_filled(around, tolerance, x + k, row[k]) }
     for k in 0..n { out[x + k] = row[k] }
   }
 }

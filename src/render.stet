@@ -98,14 +98,6 @@ pub fn render(window: Window, field: Int, how: Recipe, noise: u8, edit frame: [u
   }
 }
 
-// Copies the lines that `own` has, and calls `draw_line` for each of the others.
-inline fn around_field(own: Field, edit frame: [u8], draw_line: fn(Int, edit [u8])) {
-  for y in 0..own.size.height {
-    edit out = frame[y * own.size.width..][..own.size.width]
-    if y % 2 == own.first_line { out.copy_from(own.line(y)) } else { draw_line(y, edit out) }
-  }
-}
-
 // The lines above and below. The top and bottom lines have one neighbor, which stands for both.
 fn neighbors(y: Int, height: Int) -> (Int, Int) {
   (if y > 0 { y - 1 } else { y + 1 }, if y + 1 < height { y + 1 } else { y - 1 })
@@ -117,10 +109,14 @@ fn weave(window: Window, field: Int, partner: Int, edit frame: [u8]) {
   claim is_drawn(window, field, :weave(partner), 0, frame)
 
   (own, other) = (window.field(field), window.field(partner))
-  around_field(own, edit frame, (y, edit out) => out.copy_from(other.line(y)))
+  for y in 0..own.size.height {
+    invariant is_drawn_above(y, window, field, :weave(partner), 0, frame)
+
+    edit out = frame[y * own.size.width..][..own.size.width]
+    out.copy_from(if y % 2 == own.first_line { own.line(y) } else { other.line(y) })
+  }
 }
 
-// This has its own loop in place of `around_field`, since its proof needs an invariant.
 fn rebuild(window: Window, field: Int, sources: Sources, noise: u8, edit frame: [u8]) {
   require frame.size == window.format.size.pixels()
 
@@ -159,8 +155,16 @@ fn interpolate(window: Window, field: Int, edit frame: [u8]) {
   claim is_drawn(window, field, :interpolate, 0, frame)
 
   own = window.field(field)
-  around_field(own, edit frame, (y, edit out) => {
+  for y in 0..own.size.height {
+    invariant is_drawn_above(y, window, field, :interpolate, 0, frame)
+
+    edit out = frame[y * own.size.width..][..own.size.width]
+    if y % 2 == own.first_line {
+      out.copy_from(own.line(y))
+      continue
+    }
+
     (up, down) = neighbors(y, own.size.height)
     fill.interpolate(own.line(up), own.line(down), edit out)
-  })
+  }
 }

@@ -105,6 +105,14 @@ fn Shared.bells_to_ring(edit self, covered: Role?) -> List<Notify> {
     if @repairer.is_done() or (not is_covered and @can_go(thread.role)) { woken.push(thread) }
   }
 
+  prove every thread in @sleepers {
+    if covered != thread.role and @can_go(thread.role) {
+      any other in woken { other.role == thread.role }
+    }
+  }
+
+  prove every thread in woken { @sleepers.has(thread) }
+
   @sleepers.retain(thread => not woken.has(thread))
   woken.map(thread => thread.bell)
 }
