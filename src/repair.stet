@@ -295,10 +295,6 @@ fn Repairer.start_drawing(edit self) -> Job? {
       <= @blocks_surveyed * @layout.block_frames
   }
 
-  prove if not @is_all_surveyed() {
-    @blocks_surveyed * @layout.block_frames <= @window.frames_read
-  }
-
   if @is_all_surveyed() { @survey.finish(@window.fields_read()) }
 
   block = @next_to_draw

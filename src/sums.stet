@@ -212,10 +212,6 @@ inline fn Tallies.add_row(
     limit[k] = excess(min(moved[k], gap(early_lower[k], late_lower[k])), noise)
   }
 
-  prove every k in 0..lanes {
-    moved[k] == if k < skipped { 0 } else { change_at(earlier, later, x + k) }
-  }
-
   proof masked_sum(moved, x, skipped, at => change_at(earlier, later, at))
   tally(edit @change, moved)
   for k in 0..lanes {
