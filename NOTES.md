@@ -4,7 +4,7 @@
 - **Should repeated frames be dropped?** Undoing 3:2 pulldown leaves four film frames for every five that came in. Raw frames carry no times, so dropping some would put the sound out of step. One frame is written for each that's read, unless `--drop-repeats` is given.
 - **What is "raw grayscale"?** Taken as one byte a pixel, line by line, with no header. The size and the field order come from the command line.
 - **When is a pattern "clean" and "established"?** See the rules below. Their numbers were chosen on synthetic footage, and should be tried on the service's own tapes. When in doubt a frame is rebuilt, since a softer frame is better than a striped one.
-- **What should happen beside an edit that doesn't look like a cut?** A few fields there can't be told from the film next to them, so rules 1 and 4 can fail for up to five frames on each side, and for longer in a one-line scroll. Rebuilding every doubtful frame would avoid that, but would lose whole pictures of clean film with fine detail, so they're re-paired.
+- **What should happen beside an edit that doesn't look like a cut?** A few fields there can't be told from the film next to them, so rules 1 and 4 can fail for up to five frames on each side, and for longer in a one-line scroll. Rebuilding every doubtful frame would make that rarer, but would lose whole pictures of clean film with fine detail, so they're re-paired.
 
 ## Rules that must always hold
 1. Once a clean pattern is established, I get the original frames back exactly, and none is missing.
