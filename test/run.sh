@@ -57,6 +57,14 @@ for arguments in "- still" "- out --log still" "link still" "still out --log lin
   cmp still kept
 done
 
+# Nor is it if a header has already been read from standard input.
+{ echo header; cat kept; } > headed
+cp headed still
+code=0
+{ read -r _; "$PROGRAM" --size 8x65535 - out --log still 2> err; } < still || code=$?
+cmp still headed
+[ $code = 2 ] || fail "expected 2, but got $code: $(cat err)"
+
 # A run that's stopped leaves no file behind.
 mkdir stopped
 mkfifo pipe
