@@ -5,6 +5,7 @@ import cli
 import io
 import sockets
 import system
+import ./places { Clash, refuse_clashes }
 import ./repair { Settings }
 import ./source { BadInput, Source }
 import ./threads
@@ -30,31 +31,6 @@ Options is cli.Cli {
   log as "--log FILE"
 }
 
-type SameFile { message: Text }
-
-// The files needn't exist yet. A device, such as /dev/null, can be named twice.
-fn is_one_file(first: Path?, second: Path?) -> Bool {
-  (some(a), some(b)) = (first, second) else return false
-  if io.stat(a) is some(stat) and stat.kind is not :file { return false }
-  io.is_same_file(a, b) or (io.is_within(a, b) and io.is_within(b, a))
-}
-
-fn refuse_overwriting(input: Source, options: Options) {
-  output = options.output.path()
-  log = options.log?.path()
-  if input.is_at(output) {
-    fail SameFile { message: "OUTPUT is the same file as INPUT" }
-  }
-
-  if input.is_at(log) {
-    fail SameFile { message: "the log is the same file as INPUT" }
-  }
-
-  if is_one_file(log, output) {
-    fail SameFile { message: "the log is the same file as OUTPUT" }
-  }
-}
-
 // Writes the output, and returns the log.
 fn repair_all(input: Source, options: Options) -> Text {
   format = Format { size: options.size, order: options.order }
@@ -63,8 +39,8 @@ fn repair_all(input: Source, options: Options) -> Text {
 }
 
 fn run(options: Options) {
+  refuse_clashes(options.input.path(), options.output.path(), options.log?.path())
   input = Source.open(options.input.path(), options.size)
-  refuse_overwriting(input, options)
   if options.log is some(log) {
     // The log is opened first, so that a bad path is reported before the work and not after it.
     io.save_or_print(log.path(), write => write(repair_all(input, options)))
@@ -86,7 +62,8 @@ fn run_and_report() -> u8 {
         report(1, "the input isn't whole frames of {options.size}: {extra} left over")
       }
       BadInput(:unreadable(error)) => report(2, "can't read the input: {error}")
-      SameFile { message } => report(2, message)
+      Clash(:errors_on_input) => 2  // A message would damage the footage.
+      Clash(clash) => report(2, clash.message)
       io.Error(error) => report(3, "can't write: {error}")
     }
   }

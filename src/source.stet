@@ -23,12 +23,6 @@ pub fn Source.open(path: Path?, frame_size: Dimensions) -> Source {
   Source { file, size, frame_size }
 }
 
-// Whether this is the plain file that's being read, which may have come as standard input.
-pub fn Source.is_at(self, path: Path?) -> Bool {
-  (some(file), some(named)) = (@file, path) else return false
-  io.stat(named) is some(stat) and stat.kind is :file and stat.is_same_file(file.stat())
-}
-
 fn open_file(path: Path?) -> io.File? {
   if path is some(named) { io.open(named) } else { io.open_stdin() }
 }
