@@ -65,6 +65,12 @@ code=0
 cmp still headed
 [ $code = 2 ] || fail "expected 2, but got $code: $(cat err)"
 
+# The log doesn't replace the output, even through a link to a file that isn't there yet.
+ln -s clean latest
+code=0
+"$PROGRAM" --size 8x65535 kept latest --log clean 2> err || code=$?
+[ $code = 2 ] && [ ! -e clean ] || fail "expected 2 and no file, but got $code: $(cat err)"
+
 # A run that's stopped leaves no file behind.
 mkdir stopped
 mkfifo pipe
