@@ -37,13 +37,18 @@ logs='--log @
 # Lists the ways, with this file in them.
 ways() { echo "$1" | sed "s/@/$2/g"; }
 
-# Runs the program in a new folder, and sets `code`. A frame has been read from descriptor 7.
+# Runs the program in a new folder, where "old" is an earlier output and "new" isn't there yet, and
+# sets `code`. A frame has been read from descriptor 7.
 run() {
   rm -rf place
   mkdir place
   cp footage place/tape
   ln place/tape place/tape.hard
   ln -s tape place/tape.link
+  cp footage place/old
+  ln place/old place/old.hard
+  ln -s old place/old.link
+  ln -s new place/new.link
 
   code=0
   (
@@ -65,6 +70,12 @@ spares_footage() {
   [ $code = 2 ] || report "not refused" "$1"
 }
 
+is_refused() {
+  run "$1"
+  [ $code = 2 ] && grep -qs 'the log is the same file as OUTPUT' err place/old place/new ||
+    report "not refused" "$1"
+}
+
 IFS='
 '
 for input in $(ways "$inputs" tape); do
@@ -73,6 +84,25 @@ for input in $(ways "$inputs" tape); do
 
   # Not even the refusal is printed into the footage.
   spares_footage "$input - --log log >> tape 2>&1"
+done
+
+for output in $(ways "$outputs" old); do
+  for log in $(ways "$logs" old); do is_refused "tape $output $log"; done
+done
+
+# Nor can a file that isn't there yet be both. It has no hard link.
+for output in $(ways "$outputs" new | grep -v hard); do
+  for log in $(ways "$logs" new | grep -v hard); do is_refused "tape $output $log"; done
+done
+
+# In one pipe, the log would be taken for a part of a frame.
+for output in - /dev/stdout '/dev/fd/3 3>&1'; do
+  for log in '--log /dev/stdout' '--log /dev/fd/4 4>&1' '2>&1'; do
+    run "tape $output $log | cat > piped"
+    cat err place/piped > printed
+    echo "decomb: the log is the same file as OUTPUT" | cmp -s - printed ||
+      report "not refused" "tape $output $log | cat"
+  done
 done
 
 [ $failures = 0 ]
