@@ -71,6 +71,9 @@ code=0
 "$PROGRAM" --size 8x65535 kept latest --log clean 2> err || code=$?
 [ $code = 2 ] && [ ! -e clean ] || fail "expected 2 and no file, but got $code: $(cat err)"
 
+# The output can be a pipe that's named by its descriptor, as with a shell's >(command).
+"$PROGRAM" --size 8x65535 kept /dev/fd/3 --log log 3>&1 | cmp - kept
+
 # A run that's stopped leaves no file behind.
 mkdir stopped
 mkfifo pipe
