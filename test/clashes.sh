@@ -1,6 +1,6 @@
 #!/bin/sh
 # The footage, the output and the log are tried in every way that each can be named. A run is
-# refused if two of them are in one place, and then it changes nothing.
+# refused if two of them are in one place, and works if they aren't.
 set -eu
 
 head -c $((8 * 8 * 5)) /dev/urandom > footage
@@ -37,8 +37,8 @@ logs='--log @
 # Lists the ways, with this file in them.
 ways() { echo "$1" | sed "s/@/$2/g"; }
 
-# Runs the program in a new folder, where "old" is an earlier output and "new" isn't there yet, and
-# sets `code`. A frame has been read from descriptor 7.
+# Runs the program in a new folder, and sets `code`. There "old" is an earlier output, "new" and
+# "log" don't exist yet, and a frame has been read from descriptor 7.
 run() {
   rm -rf place
   mkdir place
@@ -49,6 +49,7 @@ run() {
   ln place/old place/old.hard
   ln -s old place/old.link
   ln -s new place/new.link
+  ln -s log place/log.link
 
   code=0
   (
@@ -104,5 +105,22 @@ for output in - /dev/stdout '/dev/fd/3 3>&1'; do
       report "not refused" "tape $output $log | cat"
   done
 done
+
+"$PROGRAM" --size 8x8 footage frames --log decisions
+
+# Whatever is in its own place gets just what it should.
+works() {
+  run "$1"
+  [ $code = 0 ] && cmp -s frames place/new && cmp -s decisions place/log || report "failed" "$1"
+}
+
+for log in $(ways "$logs" log | grep -v hard); do
+  for output in $(ways "$outputs" new | grep -v hard); do works "tape $output $log"; done
+  for output in - /dev/stdout '/dev/fd/3 3>&1'; do works "tape $output $log | cat > new"; done
+done
+
+for input in $(ways "$inputs" tape | grep -v '&7'); do works "$input new --log log"; done
+works "tape new --log /dev/stdout | cat > log"
+works "tape new --log /dev/fd/4 4>&1 | cat > log"
 
 [ $failures = 0 ]
