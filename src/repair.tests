@@ -183,10 +183,30 @@ test "repeated fields alone recover pictures that are all fine detail" {
   expect shown(fields) == first_pictures(fields)
 }
 
+fn faint_film(count: Int) -> List<Picture> {
+  film(:pan, 1, count, size).map(picture => picture.map(level => level / 4))
+}
+
 test "repeated fields alone recover pictures that change by less than the noise level" {
-  faint = film(:pan, 1, 16, size).map(picture => picture.map(level => level / 4))
-  fields = Transfer.ntsc.spread(faint)
+  fields = Transfer.ntsc.spread(faint_film(16))
   expect shown(fields) == first_pictures(fields)
+}
+
+// 3:2 expects each of its repeats too, and four more between them.
+test "faint 24-in-25 isn't taken for 3:2" {
+  pictures = faint_film(72)
+  expect shown(Transfer.euro.spread(pictures), Settings { ..usual(), drops_repeats: true })
+    == pictures
+}
+
+test "3:2 doesn't spread over the faint film on the other side of an edit" {
+  pictures = faint_film(80)
+  fields = Transfer.even.spread(pictures[..30])
+    + Transfer.ntsc.spread(pictures[30..50])
+    + Transfer.even.spread(pictures[50..])
+  log = log_of(interlace(fields, usual().format), Settings { ..usual(), drops_repeats: true })
+  expect not log.contains("cut ")
+  expect log.ends_with(", 5 repeats dropped\n")
 }
 
 // Here a field is a copy of the next picture's, so the wrong pair is the one with no stripes.
