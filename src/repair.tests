@@ -183,24 +183,20 @@ test "repeated fields alone recover pictures that are all fine detail" {
   expect shown(fields) == first_pictures(fields)
 }
 
-fn faint_film(count: Int) -> List<Picture> {
-  film(:pan, 1, count, size).map(picture => picture.map(level => level / 4))
-}
-
 test "repeated fields alone recover pictures that change by less than the noise level" {
-  fields = Transfer.ntsc.spread(faint_film(16))
+  fields = Transfer.ntsc.spread(film(:haze, 1, 16, size))
   expect shown(fields) == first_pictures(fields)
 }
 
 // 3:2 expects each of its repeats too, and four more between them.
 test "faint 24-in-25 isn't taken for 3:2" {
-  pictures = faint_film(72)
+  pictures = film(:haze, 1, 72, size)
   expect shown(Transfer.euro.spread(pictures), Settings { ..usual(), drops_repeats: true })
     == pictures
 }
 
 test "3:2 doesn't spread over the faint film on the other side of an edit" {
-  pictures = faint_film(80)
+  pictures = film(:haze, 1, 80, size)
   fields = Transfer.even.spread(pictures[..30])
     + Transfer.ntsc.spread(pictures[30..50])
     + Transfer.even.spread(pictures[50..])
@@ -443,6 +439,23 @@ test "a frame is its true picture if it's logged as re-paired, and clean film al
         expect largest_gap(output[frame * size.pixels()..][..size.pixels()], fields[field]) <= slack
       }
     }
+  }
+}
+
+// Long enough for four of 24-in-25's repeats, which establish it if nothing else does.
+test "unedited film is only re-paired in its own pattern, whatever it shows" (
+  look: Look,
+  transfer: Transfer,
+  skipped_fields: u8,
+  place: u8,
+  grain: Grain,
+  order: Order,
+) {
+  tape = transfer.spread(with_grain(film(look, place, 72, size), grain))
+  fields = tape[skipped_fields % 25..]
+  (output, log) = run_eagerly(interlace(fields, usual(order).format), usual(order))
+  for frame in read_log(log).re_paired {
+    expect output[frame * size.pixels()..][..size.pixels()] == fields[2 * frame]
   }
 }
 
