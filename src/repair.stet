@@ -17,7 +17,7 @@ const frames_behind = 2
 const frames_beyond = 1
 
 // A frame's pattern depends on the clues in this many later frames.
-const frames_ahead = (fields_ahead + fields_to_settle) / 2
+const frames_ahead = (fields_ahead + fields_to_settle).ceil_div(2)
 
 pub data Settings { format: Format, noise: u8, drops_repeats: Bool = false }
 

@@ -404,6 +404,12 @@ fn read_log(log: Str) -> Logged {
   logged
 }
 
+// Video isn't told from film if pairing its fields makes no stripes above the noise level. Then a
+// frame can be off by this much.
+fn faint_video_slack(look: Look, transfer: Transfer, grain: Grain) -> Int {
+  if look is :haze and transfer is :video { usual().noise + grain } else { 0 }
+}
+
 // NOTES.md says what can't be decided beside an edit that isn't found as a cut: the fields this
 // near to it, and all of a scroll that has no repeats close together.
 const edit_reach = 10
@@ -428,7 +434,11 @@ test "a frame is its true picture if it's logged as re-paired, and clean film al
     }
 
     // Nor does a still show its pattern, but then a frame can only have the next picture's grain.
-    slack = if has_hidden_end and shot.look is :backdrop { grain } else { 0 }
+    slack = if has_hidden_end and shot.look is :backdrop {
+      grain
+    } else {
+      faint_video_slack(shot.look, shot.transfer, grain)
+    }
 
     is_clean = shot.look is :ball | :pan and shot.transfer is not :video and end - start >= 20
     for frame in start.ceil_div(2)..min(end.ceil_div(2), fields.size / 2) {
@@ -455,17 +465,19 @@ test "unedited film is only re-paired in its own pattern, whatever it shows" (
   fields = tape[skipped_fields % 25..]
   (output, log) = run_eagerly(interlace(fields, usual(order).format), usual(order))
   for frame in read_log(log).re_paired {
-    expect output[frame * size.pixels()..][..size.pixels()] == fields[2 * frame]
+    expect largest_gap(output[frame * size.pixels()..][..size.pixels()], fields[2 * frame])
+      <= faint_video_slack(look, transfer, grain)
   }
 }
 
 test "dropping repeats loses no picture, however the footage is edited" (
-  shots: (Shot, Shot, Shot),
+  drawn_shots: (Shot, Shot, Shot),
   place: u8,
   grain: Grain,
   order: Order,
 ) {
-  (fields, _) = spliced([shots.0, shots.1, shots.2], place, grain, size)
+  shots = [drawn_shots.0, drawn_shots.1, drawn_shots.2]
+  (fields, spans) = spliced(shots, place, grain, size)
   all = shown(fields, usual(order))
   kept = shown(fields, Settings { ..usual(order), drops_repeats: true })
   var matched = 0
@@ -473,8 +485,12 @@ test "dropping repeats loses no picture, however the footage is edited" (
     if kept.get(matched) == frame {
       matched += 1
     } else {
-      // Two pictures of a still differ only in their grain.
-      expect n > 0 and largest_gap(frame, all[n - 1]) <= grain
+      // Two pictures of a still differ only in their grain. And a faint shot of three fields
+      // looks just like one picture with the tape's noise on it.
+      index = spans.count(span => span.1 <= 2 * n)
+      is_doubtful = shots[index].look is :haze and spans[index].1 - spans[index].0 == 3
+      noise = if is_doubtful { usual().noise } else { 0 }
+      expect n > 0 and largest_gap(frame, all[n - 1]) <= grain + noise
     }
   }
 
@@ -501,7 +517,7 @@ test "however the steps interleave, they never stall, and give the same output a
   format = Format { size: Dimensions { width: 16, height: 12 }, order: :top }
   fields = Transfer.even.spread(film(:pan, 1, 25, format.size))
     + film(:ball, 2, 15, format.size)
-    + Transfer.ntsc.spread(film(:pan, 3, 40, format.size))
+    + Transfer.ntsc.spread(film(:pan, 3, 52, format.size))
   clip = interlace(fields[..fields.size - Sim.below(fields.size + 1)], format)
   settings = Settings { format, noise: 6, drops_repeats }
   layout = Layout { block_frames: 1 + block_frames % 70, slack: 1 + slack % 5, reads_twice }

@@ -3,8 +3,11 @@
 import ./measure { Amount, Measure, least_comb }
 import ./video { Dimensions, Scene }
 
+// No pattern's repeats are further apart than this many fields.
+const repeat_reach = 25
+
 // What's concluded about a field is settled once this many later fields have been read.
-pub const fields_to_settle = 4
+pub const fields_to_settle = repeat_reach + 4
 
 // A cut changes the average pixel by at least this many gray levels.
 const least_cut = 8
@@ -13,7 +16,7 @@ const least_cut = 8
 pub type Clue =
   | calm           // neither would make stripes, or there's no telling, as beside a cut
   | repeat         // they're the same, although the picture moves just before and just after
-  | differ         // they aren't the same, but there's no telling which fits, as in a scroll
+  | differ         // they aren't the same, but neither fits better, as in a scroll or faint motion
   | fits_earlier   // only the later one would make stripes
   | fits_later     // only the earlier one would
   | leans_earlier  // both would, but the later one far more
@@ -99,16 +102,37 @@ fn Survey.clue(self, field: Int) -> Clue {
   later = measured.comb_later
 
   if max(earlier, later) < @least_comb {
-    is_repeat = lesser(@change(field - 1), @change(field + 1)) is some(around)
-      and 4 * measured.change < around
-    if is_repeat { return :repeat }
-    return if measured.change > @noise * @field_pixels { :differ } else { :calm }
+    if @is_repeat(field) { return :repeat }
+    has_changed =
+      measured.change > @noise * @field_pixels or @has_closer_repeat(field, measured.change)
+    return if has_changed { :differ } else { :calm }
   }
 
   clue = weigh(earlier, later)
   if clue is :torn { return :torn }
   if measured.is_scrolling { return :differ }
   if measured.comb_if_swapped >= @least_comb { :torn } else { clue }
+}
+
+fn Survey.is_repeat(self, field: Int) -> Bool {
+  measured = @measures[field - 1]
+  max(measured.comb_earlier, measured.comb_later) < @least_comb
+    and lesser(@change(field - 1), @change(field + 1)) is some(around)
+    and 4 * measured.change < around
+}
+
+// A repeat shows how much the tape's own noise changes a field. Far more than that is motion, even
+// below the noise level. One that's next to the field doesn't count, since a speck in a single
+// field of a still looks like a repeat between two changes.
+fn Survey.has_closer_repeat(self, field: Int, change: Int) -> Bool {
+  scene_start = @scene_starts[@scene_starts.size - 1]
+  any at in max(field - repeat_reach, scene_start + 1)..=field + repeat_reach {
+    @change(at) is some(least)
+      and 4 * least < change
+      and (at - field).abs() > 1
+      and @is_repeat(at)
+      and not (any start in field + 1..=at + 1 { @is_cut_before(start) })
+  }
 }
 
 // Real detail makes some teeth even with the right field, so the two are compared. Video can lean

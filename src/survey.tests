@@ -62,3 +62,32 @@ test "what's measured across a cut is no clue" {
   expect survey.clues.map(clue => clue is :calm)
     == [true, false, false, true, true, false, false, true]
 }
+
+// The clues of the fields that have these changes, none of which combs or passes the noise level.
+fn faint_clues(changes: [Int]) -> Text {
+  var survey = Survey.new(Dimensions { width: 64, height: 32 }, noise: 6)
+  for change in changes { survey.add(Measure { change }) }
+  survey.finish(changes.size + 2)
+  survey.clues[1..=changes.size]
+    .map(clue => match clue {
+      :repeat => "="
+      :differ => "^"
+      else => "."
+    })
+    .join("")
+}
+
+test "a faint change is motion if a repeat within 25 fields changed far less" {
+  moving = "^".repeat(24)
+  expect faint_clues(List.filled(27, 41) + [10] + List.filled(27, 41)) == "..{moving}.=.{moving}.."
+  expect faint_clues([41, 10, 41, 41, 41, 41, 10, 41]) == "^=^^^^=^"
+}
+
+test "the tape's noise in a pause isn't, nor a speck in one field" {
+  expect faint_clues([900, 10, 900, 40, 40, 40, 40, 40]) == ".=......"
+  expect faint_clues([0, 0, 0, 900, 0, 900, 0, 0, 0]) == "....=...."
+}
+
+test "a repeat says nothing of the noise across a cut" {
+  expect faint_clues([41, 41, 41, 9000, 9000, 41, 0, 41, 9000, 9000, 41, 41, 41]) == "......=......"
+}

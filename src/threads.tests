@@ -13,7 +13,7 @@ const format = Format { size: Dimensions { width: 16, height: 12 }, order: :top 
 const reel: List<u8> = interlace(
   Transfer.even.spread(film(:pan, 1, 25, format.size))
     + film(:ball, 2, 15, format.size)
-    + Transfer.ntsc.spread(film(:pan, 3, 40, format.size)),
+    + Transfer.ntsc.spread(film(:pan, 3, 52, format.size)),
   format,
 )
 

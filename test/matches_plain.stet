@@ -19,6 +19,7 @@ fn reel(format: Format) -> List<u8> {
   fields.extend(film(:ball, 6, 15, size))
   fields.extend(Transfer.advanced.spread(film(:tilt, 7, 12, size)))
   fields.extend(film(:backdrop, 8, 10, size))
+  fields.extend(Transfer.ntsc.spread(film(:haze, 11, 10, size)))
   interlace(fields, format)
 }
 

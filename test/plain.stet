@@ -200,6 +200,27 @@ fn Clip.clue(self, changes: [Int?], field: Int) -> Clue {
   :goes_with(other, more >= 4 * fewer)
 }
 
+// The clues of the scene from `first` to `last`. A field that has changed far more than a repeat
+// that's 2 to 25 fields away isn't still.
+fn Clip.scene_clues(self, changes: [Int?], first: Int, last: Int) -> List<Clue> {
+  var clues = List<Clue>(), repeats = List<Int>()
+  for field in first..=last {
+    clue = if first < field < last { @clue(changes, field) } else { :nothing }
+    clues.push(clue)
+    if clue is :repeat { repeats.push(field) }
+  }
+
+  for field in first + 1..last {
+    own = known(changes, [field])[0]
+    near = known(changes, repeats.filter(at => 2 <= (at - field).abs() <= 25))
+    if clues[field - first] is :nothing and near.any(change => own > 4 * change) {
+      clues[field - first] = :goes_with_just_one
+    }
+  }
+
+  clues
+}
+
 // How many fields each picture of a cycle lasts.
 const cadences: List<List<Int>> = [[2], [3, 2], [2, 3, 3, 2], [3, 2, 2, 2, 2, 2, 2, 2, 2, 2, 2, 2]]
 
@@ -359,11 +380,7 @@ fn scene_log(number: Int, first: Int, entries: [Entry]) -> Text {
 pub fn repair(clip: Clip) -> (List<u8>, Text) {
   changes = List.filled_by(clip.fields(), field => clip.change(field))
   var clues = List<Clue>()
-  for (first, last) in clip.scenes(changes) {
-    for field in first..=last {
-      clues.push(if first < field < last { clip.clue(changes, field) } else { :nothing })
-    }
-  }
+  for (first, last) in clip.scenes(changes) { clues.append(clip.scene_clues(changes, first, last)) }
 
   var out = List<u8>(), log = "", entries = List<Entry>(), scenes = 0
   for (first, last) in clip.scenes(changes) {
