@@ -45,6 +45,15 @@ pub fn Decider.decide_next(edit self, survey: Survey) -> Decision {
     }
   }
 
+  // It's the recipe that the logged pattern and the whole of the frame's scene call for.
+  claim recipe.follows(
+    result.recipe,
+    2 * result.frame,
+    result.pattern,
+    survey.scene_of(2 * result.frame),
+  )
+  claim recipe.looks_for_motion(result.recipe, 2 * result.frame, survey.scene_of(2 * result.frame))
+
   // No picture is lost: a frame is only dropped if the one before it is kept, and shows its
   // picture.
   claim if result.is_dropped {

@@ -33,30 +33,42 @@ spec fn stays_in(recipe: Recipe, scene: Scene) -> Bool {
   }
 }
 
+// A field is only woven under a pattern, and with a neighbor from the same picture. It always is if
+// the scene has such a neighbor, as it does unless a cut is next to the field.
+pub spec fn follows(recipe: Recipe, field: Int, pattern: Pattern?, scene: Scene) -> Bool {
+  found = pattern else return recipe is not :weave(_)
+  if recipe is :weave(partner) {
+    (partner - field).abs() == 1 and found.joins(field, partner)
+  } else {
+    every other in [field - 1, field + 1] { not (scene.has(other) and found.joins(field, other)) }
+  }
+}
+
+// A field that isn't woven is compared with the nearest fields that its scene has, so that what's
+// still is kept and what moves is seen. A still area comes out as it went in, unless a cut runs
+// through the frame.
+pub spec fn looks_for_motion(recipe: Recipe, field: Int, scene: Scene) -> Bool {
+  match recipe {
+    :weave(_) => true
+    :interpolate => scene.end - scene.first <= 2
+    :rebuild(Sources { filler, witness, before, after }) => scene.end - scene.first > 2
+      and filler == (if scene.has(field + 1) { field + 1 } else { field - 1 })
+      and before == (if scene.has(field - 2) { field - 2 } else { field })
+      and after == (if scene.has(field + 2) { field + 2 } else { field })
+      and if scene.has(filler - 2) {
+        witness == filler - 2
+      } else {
+        witness == filler + 2 or not scene.has(filler + 2)
+      }
+  }
+}
+
 pub fn choose(field: Int, pattern: Pattern?, scene: Scene) -> Recipe {
   require scene.has(field), scene.first >= 0
 
   claim stays_in(result, scene)
-
-  // A field is only woven under a pattern, and with a neighbor from the same picture.
-  claim if result is :weave(partner) {
-    pattern is some(found) and (partner - field).abs() == 1 and found.joins(field, partner)
-  }
-
-  // It always is if the scene has such a neighbor, as it does unless a cut is next to the field.
-  claim if pattern is some(found) {
-    every other in [field - 1, field + 1] {
-      if scene.has(other) and found.joins(field, other) { result is :weave(_) }
-    }
-  }
-
+  claim follows(result, field, pattern, scene) and looks_for_motion(result, field, scene)
   claim if pattern is not none and scene.first < field < scene.end - 1 { result is :weave(_) }
-
-  // Away from a cut, a rebuilt field is compared with the two fields on each side of it.
-  claim if result is :rebuild(sources) and scene.has(field - 2) and scene.has(field + 2) {
-    sources
-      == Sources { filler: field + 1, witness: field - 1, before: field - 2, after: field + 2 }
-  }
 
   if pattern?.partner(field, scene) is some(partner) and scene.has(partner) {
     :weave(partner)
@@ -71,10 +83,7 @@ fn for_lone_field(field: Int, scene: Scene) -> Recipe {
   require scene.has(field), scene.first >= 0
 
   claim stays_in(result, scene)
-  claim (result is :interpolate) == (scene.end - scene.first <= 2)
-
-  // A still area comes out as it went in, unless a cut runs through the frame.
-  claim if result is :rebuild(sources) and field + 1 < scene.end { sources.filler == field + 1 }
+  claim result is not :weave(_) and looks_for_motion(result, field, scene)
 
   if scene.end - scene.first <= 2 { return :interpolate }
 
