@@ -106,26 +106,26 @@ inline fn settle(around: Surroundings, tolerance: Tolerance, x: Int, guess: u8) 
 
 spec fn distance(a: [u8], b: [u8], x: Int) -> Int { (Int(a[x]) - b[x]).abs() }
 
-spec fn is_still(around: Surroundings, x: Int, noise: u8) -> Bool {
-  distance(around.captured, around.witness, x) <= noise
-    and distance(around.above.now, around.above.before, x) <= noise
-    and distance(around.above.now, around.above.after, x) <= noise
-    and distance(around.below.now, around.below.before, x) <= noise
-    and distance(around.below.now, around.below.after, x) <= noise
+spec fn most_change(around: Surroundings, x: Int) -> Int {
+  (above, below) = (around.above, around.below)
+  upper = max(distance(above.now, above.before, x), distance(above.now, above.after, x))
+  lower = max(distance(below.now, below.before, x), distance(below.now, below.after, x))
+  max(distance(around.captured, around.witness, x), max(upper, lower))
 }
 
-// A still pixel keeps its captured value. One that moves strongly doesn't stand out from those
-// above and below it, as one in a stripe would. No other stands out more than it did as captured.
+// A still pixel keeps its captured value. One that moves stands out from those above and below it,
+// as one in a stripe would, by no more than it did as captured, less twice its motion beyond the
+// noise level.
 spec fn is_well_filled(around: Surroundings, tolerance: Tolerance, x: Int, pixel: u8) -> Bool {
   low = min(around.above.now[x], around.below.now[x])
   high = max(around.above.now[x], around.below.now[x])
-  if tolerance.least_leeway == 0 and is_still(around, x, tolerance.noise) {
+  leeway = max(2 * (most_change(around, x) - tolerance.noise), Int(tolerance.least_leeway))
+  if leeway == 0 {
     pixel == around.captured[x]
-  } else if tolerance.least_leeway == 255
-      or distance(around.captured, around.witness, x) >= Int(tolerance.noise) + 128 {
-    low <= pixel <= high
   } else {
-    min(low, around.captured[x]) <= pixel <= max(high, around.captured[x])
+    min(Int(low), around.captured[x] + leeway)
+      <= pixel
+      <= max(Int(high), around.captured[x] - leeway)
   }
 }
 

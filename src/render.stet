@@ -11,21 +11,16 @@ spec fn change(window: Window, field: Int, other: Int, x: Int, y: Int) -> Int {
   (Int(window.pixel(field, x, y)) - window.pixel(other, x, y)).abs()
 }
 
-// Whether neither a missing pixel nor those above and below it change by more than `noise`.
-spec fn stands_still(
-  window: Window,
-  field: Int,
-  sources: Sources,
-  noise: u8,
-  x: Int,
-  y: Int,
-) -> Bool {
+// The most that a missing pixel, or one above or below it, changes.
+spec fn motion(window: Window, field: Int, sources: Sources, x: Int, y: Int) -> Int {
   (up, down) = (line_above(y), line_below(y, window.format.size.height))
-  change(window, sources.filler, sources.witness, x, y) <= noise
-    and change(window, field, sources.before, x, up) <= noise
-    and change(window, field, sources.after, x, up) <= noise
-    and change(window, field, sources.before, x, down) <= noise
-    and change(window, field, sources.after, x, down) <= noise
+  upper =
+    max(change(window, field, sources.before, x, up), change(window, field, sources.after, x, up))
+  lower = max(
+    change(window, field, sources.before, x, down),
+    change(window, field, sources.after, x, down),
+  )
+  max(change(window, sources.filler, sources.witness, x, y), max(upper, lower))
 }
 
 // What one pixel of an output frame has to be, in terms of the input.
@@ -50,12 +45,11 @@ spec fn is_right(
     :interpolate => low <= pixel <= high
     :rebuild(sources) => {
       captured = window.pixel(sources.filler, x, y)
-      if stands_still(window, field, sources, noise, x, y) {
+      leeway = 2 * (motion(window, field, sources, x, y) - noise)
+      if leeway <= 0 {
         pixel == captured
-      } else if change(window, sources.filler, sources.witness, x, y) >= Int(noise) + 128 {
-        low <= pixel <= high
       } else {
-        min(low, captured) <= pixel <= max(high, captured)
+        min(Int(low), captured + leeway) <= pixel <= max(Int(high), captured - leeway)
       }
     }
   }
