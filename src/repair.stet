@@ -323,6 +323,15 @@ fn decide(
     decision.is_dropped or result.has(decision)
   }
 
+  // It returns no others, and each comes once and in order.
+  claim every one in result {
+    not one.is_dropped and old decider.next_frame <= one.frame < end
+  }
+
+  claim every j in 0..result.size {
+    every i in 0..j { result[i].frame < result[j].frame }
+  }
+
   var kept = List<Decision>()
   while decider.next_frame < end {
     decision = decider.decide_next(survey)
