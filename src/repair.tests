@@ -172,6 +172,18 @@ test "a pause in the film keeps its length when repeats are dropped" {
     == pictures
 }
 
+// A compressed source has a still exactly as it was, except where it starts the picture afresh.
+test "so does one whose noise comes in bursts" {
+  moving = film(:ball, 1, 16, size)
+  pictures = moving[..8] + List.filled(80, moving[8]) + moving[8..]
+  var fields = Transfer.ntsc.spread(pictures)
+  for at in each(24..34)..210 by 24 {
+    for n, noisy in with_grain(fields[at..at + 2], 2) { fields[at + n] = noisy }
+  }
+
+  expect shown(fields, Settings { ..usual(), drops_repeats: true }).size == pictures.size
+}
+
 test "a picture that a cut has left with two of its three fields isn't dropped" {
   pictures = film(:ball, 2, 12, size)
   fields = film(:pan, 1, 17, size) + Transfer.ntsc.spread(pictures)[3..]
