@@ -446,8 +446,11 @@ test "a frame is its true picture if it's logged as re-paired, and clean film al
     }
 
     // Nor does a still show its pattern, but then a frame can only have the next picture's grain.
+    // Nor does faint film without such repeats, whose pictures differ by less than the noise level.
     slack = if has_hidden_end and shot.look is :backdrop {
       grain
+    } else if has_hidden_end and shot.look is :haze and shot.transfer is :even | :euro {
+      usual().noise + grain
     } else {
       faint_video_slack(shot.look, shot.transfer, grain)
     }

@@ -122,8 +122,9 @@ fn Survey.is_repeat(self, field: Int) -> Bool {
 }
 
 // A repeat shows how much the tape's own noise changes a field. Far more than that is motion, even
-// below the noise level. One that's next to the field doesn't count, since a speck in a single
-// field of a still looks like a repeat between two changes.
+// below the noise level, if it lasts all the way from the repeat, as a burst of noise doesn't. One
+// that's next to the field doesn't count, since a speck in a single field of a still looks like a
+// repeat between two changes.
 fn Survey.has_closer_repeat(self, field: Int, change: Int) -> Bool {
   scene_start = @scene_starts[@scene_starts.size - 1]
   any at in max(field - repeat_reach, scene_start + 1)..=field + repeat_reach {
@@ -131,6 +132,9 @@ fn Survey.has_closer_repeat(self, field: Int, change: Int) -> Bool {
       and 4 * least < change
       and (at - field).abs() > 1
       and @is_repeat(at)
+      and (every between in min(field, at) + 1..max(field, at) {
+        4 * least < @measures[between - 1].change or @is_repeat(between)
+      })
       and not (any start in field + 1..=at + 1 { @is_cut_before(start) })
   }
 }

@@ -200,8 +200,8 @@ fn Clip.clue(self, changes: [Int?], field: Int) -> Clue {
   :goes_with(other, more >= 4 * fewer)
 }
 
-// The clues of the scene from `first` to `last`. A field that has changed far more than a repeat
-// that's 2 to 25 fields away isn't still.
+// The clues of the scene from `first` to `last`. A field isn't still if there's a repeat 2 to 25
+// fields away, and all of the fields up to there, but for repeats, have changed far more than it.
 fn Clip.scene_clues(self, changes: [Int?], first: Int, last: Int) -> List<Clue> {
   var clues = List<Clue>(), repeats = List<Int>()
   for field in first..=last {
@@ -211,10 +211,13 @@ fn Clip.scene_clues(self, changes: [Int?], first: Int, last: Int) -> List<Clue> 
   }
 
   for field in first + 1..last {
-    own = known(changes, [field])[0]
-    near = known(changes, repeats.filter(at => 2 <= (at - field).abs() <= 25))
-    if clues[field - first] is :nothing and near.any(change => own > 4 * change) {
-      clues[field - first] = :goes_with_just_one
+    if clues[field - first] is not :nothing { continue }
+    for at in repeats.filter(repeat => 2 <= (repeat - field).abs() <= 25) {
+      span = List.filled_by((at - field).abs() + 1, n => min(at, field) + n)
+      others = known(changes, span.filter(other => clues[other - first] is not :repeat))
+      if others.all(change => change > 4 * known(changes, [at])[0]) {
+        clues[field - first] = :goes_with_just_one
+      }
     }
   }
 
