@@ -140,7 +140,7 @@ fn is_amid_leans(clues: [Clue], field: Int, scene: Scene) -> Bool {
   }
 }
 
-// A scroll has nothing but its repeats to show that the pattern has changed.
+// A scroll has nothing but its repeats to show that the pattern has changed. Nor has faint motion.
 fn is_amid_scroll(clues: [Clue], field: Int, scene: Scene) -> Bool {
   [field - 1, field + 1].all(at => scene.has(at) and clues[at] is :differ)
 }
