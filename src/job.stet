@@ -23,17 +23,17 @@ pub fn Job.run(take self) -> Outcome {
 }
 
 fn draw(window: Window, decisions: [Decision], noise: u8, take frames: List<u8>) -> List<u8> {
-  spec size = window.format.size.pixels()
+  spec size = window.format.frame_bytes()
   claim result.size == decisions.size * size
   claim every n, decision in decisions {
     is_drawn(window, 2 * decision.frame, decision.recipe, noise, result[n * size..(n + 1) * size])
   }
 
-  pixels = window.format.size.pixels()
-  frames.grow_to(decisions.size * pixels, 0)
-  frames.truncate(decisions.size * pixels)
+  bytes = window.format.frame_bytes()
+  frames.grow_to(decisions.size * bytes, 0)
+  frames.truncate(decisions.size * bytes)
   for n, decision in decisions {
-    render(window, 2 * decision.frame, decision.recipe, noise, edit frames[n * pixels..][..pixels])
+    render(window, 2 * decision.frame, decision.recipe, noise, edit frames[n * bytes..][..bytes])
   }
 
   frames

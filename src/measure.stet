@@ -1,5 +1,5 @@
 // Measures each field against the fields just before and after it, which both have the lines that
-// it lacks.
+// it lacks. Only their brightness is measured.
 import ./sums { Between, Combing, Own, combing, difference }
 import ./video { Dimensions }
 import ./window { Field, Window }
@@ -21,9 +21,10 @@ pub fn least_comb(size: Dimensions) -> Int { size.pixels() / 2 / 256 + 16 }
 // The last two parts of a Measure can only cast doubt on a neighbor that fits far better than the
 // other. So they're left out unless one combs by `least` or more, and twice as much as the other.
 pub fn measure(window: Window, field: Int, noise: u8, least: Int) -> Measure {
-  own = window.field(field)
-  earlier = window.field(field - 1)
-  later = window.field(field + 1)
+  plane = window.format.brightness()
+  own = window.field(plane, field)
+  earlier = window.field(plane, field - 1)
+  later = window.field(plane, field + 1)
   Combing { change, with_earlier, with_later } = compare(own, earlier, later, noise)
   var measured = Measure { change, comb_earlier: with_earlier, comb_later: with_later }
   (fewer, more) = (min(with_earlier, with_later), max(with_earlier, with_later))
@@ -39,7 +40,7 @@ pub fn measure(window: Window, field: Int, noise: u8, least: Int) -> Measure {
   // If the field order is wrong, a frame's second field really came between its first and the
   // previous frame's. A combed frame then fits better than its neighbors, and can look whole.
   if field % 2 == 1 and field >= 3 and fits_earlier {
-    swapped = compare(own, window.field(field - 3), earlier, noise)
+    swapped = compare(own, window.field(plane, field - 3), earlier, noise)
     if 2 * swapped.with_later > swapped.with_earlier {
       measured.comb_if_swapped = swapped.with_later
     }

@@ -137,14 +137,14 @@ fn Repairer.blocks_for(self, frames: Int) -> Int { frames.ceil_div(@layout.block
 // Takes the next block. One that's short or empty ends the input.
 pub fn Repairer.add_input(edit self, pass: Pass, take frames: List<u8>) {
   require pass is :second or not @has_input_ended
-  require frames.size % @settings.format.size.pixels() == 0
+  require frames.size % @settings.format.frame_bytes() == 0
 
   if pass is :second {
     @second_window.add(frames)
     return
   }
 
-  @has_input_ended = frames.size < @layout.block_frames * @settings.format.size.pixels()
+  @has_input_ended = frames.size < @layout.block_frames * @settings.format.frame_bytes()
   if not frames.is_empty() { @window.add(frames) }
 }
 

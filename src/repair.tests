@@ -1,6 +1,7 @@
 import sim
-import /test/footage { Look, Picture, Transfer, film, interlace, with_grain }
-import /test/plain
+import /test/footage {
+  Look, Picture, Transfer, by_plain_version, color_film, film, interlace, split_planes, with_grain,
+}
 import ./video { Dimensions, Order }
 
 const size = Dimensions { width: 48, height: 24 }
@@ -12,7 +13,7 @@ type Step = read(Pass) | start_job | finish_job(Int) | write
 // Stands in for the threads. Of the steps that could come next, `pick` chooses one by its position.
 // Returns the output and the log.
 fn run(clip: [u8], settings: Settings, layout: Layout, pick: fn(Int) -> Int) -> (List<u8>, Text) {
-  block_bytes = layout.block_frames * settings.format.size.pixels()
+  block_bytes = layout.block_frames * settings.format.frame_bytes()
   var repairer = Repairer.new(settings, layout)
   var jobs = List<Job>()
   var output = List<u8>()
@@ -49,7 +50,7 @@ fn run_eagerly(clip: [u8], settings: Settings) -> (List<u8>, Text) {
 }
 
 fn repaired(clip: [u8], settings: Settings) -> List<Picture> {
-  run_eagerly(clip, settings).0.chunks(settings.format.size.pixels()).map(frame => copy frame)
+  run_eagerly(clip, settings).0.chunks(settings.format.frame_bytes()).map(frame => copy frame)
 }
 
 fn log_of(clip: [u8], settings: Settings = usual()) -> Text { run_eagerly(clip, settings).1 }
@@ -60,14 +61,7 @@ fn shown(fields: [Picture], settings: Settings = usual()) -> List<Picture> {
 }
 
 fn plainly_repaired(bytes: [u8], settings: Settings) -> (List<u8>, Text) {
-  plain.repair(plain.Clip {
-    bytes,
-    width: settings.format.size.width,
-    height: settings.format.size.height,
-    is_top_first: settings.format.order is :top,
-    noise: settings.noise,
-    drops_repeats: settings.drops_repeats,
-  })
+  by_plain_version(bytes, settings.format, settings.noise, settings.drops_repeats)
 }
 
 // The number of pixels that are far from what the camera saw.
@@ -537,4 +531,92 @@ test "however the steps interleave, they never stall, and give the same output a
   settings = Settings { format, noise: 6, drops_repeats }
   layout = Layout { block_frames: 1 + block_frames % 70, slack: 1 + slack % 5, reads_twice }
   expect run(clip, settings, layout, count => Sim.below(count)) == run_eagerly(clip, settings)
+}
+
+// Its color planes have an odd number of lines, so each begins and ends with the top field.
+fn in_color(order: Order = :top) -> Settings {
+  color_size = Dimensions { width: 24, height: 13 }
+  Settings { format: Format { size, order, color_size }, noise: 6 }
+}
+
+test "clean color film comes back exactly in every plane, with or without its repeats" {
+  settings = in_color(each(Order.all))
+  pictures = color_film(:ball, :snow, 1, 24, settings.format)
+  fields = each(Transfer.even, Transfer.ntsc, Transfer.advanced, Transfer.euro).spread(pictures)
+  expect shown(fields, settings) == first_pictures(fields)
+  expect shown(fields[1..], settings)[1..] == first_pictures(fields[1..])[1..]
+  expect shown(fields, Settings { ..settings, drops_repeats: true }) == pictures
+}
+
+test "color that moves over still brightness loses its stripes" {
+  settings = in_color(each(Order.all))
+  fields = color_film(:backdrop, :pan, 1, 20, settings.format)
+  combed = interlace(fields, settings.format).chunks(fields[0].size).map(frame => copy frame)
+  for n, frame in shown(fields, settings) {
+    expect wrong_pixels(combed[n], fields[2 * n]) > 200
+    expect wrong_pixels(frame, fields[2 * n]) == 0
+    expect frame[..size.pixels()] == fields[2 * n][..size.pixels()]
+  }
+}
+
+test "still color keeps its detail under brightness that moves" {
+  settings = in_color(each(Order.all))
+  fields = color_film(:pan, :backdrop, 1, 20, settings.format)
+  for frame in shown(fields, settings) {
+    expect frame[size.pixels()..] == fields[0][size.pixels()..]
+  }
+}
+
+test "no color crosses a cut, in film or in video" {
+  settings = in_color(each(Order.all))
+  transfer = each(Transfer.video, Transfer.ntsc)
+  cut = each(20..25)
+  [opening, other_opening, ending, other_ending] = [
+    (1, Look.pan),
+    (1, Look.snow),
+    (2, Look.pan),
+    (2, Look.snow),
+  ].map(
+    ((shot, color_look)) => transfer.spread(
+      color_film(:ball, color_look, shot, 44, settings.format)
+    )
+  ) else panic("there are four shots")
+
+  frames = shown(opening[..cut] + ending[cut..44], settings)
+  split = cut.ceil_div(2)
+  expect shown(opening[..cut] + other_ending[cut..44], settings)[..split] == frames[..split]
+  expect shown(other_opening[..cut] + ending[cut..44], settings)[split..] == frames[split..]
+}
+
+test "edited color footage comes out as the plain version has it, and its brightness as gray does" (
+  shots: (Shot, Shot, Shot),
+  color_looks: (Look, Look, Look),
+  color_width: SmallWidth,
+  color_height: SmallHeight,
+  order: Order,
+  noise: u8,
+  drops_repeats: Bool,
+  block_frames: u8,
+  reads_twice: Bool,
+) {
+  gray = Format { size: Dimensions { width: 16, height: 12 }, order }
+  format = Format { ..gray, color_size: Dimensions { width: color_width, height: color_height } }
+  var fields = List<Picture>(), place = 0
+  for (shot, color_look) in [
+    (shots.0, color_looks.0),
+    (shots.1, color_looks.1),
+    (shots.2, color_looks.2),
+  ] {
+    place += Int(shot.is_new_place)
+    tape = shot.transfer.spread(color_film(shot.look, color_look, place, shot.pictures, format))
+    fields.extend(tape[shot.skipped_fields % tape.size..])
+  }
+
+  clip = interlace(fields, format)
+  settings = Settings { format, noise: noise % 16, drops_repeats }
+  layout = Layout { block_frames: 1 + block_frames % 9, slack: 2, reads_twice }
+  (output, log) = run(clip, settings, layout, count => Sim.below(count))
+  expect (output, log) == plainly_repaired(clip, settings)
+  expect (split_planes(output, format)[0], log)
+    == run_eagerly(split_planes(clip, format)[0], Settings { ..settings, format: gray })
 }

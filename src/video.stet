@@ -1,8 +1,9 @@
-// How raw frames are laid out.
+// How frames are laid out.
 //
-// A frame has one byte for each pixel, line by line. Its even lines are one field, or half-frame,
-// and its odd lines are the other. Fields are numbered from 0 in the order in which they were
-// captured, so frame n holds fields 2n and 2n + 1.
+// A frame has a plane of brightness, which two planes of color may follow. A plane has one byte for
+// each pixel, line by line. In each, the even lines are one field, or half-frame, and the odd lines
+// are the other. Fields are numbered from 0 in the order in which they were captured, so frame n
+// holds fields 2n and 2n + 1.
 
 pub type Width = Int where 1 <= it <= 65_535
 pub type Height = Int where 2 <= it <= 65_535  // Each field needs a line.
@@ -32,7 +33,28 @@ pub fn Dimensions.pixels(self) -> Size { @width * @height }
 // Which lines of a frame were captured first: those that include its top line, or the others.
 pub type Order = top | bottom
 
-pub data Format { size: Dimensions, order: Order }
+pub data Format {
+  size: Dimensions,
+  order: Order,
+  color_size: Dimensions? = none,  // that of each color plane, if there are any
+}
+
+// Where a plane starts in its frame, and its size.
+pub data Plane { start: Size, size: Dimensions }
+
+pub fn Plane.end(self) -> Int { @start + @size.pixels() }
+
+pub fn Format.brightness(self) -> Plane { Plane { start: 0, size: @size } }
+
+pub fn Format.planes(self) -> List<Plane> {
+  size = @color_size else return [@brightness()]
+  blue = Plane { start: @brightness().end(), size }
+  [@brightness(), blue, Plane { start: blue.end(), size }]
+}
+
+pub fn Format.frame_bytes(self) -> Size {
+  @size.pixels() + if @color_size is some(size) { 2 * size.pixels() } else { 0 }
+}
 
 // The first line that belongs to a field, which is 0 or 1. So does every second line after it.
 pub fn Format.first_line(self, field: Int) -> Int {

@@ -1,5 +1,5 @@
 // A run of the input's frames. Windows share their frames, so a part is cheap to give to a thread.
-import ./video { Dimensions, Format }
+import ./video { Dimensions, Format, Plane }
 
 // Frames in a row that are read, worked on and written together.
 pub type Block = Frozen<List<u8>>
@@ -22,10 +22,10 @@ pub fn Window.fields_read(self) -> Int { 2 * @frames_read }
 
 pub fn Window.add(edit self, take frames: List<u8>) {
   require @frames_read == @blocks_read() * @block_frames
-  require frames.size % @format.size.pixels() == 0
-  require 0 < frames.size / @format.size.pixels() <= @block_frames
+  require frames.size % @format.frame_bytes() == 0
+  require 0 < frames.size / @format.frame_bytes() <= @block_frames
 
-  @frames_read += frames.size / @format.size.pixels()
+  @frames_read += frames.size / @format.frame_bytes()
   @blocks.push(Frozen.of(frames))
 }
 
@@ -44,7 +44,9 @@ pub fn Window.release_before(edit self, frame: Int, edit spare: List<Block>) {
 pub fn Window.part(self, first: Int, end: Int) -> Window {
   claim result.format == @format
   claim every field in 2 * max(first, 0)..2 * min(end, @frames_read) {
-    every x: Int, y: Int { result.pixel(field, x, y) == @pixel(field, x, y) }
+    every plane: Plane, x: Int, y: Int {
+      result.pixel(plane, field, x, y) == @pixel(plane, field, x, y)
+    }
   }
 
   first_block = max(first, 0) / @block_frames
@@ -56,35 +58,35 @@ pub fn Window.part(self, first: Int, end: Int) -> Window {
 
 pub fn Window.block(self, index: Int) -> Block { @blocks[index - @first_block] }
 
-// The gray level at a place in the frame that holds a field.
-pub spec fn Window.pixel(self, field: Int, x: Int, y: Int) -> u8 {
+// The level at a place in one plane of the frame that holds a field.
+pub spec fn Window.pixel(self, plane: Plane, field: Int, x: Int, y: Int) -> u8 {
   block = @blocks.get(field / 2 / @block_frames - @first_block) else return 0
-  start = field / 2 % @block_frames * (@format.size.width * @format.size.height)
-  block.value.get(start + y * @format.size.width + x) else 0
+  start = field / 2 % @block_frames * @format.frame_bytes() + plane.start
+  block.value.get(start + y * plane.size.width + x) else 0
 }
 
-pub fn Window.field(self, field: Int) -> Field {
+pub fn Window.field(self, plane: Plane, field: Int) -> Field {
   require field >= 0, @first_block * @block_frames <= field / 2 < @frames_read
+  require plane.end() <= @format.frame_bytes()
 
-  claim result.size == @format.size and result.first_line == @format.first_line(field)
-  claim every y in 0..@format.size.height {
-    every x in 0..@format.size.width { result.pixel(x, y) == @pixel(field, x, y) }
+  claim result.size == plane.size and result.first_line == @format.first_line(field)
+  claim every y in 0..plane.size.height {
+    every x in 0..plane.size.width { result.pixel(x, y) == @pixel(plane, field, x, y) }
   }
 
   frame = field / 2
-  pixels = @format.size.pixels()
+  start = frame % @block_frames * @format.frame_bytes() + plane.start
   Field {
-    size: @format.size,
+    size: plane.size,
     first_line: @format.first_line(field),
-    frame: @blocks[frame / @block_frames - @first_block].value[frame % @block_frames
-      * pixels..][..pixels],
+    pixels: @blocks[frame / @block_frames - @first_block].value[start..][..plane.size.pixels()],
   }
 }
 
-// Every second line of a frame.
-pub type Field { pub readonly size: Dimensions, pub readonly first_line: Int, frame: [u8] }
+// Every second line of one plane of a frame.
+pub type Field { pub readonly size: Dimensions, pub readonly first_line: Int, pixels: [u8] }
 
-pub spec fn Field.pixel(self, x: Int, y: Int) -> u8 { @frame.get(y * @size.width + x) else 0 }
+pub spec fn Field.pixel(self, x: Int, y: Int) -> u8 { @pixels.get(y * @size.width + x) else 0 }
 
 // Line `y` of the picture. Code that names one field can't be given the other's line.
 pub inline fn Field.line(self, y: Int) -> [u8] {
@@ -93,5 +95,5 @@ pub inline fn Field.line(self, y: Int) -> [u8] {
   claim result.size == @size.width
   claim every x in 0..@size.width { result[x] == @pixel(x, y) }
 
-  @frame[y * @size.width..][..@size.width]
+  @pixels[y * @size.width..][..@size.width]
 }

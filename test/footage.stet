@@ -1,5 +1,6 @@
-// Makes footage whose original pictures are known.
+// Makes footage whose original pictures are known, and gives it to the plain version.
 import /src/video { Dimensions, Format }
+import ./plain
 
 pub type Picture = List<u8>
 
@@ -50,6 +51,27 @@ pub fn film(look: Look, shot: Int, count: Int, size: Dimensions) -> List<Picture
   List.filled_by(count, time => picture(look, shot, time, size))
 }
 
+// Film in which the brightness and the color each have a look of their own. A picture has all of
+// the format's planes.
+pub fn color_film(
+  look: Look,
+  color_look: Look,
+  shot: Int,
+  count: Int,
+  format: Format,
+) -> List<Picture> {
+  List.filled_by(count, time => {
+    var planes = picture(look, shot, time, format.size)
+    if format.color_size is some(size) {
+      for other_shot in [shot + 100, shot + 200] {
+        planes.append(picture(color_look, other_shot, time, size))
+      }
+    }
+
+    planes
+  })
+}
+
 // Brightens each pixel by up to `depth` levels, differently in each picture.
 pub fn with_grain(pictures: [Picture], depth: u8) -> List<Picture> {
   List.filled_by(pictures.size, n => List.filled_by(pictures[n].size, i => {
@@ -79,13 +101,59 @@ pub fn Transfer.spread(self, pictures: [Picture]) -> List<Picture> {
 // Makes frames from one picture for each field. A field that's left over is dropped.
 pub fn interlace(fields: [Picture], format: Format) -> List<u8> {
   var clip = List<u8>()
-  width = format.size.width
   for first in 0..fields.size - 1 by 2 {
-    for y in 0..format.size.height {
-      is_first = (y % 2 == 0) == (format.order is :top)
-      clip.extend(fields[if is_first { first } else { first + 1 }][y * width..][..width])
+    var at = 0
+    for size in plane_sizes(format) {
+      for y in 0..size.height {
+        is_first = (y % 2 == 0) == (format.order is :top)
+        clip.extend(fields[if is_first { first } else { first + 1 }][at..][..size.width])
+        at += size.width
+      }
     }
   }
 
   clip
+}
+
+fn plane_sizes(format: Format) -> List<Dimensions> {
+  if format.color_size is some(size) { [format.size, size, size] } else { [format.size] }
+}
+
+// Takes frames apart, into a gray clip for each plane.
+pub fn split_planes(clip: [u8], format: Format) -> List<List<u8>> {
+  sizes = plane_sizes(format)
+  var planes = List.filled(sizes.size, List<u8>()), at = 0
+  while at < clip.size {
+    for n, size in sizes {
+      planes[n].extend(clip[at..][..size.pixels()])
+      at += size.pixels()
+    }
+  }
+
+  planes
+}
+
+// The plain version's frames and log.
+pub fn by_plain_version(
+  clip: [u8],
+  format: Format,
+  noise: Int,
+  drops_repeats: Bool,
+) -> (List<u8>, Text) {
+  planes = split_planes(clip, format)
+  brightness = plain.Clip {
+    bytes: planes[0],
+    width: format.size.width,
+    height: format.size.height,
+    is_top_first: format.order is :top,
+    noise,
+    drops_repeats,
+  }
+
+  size = format.color_size else return plain.repair(brightness)
+  plain.repair(brightness, planes[1..].map(bytes => plain.Color {
+    bytes,
+    width: size.width,
+    height: size.height,
+  }))
 }

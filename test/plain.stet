@@ -10,6 +10,9 @@ pub data Clip {
   drops_repeats: Bool,
 }
 
+// One color plane of each frame in turn.
+pub data Color { bytes: List<u8>, width: Int, height: Int }
+
 fn Clip.fields(self) -> Int { @bytes.size / (@width * @height) * 2 }
 
 fn Clip.has_line(self, field: Int, y: Int) -> Bool {
@@ -379,8 +382,14 @@ fn scene_log(number: Int, first: Int, entries: [Entry]) -> Text {
   log
 }
 
-// Returns the output and the log.
-pub fn repair(clip: Clip) -> (List<u8>, Text) {
+// Returns the output and the log. The clip is the brightness, and decides everything. In the
+// output, each frame's colors follow its brightness.
+pub fn repair(clip: Clip, colors: [Color] = []) -> (List<u8>, Text) {
+  var planes: List<Clip> = [clip]
+  for color in colors {
+    planes.push(Clip { ..clip, bytes: color.bytes, width: color.width, height: color.height })
+  }
+
   changes = List.filled_by(clip.fields(), field => clip.change(field))
   var clues = List<Clue>()
   for (first, last) in clip.scenes(changes) { clues.append(clip.scene_clues(changes, first, last)) }
@@ -402,7 +411,9 @@ pub fn repair(clip: Clip) -> (List<u8>, Text) {
       if trial?.partner(field) is some(partner) and first <= partner <= last {
         entries.push(Entry { frame, how: "re-paired", trial, is_dropped })
         if not is_dropped {
-          out.append(clip.draw(field, (x, y) => clip.pixel(partner, x, y)))
+          for plane in planes {
+            out.append(plane.draw(field, (x, y) => plane.pixel(partner, x, y)))
+          }
         }
       } else {
         how = if trial is none {
@@ -412,7 +423,9 @@ pub fn repair(clip: Clip) -> (List<u8>, Text) {
         }
 
         entries.push(Entry { frame, how, trial: none, is_dropped: false })
-        out.append(clip.draw(field, (x, y) => clip.rebuilt(field, first, last, x, y)))
+        for plane in planes {
+          out.append(plane.draw(field, (x, y) => plane.rebuilt(field, first, last, x, y)))
+        }
       }
     }
 
