@@ -22,11 +22,12 @@ pub Dimensions is FromText {
 
 fn parse_dimensions(text: Str) -> Dimensions? {
   (width, some(height)) = text.cut('x') else return none
-  Dimensions {
-    width: try Width.of(try width.parse_digits(10)),
-    height: try Height.of(try height.parse_digits(10)),
-  }
+  Dimensions { width: try parse_width(width), height: try parse_height(height) }
 }
+
+pub fn parse_width(text: Str) -> Width? { Width.of(try text.parse_digits(10)) }
+
+pub fn parse_height(text: Str) -> Height? { Height.of(try text.parse_digits(10)) }
 
 pub fn Dimensions.pixels(self) -> Size { @width * @height }
 
