@@ -1,4 +1,4 @@
-// decomb --size WIDTHxHEIGHT INPUT OUTPUT
+// decomb [--size WIDTHxHEIGHT] INPUT OUTPUT
 //
 // The command line, the files and the exit codes.
 import cli
@@ -11,15 +11,16 @@ import ./source { BadInput, Source }
 import ./threads
 import ./video { Dimensions, Format, Order }
 
-// Removes combing from raw 8-bit grayscale frames. INPUT and OUTPUT may be - for a pipe.
+// Removes combing from a YUV4MPEG2 stream, or from raw 8-bit grayscale frames if --size is given.
+// INPUT and OUTPUT may be - for a pipe.
 data Options {
   input: cli.FileOrDash,
   output: cli.FileOrDash,
-  size: Dimensions,     // the size of a frame, such as 720x576
-  order: Order = :top,  // which lines were captured first
-  noise: u8 = 6,        // changes of up to this many gray levels aren't motion
-  drop_repeats: Bool,   // write each film picture once, which shortens the clip
-  log: cli.File?,       // write the decisions here, and not to standard error
+  size: Dimensions?,   // the size of a raw gray frame, such as 720x576
+  order: Order?,       // which lines were captured first; by default the stream's, or top
+  noise: u8 = 6,       // changes of up to this many gray levels aren't motion
+  drop_repeats: Bool,  // write each film picture once, which shortens the clip
+  log: cli.File?,      // write the decisions here, and not to standard error
 }
 
 Options is cli.Cli {
@@ -33,7 +34,7 @@ Options is cli.Cli {
 
 // Writes the output, and returns the log.
 fn repair_all(input: Source, options: Options) -> Text {
-  format = Format { size: options.size, order: options.order }
+  format = Format { ..input.format, order: options.order else input.format.order }
   settings = Settings { format, noise: options.noise, drops_repeats: options.drop_repeats }
   threads.repair(input, options.output.path(), settings)
 }
@@ -57,10 +58,12 @@ fn run_and_report() -> u8 {
   options = cli.read<Options>("decomb") catch e { return cli.report(e) }
   run(options) catch e {
     return match e {
-      BadInput(:partial_frame(extra_bytes)) => {
+      BadInput(:partial_frame(size, extra_bytes)) => {
         extra = extra_bytes.with_noun("byte", "bytes")
-        report(1, "the input isn't whole frames of {options.size}: {extra} left over")
+        report(1, "the input isn't whole frames of {size}: {extra} left over")
       }
+      BadInput(:bad_header(fault)) => report(2, fault.message())
+      BadInput(:bad_frame(number, fault)) => report(1, "frame {number} {fault.message}")
       BadInput(:unreadable(error)) => report(2, "can't read the input: {error}")
       Clash(:errors_on_input) => 2  // A message would damage the footage.
       Clash(clash) => report(2, clash.message)

@@ -100,3 +100,150 @@ test "bad arguments and missing files have their exit codes" with scenarios {
 test "whatever fails, the output is the old file or the whole new one" with scenarios {
   with_tool(() => check_all_or_nothing("--size 2x2 in out"))
 }
+
+fn stream_of(tags: Str, frames: [Str]) -> Text {
+  "YUV4MPEG2 {tags}\n" + frames.map(frame => "FRAME\n{frame}").join("")
+}
+
+// Expects this output from a file and from a pipe, and these words in the log.
+fn expect_repair(options: Str, input: Str, output: Str, logged: Str = "") {
+  with_tool(() => {
+    write_file("tape.y4m", input)
+    for run in [run_command("{options}tape.y4m -"), run_command("{options}- -", input: input)] {
+      expect (run.exit_code, run.stdout) == (0, output)
+      expect run.stderr.contains(logged)
+    }
+  })
+}
+
+test "color film in 3:2 is re-paired in every plane" with scenarios {
+  tape = stream_of("W6 H8 F30000:1001 It A10:11 C420mpeg2 XYSCSS=420MPEG2", [
+    "z.....z.....z.....z.....z.....z.....z.....z.....AAAAAAAAAAAAabcdefghijkl",
+    "z......z....z......z....z......z....z......z....AAADDDAAADDDabcefgghiklm",
+    ".z......z....z......z....z......z....z......z...DDDGGGDDDGGGbcdfghhijlmn",
+    "..z.....z.....z.....z.....z.....z.....z.....z...GGGGGGGGGGGGcdefghijklmn",
+    "...z.....z.....z.....z.....z.....z.....z.....z..JJJJJJJJJJJJdefghijklmno",
+    "....z.....z.....z.....z.....z.....z.....z.....z.MMMMMMMMMMMMefghijklmnop",
+    "....z......z....z......z....z......z....z......zMMMPPPMMMPPPefgijkklmopq",
+    ".....zz..........zz..........zz..........zz.....PPPSSSPPPSSSfghjkllmnpqr",
+    "z.....z.....z.....z.....z.....z.....z.....z.....SSSSSSSSSSSSghijklmnopqr",
+    ".z.....z.....z.....z.....z.....z.....z.....z....VVVVVVVVVVVVhijklmnopqrs",
+  ])
+
+  clean = stream_of("W6 H8 F30000:1001 Ip A10:11 C420mpeg2 XYSCSS=420MPEG2", [
+    "z.....z.....z.....z.....z.....z.....z.....z.....AAAAAAAAAAAAabcdefghijkl",
+    "z.....z.....z.....z.....z.....z.....z.....z.....AAAAAAAAAAAAabcdefghijkl",
+    ".z.....z.....z.....z.....z.....z.....z.....z....DDDDDDDDDDDDbcdefghijklm",
+    "..z.....z.....z.....z.....z.....z.....z.....z...GGGGGGGGGGGGcdefghijklmn",
+    "...z.....z.....z.....z.....z.....z.....z.....z..JJJJJJJJJJJJdefghijklmno",
+    "....z.....z.....z.....z.....z.....z.....z.....z.MMMMMMMMMMMMefghijklmnop",
+    "....z.....z.....z.....z.....z.....z.....z.....z.MMMMMMMMMMMMefghijklmnop",
+    ".....z.....z.....z.....z.....z.....z.....z.....zPPPPPPPPPPPPfghijklmnopq",
+    "z.....z.....z.....z.....z.....z.....z.....z.....SSSSSSSSSSSSghijklmnopqr",
+    ".z.....z.....z.....z.....z.....z.....z.....z....VVVVVVVVVVVVhijklmnopqrs",
+  ])
+
+  expect_repair("", tape, clean, logged: "3:2")
+}
+
+test "a dropped frame loses all its planes, and the rate becomes unknown" with scenarios {
+  tape = stream_of("W6 H8 F30000:1001 Ib C411", [
+    "z.....z.....z.....z.....z.....z.....z.....z.....AAAAAAAAAAAAAAAAabcdefghijklmnop",
+    ".z....z......z....z......z....z......z....z.....DDAADDAADDAADDAAbccdfgghjkklnoop",
+    "..z....z......z....z......z....z......z....z....GGDDGGDDGGDDGGDDcddeghhikllmoppq",
+    "..z.....z.....z.....z.....z.....z.....z.....z...GGGGGGGGGGGGGGGGcdefghijklmnopqr",
+    "...z.....z.....z.....z.....z.....z.....z.....z..JJJJJJJJJJJJJJJJdefghijklmnopqrs",
+    "....z.....z.....z.....z.....z.....z.....z.....z.MMMMMMMMMMMMMMMMefghijklmnopqrst",
+    ".....z....z......z....z......z....z......z....z.PPMMPPMMPPMMPPMMfgghjkklnooprsst",
+    "z..........zz..........zz..........zz..........zSSPPSSPPSSPPSSPPghhikllmoppqsttu",
+    "z.....z.....z.....z.....z.....z.....z.....z.....SSSSSSSSSSSSSSSSghijklmnopqrstuv",
+    ".z.....z.....z.....z.....z.....z.....z.....z....VVVVVVVVVVVVVVVVhijklmnopqrstuvw",
+  ])
+
+  clean = stream_of("W6 H8 F0:0 Ip C411", [
+    "z.....z.....z.....z.....z.....z.....z.....z.....AAAAAAAAAAAAAAAAabcdefghijklmnop",
+    ".z.....z.....z.....z.....z.....z.....z.....z....DDDDDDDDDDDDDDDDbcdefghijklmnopq",
+    "..z.....z.....z.....z.....z.....z.....z.....z...GGGGGGGGGGGGGGGGcdefghijklmnopqr",
+    "...z.....z.....z.....z.....z.....z.....z.....z..JJJJJJJJJJJJJJJJdefghijklmnopqrs",
+    "....z.....z.....z.....z.....z.....z.....z.....z.MMMMMMMMMMMMMMMMefghijklmnopqrst",
+    ".....z.....z.....z.....z.....z.....z.....z.....zPPPPPPPPPPPPPPPPfghijklmnopqrstu",
+    "z.....z.....z.....z.....z.....z.....z.....z.....SSSSSSSSSSSSSSSSghijklmnopqrstuv",
+    ".z.....z.....z.....z.....z.....z.....z.....z....VVVVVVVVVVVVVVVVhijklmnopqrstuvw",
+  ])
+
+  expect_repair("--drop-repeats ", tape, clean, logged: "dropped")
+}
+
+test "each color plane's own changes say what moves in it" with scenarios {
+  tape = stream_of("W4 H4 F25:1 It C422", [
+    "aaaazzzzaaaazzzz00::00::AAZZAAZZ",
+    "aaaazzzzaaaazzzzDDNNDDNNAAZZAAZZ",
+    "aaaazzzzaaaazzzzXXbbXXbbAAZZAAZZ",
+  ])
+
+  clean = stream_of("W4 H4 F25:1 Ip C422", [
+    "aaaazzzzaaaazzzz00000000AAZZAAZZ",
+    "aaaazzzzaaaazzzzDDDDDDDDAAZZAAZZ",
+    "aaaazzzzaaaazzzzXXXXXXXXAAZZAAZZ",
+  ])
+
+  expect_repair("", tape, clean)
+}
+
+test "a cut in the brightness is a cut in the color, however little that changes" with scenarios {
+  tape = stream_of("W2 H4 F25:1 It C444", [
+    "00000000AAPPAAPPaappaapp",
+    "00000000AAPPAAPPaappaapp",
+    "00zz00zzAARRAARRaarraarr",
+    "zzzzzzzzCCRRCCRRccrrccrr",
+    "zzzzzzzzCCRRCCRRccrrccrr",
+  ])
+
+  clean = stream_of("W2 H4 F25:1 Ip C444", [
+    "00000000AAPPAAPPaappaapp",
+    "00000000AAPPAAPPaappaapp",
+    "00000000AAPPAAPPaappaapp",
+    "zzzzzzzzCCRRCCRRccrrccrr",
+    "zzzzzzzzCCRRCCRRccrrccrr",
+  ])
+
+  expect_repair("", tape, clean, logged: "between")
+}
+
+test "a color plane's size is rounded up, and a frame's tags are left out" with scenarios {
+  expect_repair(
+    "--order bottom ",
+    "YUV4MPEG2 W3 H5 F25:1\nFRAME Xreel=7\nzzzaaazzzeeezzzZZABZZ991299",
+    "YUV4MPEG2 W3 H5 F25:1 Ip\nFRAME\naaaaaaccceeeeeeABABAB121212",
+  )
+}
+
+test "--order wins over the stream's, and pixels may look like a FRAME line" with scenarios {
+  expect_repair(
+    "--order top ",
+    "YUV4MPEG2 W6 H2 Ib F25:1 Cmono\nFRAME\nFRAME\nzzzzzz",
+    "YUV4MPEG2 W6 H2 Ip F25:1 Cmono\nFRAME\nFRAME\nFRAME\n",
+  )
+}
+
+test "a stream with no frames gives just its first line" with scenarios {
+  expect_repair("", "YUV4MPEG2 W2 H4\n", "YUV4MPEG2 W2 H4 Ip\n", logged: "0 frames read")
+}
+
+test "a color layout that isn't supported is named" with scenarios {
+  with_tool(() => {
+    expect run_command(
+      "- -",
+      input: "YUV4MPEG2 W2 H4 F25:1 It C420p10\nFRAME\naaaaaaaaaaaaaaaaaaaaaaaa",
+    ) == refusal(2, "the input's color layout, C420p10, isn't supported")
+  })
+}
+
+test "a stream that ends inside a frame makes no output file" with scenarios {
+  with_tool(() => {
+    write_file("tape.y4m", "YUV4MPEG2 W2 H2 F25:1 It C444\nFRAME\naaaabbbbccccFRAME\naaaabbbbccc")
+    expect run_command("tape.y4m out.y4m")
+      == refusal(1, "frame 1 is cut short by the end of the input")
+    expect read_file("out.y4m") is none
+  })
+}

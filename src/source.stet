@@ -1,27 +1,61 @@
-// Reads whole frames from a file or a pipe, straight into the memory where they'll stay.
+// Reads whole frames from a file or a pipe, straight into the memory where they'll stay. The lines
+// of a stream are left out.
 import io
-import ./video { Dimensions }
+import ./stream { BadFrame, BadHeader, Header, frame_line_fault, most_line_bytes }
+import ./video { Dimensions, Format }
 
-pub type BadInput = partial_frame(extra_bytes: Int) | unreadable(io.Error)
+pub type BadInput =
+  | partial_frame(frame_size: Dimensions, extra_bytes: Int)  // of raw gray
+  | bad_header(BadHeader)
+  | bad_frame(number: Int, BadFrame)  // of a stream
+  | unreadable(io.Error)
 
-// A buffer grows by at most this much before any of it is filled, in case --size is far too large.
+// A buffer grows by at most this much before any of it is filled, in case a frame's size is far too
+// large.
 const most_growth = 64 << 20
 
-pub type Source {
-  file: io.File?,            // none for standard input, unless that's a file
-  pub readonly size: Size?,  // none for a pipe or a device
-  frame_size: Dimensions,
+// This much is read to find the end of a line. What comes after the line has to be copied, but
+// small frames then don't need a system call each.
+const read_ahead_bytes = 16 << 10
+
+data Input {
+  file: io.File?,  // none for standard input, unless that's a file
+  size: Size?,     // none for a pipe or a device
 }
 
-// Opens standard input if there's no path.
-pub fn Source.open(path: Path?, frame_size: Dimensions) -> Source {
+// How far one reading of the input has got.
+pub type Cursor {
+  next_frame: Int = 0,
+  bytes_read: Int = 0,
+  ahead: List<u8> = [],  // the bytes that came with the last line
+  ahead_used: Size = 0,
+}
+
+pub type Source {
+  pub readonly format: Format,
+  pub readonly header: Header?,  // none for raw gray
+  pub readonly start: Cursor,    // at the first frame
+  input: Input,
+}
+
+// Opens standard input if there's no path. The input is a stream, unless it's given a size.
+pub fn Source.open(path: Path?, raw_size: Dimensions?) -> Source {
   file = open_file(path) catch e { fail BadInput.unreadable(e) }
   size = true_size(file) catch e { fail BadInput.unreadable(e) }
+  input = Input { file, size }
+  var start = Cursor {}
+  if raw_size is some(frame_size) {
+    // A file's size shows a wrong --size at once. A pipe only shows it at its end.
+    if size is some(bytes) { check_whole_frames(bytes, frame_size) }
+    return Source { format: Format { size: frame_size, order: :top }, header: none, start, input }
+  }
 
-  // A file's size shows a wrong --size at once. A pipe only shows it at its end.
-  if size is some(bytes) { check_whole_frames(bytes, frame_size) }
-  Source { file, size, frame_size }
+  line = input.read_line(edit start)
+  header = Header.parse(line) catch e { fail BadInput.bad_header(e) }
+  Source { format: header.format, header, start, input }
 }
+
+pub fn Source.can_be_read_twice(self) -> Bool { @input.size is not none }
 
 fn open_file(path: Path?) -> io.File? {
   if path is some(named) { io.open(named) } else { io.open_stdin() }
@@ -37,37 +71,101 @@ fn true_size(file: io.File?) -> Size? {
 
 fn check_whole_frames(bytes: Int, frame_size: Dimensions) {
   extra_bytes = bytes % frame_size.pixels()
-  if extra_bytes != 0 { fail BadInput.partial_frame(extra_bytes) }
+  if extra_bytes != 0 { fail BadInput.partial_frame(frame_size, extra_bytes) }
 }
 
-// Replaces the buffer's contents with `count` frames from frame `first` on, or with fewer at the
-// end of the input, and returns how many. A pipe has to be read in order.
-pub fn Source.read_frames(self, first: Int, count: Int, edit buffer: List<u8>) -> Int {
-  start = first * @frame_size.pixels()
-  var wanted = count * @frame_size.pixels(), filled = 0
-  if @size is some(bytes) { wanted = min(wanted, bytes - start) }
+// Replaces the buffer's contents with the next `count` frames, or with fewer at the end of the
+// input, and returns how many.
+pub fn Source.read_frames(self, edit cursor: Cursor, count: Int, edit buffer: List<u8>) -> Int {
+  frame_bytes = @format.frame_bytes()
+  var filled = 0
+  if @header is none {
+    filled = @input.fill(edit cursor, edit buffer, 0, count * frame_bytes)
+    check_whole_frames(filled, @format.size)
+  } else {
+    while filled < count * frame_bytes {
+      line = @input.read_line(edit cursor)
+      if line.is_empty() { break }
+      if frame_line_fault(line) is some(fault) { fail BadInput.bad_frame(cursor.next_frame, fault) }
 
-  while filled < wanted {
-    end = min(wanted, filled + most_growth)
-    if buffer.is_empty() { buffer = List.filled(end, u8(0)) } else { buffer.grow_to(end, 0) }
-    got = @read_some(start + filled, edit buffer[filled..end]) catch e {
-      fail BadInput.unreadable(e)
+      end = filled + frame_bytes
+      filled = @input.fill(edit cursor, edit buffer, filled, end)
+      if filled < end { fail BadInput.bad_frame(cursor.next_frame, :cut_short) }
+      cursor.next_frame += 1
     }
+  }
 
+  buffer.truncate(filled)
+  filled / frame_bytes
+}
+
+// Fills the buffer from `start` up to `wanted`, or until the input ends. Returns where it stopped.
+fn Input.fill(self, edit cursor: Cursor, edit buffer: List<u8>, start: Int, wanted: Int) -> Int {
+  early = cursor.ahead[cursor.ahead_used..].first_items(wanted - start)
+  buffer.grow_to(start + early.size, 0)
+  buffer[start..][..early.size].copy_from(early)
+  var filled = start + early.size
+  cursor.ahead_used += early.size
+
+  last = if @size is some(bytes) { min(wanted, filled + bytes - cursor.bytes_read) } else { wanted }
+  while filled < last {
+    end = min(last, filled + most_growth)
+    if buffer.is_empty() { buffer = List.filled(end, u8(0)) } else { buffer.grow_to(end, 0) }
+    got = @read_some(edit cursor.bytes_read, edit buffer[filled..end])
     if got == 0 { break }
     filled += got
   }
 
-  check_whole_frames(filled, @frame_size)
-  buffer.truncate(filled)
-  filled / @frame_size.pixels()
+  filled
+}
+
+// Returns the input up to and including the next newline. It stops without one at the end of the
+// input, or at `most_line_bytes`.
+fn Input.read_line(self, edit cursor: Cursor) -> List<u8> {
+  var line = List<u8>()
+  while line.size < most_line_bytes and not line.ends_with("\n") {
+    if cursor.ahead_used == cursor.ahead.size { @read_ahead(edit cursor) }
+    rest = cursor.ahead[cursor.ahead_used..].first_items(most_line_bytes - line.size)
+    if rest.is_empty() { break }
+    piece = rest.first_items(rest.find_or_end('\n') + 1)
+    line.extend(piece)
+    cursor.ahead_used += piece.size
+  }
+
+  line
+}
+
+fn Input.read_ahead(self, edit cursor: Cursor) {
+  wanted = if @size is some(bytes) {
+    min(read_ahead_bytes, bytes - cursor.bytes_read)
+  } else {
+    read_ahead_bytes
+  }
+
+  if wanted == 0 { return }
+
+  cursor.ahead.grow_to(wanted, 0)
+  got = @read_some(edit cursor.bytes_read, edit cursor.ahead[..wanted])
+  cursor.ahead.truncate(got)
+  cursor.ahead_used = 0
 }
 
 // Returns the number of bytes read, which is 0 at the end of a pipe.
-fn Source.read_some(self, at: Int, edit into: [u8]) -> Int {
-  file = @file else return read_stdin(edit into)
-  got = file.read_at(at, edit into)
-  if got == 0 and @size is not none { fail file.error(:busy) }  // The file has become shorter.
+fn Input.read_some(self, edit at: Int, edit into: [u8]) -> Int {
+  got = (if @file is some(file) {
+    file.read_at(at, edit into)
+  } else {
+    read_stdin(edit into)
+  }) catch e {
+    fail BadInput.unreadable(e)
+  }
+
+  // The file has become shorter.
+  if got == 0 and @size is not none and @file is some(file) {
+    fail BadInput.unreadable(file.error(:busy))
+  }
+
+  at += got
   got
 }
 

@@ -7,6 +7,9 @@ pub const most_line_bytes = 4096
 
 const signature = "YUV4MPEG2"
 
+// What's written before each frame.
+pub const frame_line = "FRAME\n"
+
 pub type BadHeader =
   | empty
   | not_a_stream
@@ -88,6 +91,27 @@ fn color_size(layout: Str, size: Dimensions) -> Dimensions? {
 
   height = Height.of(size.height.ceil_div(down)) else fail BadHeader.color_of_one_line
   Dimensions { width: size.width.ceil_div(across), height }
+}
+
+pub table BadFrame | message: Str {
+  cut_short        | "is cut short by the end of the input"
+  wrong_line       | "doesn't begin with a FRAME line"
+  long_line        | "has a FRAME line of over 4,096 bytes"
+}
+
+// `line` is as for `Header.parse`. A frame's own tags are ignored.
+pub fn frame_line_fault(line: [u8]) -> BadFrame? {
+  if frame_line.starts_with(line) or begins_with_word(line, "FRAME") {
+    if line.ends_with("\n") {
+      none
+    } else if line.size < most_line_bytes {
+      :cut_short
+    } else {
+      :long_line
+    }
+  } else {
+    :wrong_line
+  }
 }
 
 // The output's first line. Its frames are progressive, and have no steady rate if some are dropped.

@@ -76,3 +76,19 @@ test "an unknown tag is passed on, whatever its bytes are" (bytes: List<u8>, dro
   header = Header.parse(concat(["YUV4MPEG2 W4 X", value, " H4\n"]))
   expect header.output_line(drops_repeats) == concat(["YUV4MPEG2 W4 X", value, " H4 Ip\n"])
 }
+
+test frame_line_fault {
+  "FRAME\n"              => none
+  "FRAME \n"             => none
+  "FRAME Itii Xreel=7\n" => none
+  "FRA"                  => :cut_short
+  "FRAME"                => :cut_short
+  "FRAME X"              => :cut_short
+  "\n"                   => :wrong_line
+  "FRAM\n"               => :wrong_line
+  "FRAMES\n"             => :wrong_line
+  "FRAME\r\n"            => :wrong_line
+  "frame\n"              => :wrong_line
+  " FRAME\n"             => :wrong_line
+  "YUV4MPEG2 W4 H4\n"    => :wrong_line
+}

@@ -7,6 +7,7 @@ import ./job { Job, Outcome }
 import ./repair { Layout, Pass, Repairer, Settings }
 import ./sink
 import ./source { BadInput, Source }
+import ./stream { Header, frame_line }
 import ./window { Block }
 
 // Small frames are handed from thread to thread in blocks of about this size.
@@ -15,7 +16,7 @@ const most_block_frames = 256
 
 // A file whose frames are larger than this is read twice, to save memory. Smaller frames can wait
 // in the processor's cache until they're drawn, which is quicker.
-const most_held_pixels = 512 << 10
+const most_held_bytes = 512 << 10
 
 // An output file is sent to the disk in steps of about this size.
 const sync_bytes = 16 << 20
@@ -125,8 +126,8 @@ fn wake_others(covered: Role? = none) {
 // Writes the repaired frames to `output`, or prints them if it's none. Returns the log.
 pub fn repair(input: Source, output: Path?, settings: Settings) -> Text {
   workers = min(cores.count(), most_workers)
-  block_frames = (block_bytes / settings.format.size.pixels()).clamp(1, most_block_frames)
-  reads_twice = input.size is not none and settings.format.size.pixels() > most_held_pixels
+  block_frames = (block_bytes / settings.format.frame_bytes()).clamp(1, most_block_frames)
+  reads_twice = input.can_be_read_twice() and settings.format.frame_bytes() > most_held_bytes
   layout = Layout { block_frames, slack: workers + 1, reads_twice }
   run_threads(input, output, settings, layout, workers)
 }
@@ -146,7 +147,7 @@ fn run_threads(
     cores.each(roles.size, n => {
       thread = Thread { role: roles[n], bell: Notify.new() }
       match thread.role {
-        :writer => write_all(thread, output)
+        :writer => write_all(thread, output, input.header, settings)
         :reader(pass) => read_all(thread, input, pass, layout.block_frames)
         :worker => work(thread)
       }
@@ -159,15 +160,14 @@ fn run_threads(
 fn read_all(thread: Thread, input: Source, pass: Pass, block_frames: Int) {
   claim after Board.add_input(_, _) returned _ { wake_others called }
 
-  var first = 0
+  var cursor = input.start
   loop {
     :ok(:go(spare)) = thread.bell.wait_for_item(() => Board.input_buffer(thread)) else return
     var frames = spare
-    count = input.read_frames(first, block_frames, edit frames)
+    count = input.read_frames(edit cursor, block_frames, edit frames)
     Board.add_input(pass, frames)
     wake_others()
     if count < block_frames { return }
-    first += count
   }
 }
 
@@ -183,17 +183,26 @@ fn work(thread: Thread) {
   }
 }
 
-fn write_all(thread: Thread, output: Path?) {
+fn write_all(thread: Thread, output: Path?, header: Header?, settings: Settings) {
   claim after Board.finish_writing() returned _ { wake_others called }
 
   sink.save(output, sync_bytes, write => {
+    // The first line waits for the first frames. Alone, it would pass for a film that has none.
+    var first_line = header?.output_line(settings.drops_repeats)
     loop {
-      match thread.bell.wait_for_item(() => Board.next_output(thread)) {
-        :ok(:go(frames)) => write(frames.value)
-        :ok(:stop) => break
+      // After a signal or another thread's failure, this has to fail too, so nothing is saved.
+      :ok(turn) = thread.bell.wait_for_item(() => Board.next_output(thread))
+        else fail io.Error { path: "the output", reason: :canceled }
 
-        // After a signal or another thread's failure, this has to fail too, so nothing is saved.
-        else => fail io.Error { path: "the output", reason: :canceled }
+      if first_line.take() is some(line) { write(line) }
+      :go(frames) = turn else break
+      if header is none {
+        write(frames.value)
+      } else {
+        for frame in frames.value.chunks(settings.format.frame_bytes()) {
+          write(frame_line)
+          write(frame)
+        }
       }
 
       Board.finish_writing()

@@ -41,7 +41,8 @@ fn repair_file(layout: Layout, workers: Int) -> u8 {
   ) catch e {
     return match e {
       BadInput(:unreadable(_)) => 2
-      BadInput(:partial_frame(_)) => 1
+      BadInput(:bad_header(_)) => 2
+      BadInput(:partial_frame(_, _) | :bad_frame(_, _)) => 1
       io.Error(_) => 3
     }
   }
