@@ -16,7 +16,7 @@ const most_growth = 64 << 20
 
 // This much is read to find the end of a line. What comes after the line has to be copied, but
 // small frames then don't need a system call each.
-const read_ahead_bytes = 16 << 10
+const read_ahead_bytes = 64 << 10
 
 data Input {
   file: io.File?,  // none for standard input, unless that's a file
@@ -25,7 +25,7 @@ data Input {
 
 // How far one reading of the input has got.
 pub type Cursor {
-  next_frame: Int = 0,
+  next_frame: Int = 0,  // of a stream
   bytes_read: Int = 0,
   ahead: List<u8> = [],  // the bytes that came with the last line
   ahead_used: Size = 0,
@@ -107,11 +107,11 @@ fn Input.fill(self, edit cursor: Cursor, edit buffer: List<u8>, start: Int, want
   var filled = start + early.size
   cursor.ahead_used += early.size
 
-  last = if @size is some(bytes) { min(wanted, filled + bytes - cursor.bytes_read) } else { wanted }
+  last = filled + @most_to_read(cursor, wanted - filled)
   while filled < last {
     end = min(last, filled + most_growth)
     if buffer.is_empty() { buffer = List.filled(end, u8(0)) } else { buffer.grow_to(end, 0) }
-    got = @read_some(edit cursor.bytes_read, edit buffer[filled..end])
+    got = @read_next(edit cursor.bytes_read, edit buffer[filled..end])
     if got == 0 { break }
     filled += got
   }
@@ -136,36 +136,31 @@ fn Input.read_line(self, edit cursor: Cursor) -> List<u8> {
 }
 
 fn Input.read_ahead(self, edit cursor: Cursor) {
-  wanted = if @size is some(bytes) {
-    min(read_ahead_bytes, bytes - cursor.bytes_read)
-  } else {
-    read_ahead_bytes
-  }
-
+  wanted = @most_to_read(cursor, read_ahead_bytes)
   if wanted == 0 { return }
 
   cursor.ahead.grow_to(wanted, 0)
-  got = @read_some(edit cursor.bytes_read, edit cursor.ahead[..wanted])
+  got = @read_next(edit cursor.bytes_read, edit cursor.ahead[..wanted])
   cursor.ahead.truncate(got)
   cursor.ahead_used = 0
 }
 
+// A file is only read up to the size that it had at the start.
+fn Input.most_to_read(self, cursor: Cursor, wanted: Int) -> Int {
+  if @size is some(bytes) { min(wanted, bytes - cursor.bytes_read) } else { wanted }
+}
+
 // Returns the number of bytes read, which is 0 at the end of a pipe.
-fn Input.read_some(self, edit at: Int, edit into: [u8]) -> Int {
-  got = (if @file is some(file) {
-    file.read_at(at, edit into)
-  } else {
-    read_stdin(edit into)
-  }) catch e {
-    fail BadInput.unreadable(e)
-  }
-
-  // The file has become shorter.
-  if got == 0 and @size is not none and @file is some(file) {
-    fail BadInput.unreadable(file.error(:busy))
-  }
-
+fn Input.read_next(self, edit at: Int, edit into: [u8]) -> Int {
+  got = @read_some(at, edit into) catch e { fail BadInput.unreadable(e) }
   at += got
+  got
+}
+
+fn Input.read_some(self, at: Int, edit into: [u8]) -> Int {
+  file = @file else return read_stdin(edit into)
+  got = file.read_at(at, edit into)
+  if got == 0 and @size is not none { fail file.error(:busy) }  // The file has become shorter.
   got
 }
 

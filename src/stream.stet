@@ -7,8 +7,10 @@ pub const most_line_bytes = 4096
 
 const signature = "YUV4MPEG2"
 
-// What's written before each frame.
-pub const frame_line = "FRAME\n"
+const frame_line = "FRAME\n"
+
+// Frames that are smaller than this are written together, which is worth a copy.
+const least_lone_frame_bytes = 64 << 10
 
 pub type BadHeader =
   | empty
@@ -115,7 +117,7 @@ pub fn frame_line_fault(line: [u8]) -> BadFrame? {
 }
 
 // The output's first line. Its frames are progressive, and have no steady rate if some are dropped.
-pub fn Header.output_line(self, drops_repeats: Bool) -> List<u8> {
+fn Header.output_line(self, drops_repeats: Bool) -> List<u8> {
   var line = copy signature.bytes
   for tag in @tags {
     line.push(' ')
@@ -129,4 +131,31 @@ pub fn Header.output_line(self, drops_repeats: Bool) -> List<u8> {
   if value_of(@tags, 'I') is none { line.extend(" Ip") }
   line.push('\n')
   line
+}
+
+// Puts the lines back between the frames of the output.
+pub type Packer { frame_bytes: Size, unwritten: List<u8> }
+
+// The first line waits for `write` or `flush`. Alone, it would pass for a film with no frames.
+pub fn Header.packer(self, drops_repeats: Bool) -> Packer {
+  Packer { frame_bytes: @format.frame_bytes(), unwritten: @output_line(drops_repeats) }
+}
+
+pub fn Packer.write<E>(edit self, frames: [u8], add: fn([u8]) fails E) {
+  for frame in frames.chunks(@frame_bytes) {
+    @unwritten.extend(frame_line)
+    if frame.size < least_lone_frame_bytes {
+      @unwritten.extend(frame)
+    } else {
+      @flush(add)
+      add(frame)
+    }
+  }
+
+  @flush(add)
+}
+
+pub fn Packer.flush<E>(edit self, add: fn([u8]) fails E) {
+  if not @unwritten.is_empty() { add(@unwritten) }
+  @unwritten.clear()
 }

@@ -92,3 +92,13 @@ test frame_line_fault {
   " FRAME\n"             => :wrong_line
   "YUV4MPEG2 W4 H4\n"    => :wrong_line
 }
+
+test "small and large frames each get a plain FRAME line, however they're batched" {
+  width = each(2, least_lone_frame_bytes / 2 - 1, least_lone_frame_bytes / 2)
+  [a, b, c] = "abc".bytes.map(level => List.filled(2 * width, level)) else panic("three frames")
+  var packer = parsed("W{width} H2 Cmono").packer(false), output = List<u8>()
+  for frames in [a + b, [], copy c] { packer.write(frames, bytes => output.extend(bytes)) }
+  packer.flush(bytes => output.extend(bytes))
+  expect output
+    == concat(["YUV4MPEG2 W{width} H2 Cmono Ip\nFRAME\n", a, "FRAME\n", b, "FRAME\n", c])
+}

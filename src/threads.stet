@@ -7,7 +7,7 @@ import ./job { Job, Outcome }
 import ./repair { Layout, Pass, Repairer, Settings }
 import ./sink
 import ./source { BadInput, Source }
-import ./stream { Header, frame_line }
+import ./stream { Packer }
 import ./window { Block }
 
 // Small frames are handed from thread to thread in blocks of about this size.
@@ -147,7 +147,7 @@ fn run_threads(
     cores.each(roles.size, n => {
       thread = Thread { role: roles[n], bell: Notify.new() }
       match thread.role {
-        :writer => write_all(thread, output, input.header, settings)
+        :writer => write_all(thread, output, input.header?.packer(settings.drops_repeats))
         :reader(pass) => read_all(thread, input, pass, layout.block_frames)
         :worker => work(thread)
       }
@@ -183,30 +183,28 @@ fn work(thread: Thread) {
   }
 }
 
-fn write_all(thread: Thread, output: Path?, header: Header?, settings: Settings) {
+// Raw gray has no packer.
+fn write_all(thread: Thread, output: Path?, take packer: Packer?) {
   claim after Board.finish_writing() returned _ { wake_others called }
 
   sink.save(output, sync_bytes, write => {
-    // The first line waits for the first frames. Alone, it would pass for a film that has none.
-    var first_line = header?.output_line(settings.drops_repeats)
     loop {
-      // After a signal or another thread's failure, this has to fail too, so nothing is saved.
-      :ok(turn) = thread.bell.wait_for_item(() => Board.next_output(thread))
-        else fail io.Error { path: "the output", reason: :canceled }
-
-      if first_line.take() is some(line) { write(line) }
-      :go(frames) = turn else break
-      if header is none {
-        write(frames.value)
-      } else {
-        for frame in frames.value.chunks(settings.format.frame_bytes()) {
-          write(frame_line)
-          write(frame)
+      match thread.bell.wait_for_item(() => Board.next_output(thread)) {
+        :ok(:go(frames)) => if edit packer is some(stream) {
+          stream.write(frames.value, write)
+        } else {
+          write(frames.value)
         }
+        :ok(:stop) => break
+
+        // After a signal or another thread's failure, this has to fail too, so nothing is saved.
+        else => fail io.Error { path: "the output", reason: :canceled }
       }
 
       Board.finish_writing()
       wake_others()
     }
+
+    if edit packer is some(stream) { stream.flush(write) }
   })
 }
