@@ -157,3 +157,15 @@ pub fn by_plain_version(
     height: size.height,
   }))
 }
+
+// Makes a YUV4MPEG2 stream of the frames. `line_of` gives each one's line by its number.
+pub fn to_stream(tags: Str, clip: [u8], format: Format, line_of: fn(Int) -> Text) -> List<u8> {
+  var stream = concat(["YUV4MPEG2 {tags}\n"]), number = 0
+  for frame in clip.chunks(plane_sizes(format).sum(size => size.pixels())) {
+    stream.extend("{line_of(number)}\n")
+    stream.extend(frame)
+    number += 1
+  }
+
+  stream
+}
