@@ -10,6 +10,18 @@ fn usual(order: Order = :top) -> Settings { Settings { format: Format { size, or
 
 type Step = read(Pass) | start_job | finish_job(Int) | write
 
+fn Repairer.blocks_held(self) -> Int {
+  drawn = @outputs.count((_, output) => output is :drawn(_))
+  @window.blocks_held() + @second_window.blocks_held() + drawn + @spare.size
+}
+
+// However long the film is: the 65 frames that a decision looks ahead, and a few blocks for each
+// step.
+fn most_blocks_held(layout: Layout) -> Int {
+  ahead = if layout.reads_twice { 0 } else { 65.ceil_div(layout.block_frames) }
+  ahead + 3 * layout.slack + 5
+}
+
 // Stands in for the threads. Of the steps that could come next, `pick` chooses one by its position.
 // Returns the output and the log.
 fn run(clip: [u8], settings: Settings, layout: Layout, pick: fn(Int) -> Int) -> (List<u8>, Text) {
@@ -19,6 +31,8 @@ fn run(clip: [u8], settings: Settings, layout: Layout, pick: fn(Int) -> Int) -> 
   var output = List<u8>()
   var at = [0, 0]
   while not repairer.is_done() {
+    expect repairer.blocks_held() <= most_blocks_held(layout)
+
     var steps: List<Step> = List.filled_by(jobs.size, n => Step.finish_job(n))
     if repairer.next_output() is not none { steps.push(:write) }
     if repairer.has_work() { steps.push(:start_job) }
@@ -28,9 +42,11 @@ fn run(clip: [u8], settings: Settings, layout: Layout, pick: fn(Int) -> Int) -> 
 
     match steps[pick(steps.size)] {
       :read(pass) => {
-        frames = clip[at[Int(pass)]..].first_items(block_bytes)
-        repairer.add_input(pass, frames)
+        var frames = repairer.buffer()
+        frames.clear()
+        frames.extend(clip[at[Int(pass)]..].first_items(block_bytes))
         at[Int(pass)] += frames.size
+        repairer.add_input(pass, frames)
       }
       :start_job => if repairer.next_job() is some(started) { jobs.push(started) }
       :finish_job(n) => repairer.finish_job(jobs.remove(n).run())
@@ -619,4 +635,26 @@ test "edited color footage comes out as the plain version has it, and its bright
   expect (output, log) == plainly_repaired(clip, settings)
   expect (split_planes(output, format)[0], log)
     == run_eagerly(split_planes(clip, format)[0], Settings { ..settings, format: gray })
+}
+
+// `run` counts the blocks that are held at each step.
+test "a long color film holds no more frames than a short one may" {
+  format = Format {
+    size: Dimensions { width: 16, height: 12 },
+    order: :top,
+    color_size: Dimensions { width: 8, height: 6 },
+  }
+
+  fields = Transfer.ntsc.spread(color_film(:pan, :ball, 1, 200, format))
+    + color_film(:ball, :pan, 2, 500, format)
+  layout = Layout { block_frames: each(1, 5), slack: 2, reads_twice: each(false, true) }
+  reads_first = each(false, true)
+  settings = Settings { format, noise: 6, drops_repeats: true }
+  (_, log) = run(interlace(fields, format), settings, layout, count => if reads_first {
+    count - 1
+  } else {
+    0
+  })
+
+  expect log.contains("\n500 frames read")
 }

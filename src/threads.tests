@@ -3,41 +3,66 @@ import sim
 import server/scenarios {
   CommandResult, main_host, read_file, read_file_bytes, run_command, write_file,
 }
-import /test/footage { Transfer, film, interlace }
-import /test/plain
+import /test/footage { Transfer, by_plain_version, color_film, interlace, to_stream }
 import ./video { Dimensions, Format }
 
-const format = Format { size: Dimensions { width: 16, height: 12 }, order: :top }
+const size = Dimensions { width: 16, height: 12 }
 
-// Film, video and more film. It's longer than the threads read ahead.
-const reel: List<u8> = interlace(
-  Transfer.even.spread(film(:pan, 1, 25, format.size))
-    + film(:ball, 2, 15, format.size)
-    + Transfer.ntsc.spread(film(:pan, 3, 52, format.size)),
-  format,
-)
+type Kind = raw_gray | color_stream
 
-fn plainly_repaired(bytes: [u8]) -> (List<u8>, Text) {
-  (width, height) = (format.size.width, format.size.height)
-  plain.repair(plain.Clip {
-    bytes,
-    width,
-    height,
-    is_top_first: true,
-    noise: 6,
-    drops_repeats: true,
-  })
+fn Kind.format(self) -> Format {
+  color_size = Dimensions { width: 8, height: 6 }
+  if self is :raw_gray {
+    Format { size, order: :top }
+  } else {
+    Format { size, order: :top, color_size }
+  }
 }
 
-const expected: (List<u8>, Text) = plainly_repaired(reel)
+// An input file, and the output and the log that the plain version has for it.
+data Reel { input: List<u8>, output: List<u8>, log: Text }
+
+// Film, video and more film, which is longer than the threads read ahead.
+const reel_frames = 97
+
+// The reel is cut short, or black frames are added, to give it this many.
+fn Kind.reel(self, frames: Int) -> Reel {
+  format = @format()
+  var clip = interlace(
+    Transfer.even.spread(color_film(:pan, :ball, 1, 25, format))
+      + color_film(:ball, :pan, 2, 15, format)
+      + Transfer.ntsc.spread(color_film(:pan, :snow, 3, 52, format)),
+    format,
+  )
+
+  clip.grow_to(frames * format.frame_bytes(), 0)
+  clip.truncate(frames * format.frame_bytes())
+  (output, log) = by_plain_version(clip, format, 6, drops_repeats: true)
+  if self is :raw_gray { return Reel { input: clip, output, log } }
+
+  // Long tags make the file too large for one read.
+  Reel {
+    input: to_stream("W16 H12", clip, format, n => "FRAME X" + "x".repeat(30 * n)),
+    output: to_stream("W16 H12 Ip", output, format, _ => "FRAME"),
+    log,
+  }
+}
+
+const gray_reel: Reel = Kind.raw_gray.reel(reel_frames)
+const color_reel: Reel = Kind.color_stream.reel(reel_frames)
+
+fn Kind.whole_reel(self) -> read Reel {
+  if self is :raw_gray { gray_reel } else { color_reel }
+}
 
 // Repairs "in" to "out", and prints the log. Exits with 2 if it can't read, and 3 if it can't
 // write.
-fn repair_file(layout: Layout, workers: Int) -> u8 {
+fn repair_file(kind: Kind, layout: Layout, workers: Int) -> u8 {
   (input, output): (Path, Path) = ("in", "out")
-  settings = Settings { format, noise: 6, drops_repeats: true }
+  raw_size = if kind is :raw_gray { size } else { none }
+  settings = Settings { format: kind.format(), noise: 6, drops_repeats: true }
   io.write_stdout(
-    run_threads(Source.open(input, format.size), output, settings, layout, workers)
+    run_threads(Source.open(input, raw_size), output, settings, layout, workers)
   ) catch e {
     return match e {
       BadInput(:unreadable(_)) => 2
@@ -50,57 +75,59 @@ fn repair_file(layout: Layout, workers: Int) -> u8 {
   0
 }
 
-fn with_threads(layout: Layout, workers: Int, scene: fn()) {
-  files: List<(Str, [u8])> = [("in", reel), ("out", "old")]
-  scenarios.run(() => repair_file(layout, workers), autostart: false, files: files, scene)
+fn with_threads(kind: Kind, layout: Layout, workers: Int, scene: fn()) {
+  files: List<(Str, [u8])> = [("in", kind.whole_reel().input), ("out", "old")]
+  scenarios.run(() => repair_file(kind, layout, workers), autostart: false, files: files, scene)
 }
 
-fn gave(run: CommandResult, wanted: (List<u8>, Text)) -> Bool {
-  run == CommandResult { stdout: wanted.1 } and read_file_bytes("out") == wanted.0
+fn gave(run: CommandResult, wanted: Reel) -> Bool {
+  run == CommandResult { stdout: wanted.log } and read_file_bytes("out") == wanted.output
 }
 
 test "in any order, the threads give the plain version's frames and log" with scenarios {
   layout = Layout { block_frames: each(2, 7), slack: each(1, 3), reads_twice: each(false, true) }
-  with_threads(layout, each(1, 3), () => {
-    expect gave(simulate(only: [], () => run_command("")), expected)
+  kind = each(Kind.all)
+  with_threads(kind, layout, each(1, 3), () => {
+    expect gave(simulate(only: [], () => run_command("")), kind.whole_reel())
   })
 }
 
 test "whatever fails in one thread, the output is the old file or the whole new one"
     with scenarios {
-  with_threads(Layout { block_frames: 30, slack: 1, reads_twice: each(false, true) }, 2, () => {
-    scenarios.check_all_or_nothing("")
-  })
+  kind = each(Kind.all)
+  with_threads(
+    kind,
+    Layout { block_frames: 30, slack: 1, reads_twice: each(false, true) },
+    2,
+    () => { scenarios.check_all_or_nothing("") },
+  )
 }
 
 type Ending = as_resized | refused | as_it_was
 
-// Gives the input a new size just before each of the program's file operations in turn, and lists
-// how the runs end, without repeats.
-fn endings_if_resized(size: Int) -> List<Ending> {
-  var resized = copy reel.first_items(size), endings = List<Ending>()
-  resized.grow_to(size, 0)
-  for_resized = plainly_repaired(resized)
-
-  var operation = 0
+// Gives the input a new number of frames just before each of the program's file operations in turn,
+// and lists how the runs end, without repeats.
+fn endings_if_resized(kind: Kind, frames: Int) -> List<Ending> {
+  resized = kind.reel(frames)
+  var endings = List<Ending>(), operation = 0
   loop {
     operation += 1
-    write_file("in", reel)
+    write_file("in", kind.whole_reel().input)
     write_file("out", "old")
     (run, paused) = sim.pause_at_file_operation(
       operation,
       1m,
       () => run_command(""),
       _ => {
-        main_host().edit_disk(disk => { disk.files["in"] = resized })
+        main_host().edit_disk(disk => { disk.files["in"] = resized.input })
       },
     )
 
     if paused is none { break }
     expect main_host().edit_disk(disk => disk.files.keys().sorted()) == ["in", "out"]
-    if gave(run, expected) {
+    if gave(run, kind.whole_reel()) {
       endings.push(:as_it_was)
-    } else if gave(run, for_resized) {
+    } else if gave(run, resized) {
       endings.push(:as_resized)
     } else {
       expect run == CommandResult { exit_code: 2 } and read_file("out") == "old"
@@ -113,13 +140,25 @@ fn endings_if_resized(size: Int) -> List<Ending> {
 }
 
 test "a run fails if its input becomes shorter while it's being read" with scenarios {
-  with_threads(Layout { block_frames: 20, slack: 1, reads_twice: each(false, true) }, 2, () => {
-    expect endings_if_resized(30 * format.size.pixels()) == [:as_resized, :refused, :as_it_was]
-  })
+  kind = each(Kind.all)
+  with_threads(
+    kind,
+    Layout { block_frames: 20, slack: 1, reads_twice: each(false, true) },
+    2,
+    () => {
+      expect endings_if_resized(kind, 30) == [:as_resized, :refused, :as_it_was]
+    },
+  )
 }
 
 test "what's added to the input during a run is left out" with scenarios {
-  with_threads(Layout { block_frames: 20, slack: 1, reads_twice: each(false, true) }, 2, () => {
-    expect endings_if_resized(reel.size + format.size.pixels()) == [:as_resized, :as_it_was]
-  })
+  kind = each(Kind.all)
+  with_threads(
+    kind,
+    Layout { block_frames: 20, slack: 1, reads_twice: each(false, true) },
+    2,
+    () => {
+      expect endings_if_resized(kind, reel_frames + 1) == [:as_resized, :as_it_was]
+    },
+  )
 }
