@@ -4,22 +4,20 @@ import error
 import exec
 import io
 import /src/video { Dimensions, Format }
-import ./footage { Picture, Transfer, film, interlace }
-import ./plain
+import ./footage { Picture, Transfer, by_plain_version, color_film, interlace, to_stream }
 
 // Every look and transfer, with cuts between frames and inside them. It's longer than the program
 // reads ahead.
 fn reel(format: Format) -> List<u8> {
-  size = format.size
-  var fields: List<Picture> = Transfer.ntsc.spread(film(:ball, 1, 14, size))
-  fields.extend(film(:pan, 2, 17, size))
-  fields.extend(Transfer.even.spread(film(:pan, 3, 9, size))[1..])
-  fields.extend(film(:snow, 4, 7, size))
-  fields.extend(Transfer.euro.spread(film(:ball, 5, 14, size)))
-  fields.extend(film(:ball, 6, 15, size))
-  fields.extend(Transfer.advanced.spread(film(:tilt, 7, 12, size)))
-  fields.extend(film(:backdrop, 8, 10, size))
-  fields.extend(Transfer.ntsc.spread(film(:haze, 11, 10, size)))
+  var fields: List<Picture> = Transfer.ntsc.spread(color_film(:ball, :pan, 1, 14, format))
+  fields.extend(color_film(:pan, :backdrop, 2, 17, format))
+  fields.extend(Transfer.even.spread(color_film(:pan, :ball, 3, 9, format))[1..])
+  fields.extend(color_film(:snow, :tilt, 4, 7, format))
+  fields.extend(Transfer.euro.spread(color_film(:ball, :haze, 5, 14, format)))
+  fields.extend(color_film(:ball, :snow, 6, 15, format))
+  fields.extend(Transfer.advanced.spread(color_film(:tilt, :snow, 7, 12, format)))
+  fields.extend(color_film(:backdrop, :ball, 8, 10, format))
+  fields.extend(Transfer.ntsc.spread(color_film(:haze, :pan, 11, 10, format)))
   interlace(fields, format)
 }
 
@@ -35,19 +33,30 @@ fn compare(program: Setting, format: Format, noise: Int, drops_repeats: Bool) {
     "{program} in out --log log --size {size} --order {order} --noise {noise}"
   }
 
+  (frames, log) = by_plain_version(bytes, format, noise, drops_repeats)
+  check_run(command, format, frames, log)
+}
+
+// `layout` is the value of the C tag, and `color_size` is what that means at this size.
+fn compare_stream(program: Setting, size: Dimensions, layout: Str, color_size: Dimensions) {
+  format = Format { size, order: :bottom, color_size }
+  bytes = reel(format)
+  tags = "W{size.width} H{size.height} C{layout}"
+  stream =
+    to_stream("{tags} Ib", bytes, format, n => if n % 3 == 0 { "FRAME" } else { "FRAME X{n}" })
+  io.save("in", stream, durable: false)
+
+  (frames, log) = by_plain_version(bytes, format, 6, drops_repeats: true)
+  output = to_stream("{tags} Ip", frames, format, _ => "FRAME")
+  check_run("{program} in out --log log --drop-repeats", format, output, log)
+}
+
+fn check_run(command: Command, format: Format, output: [u8], log: Str) {
   _ = exec.output(command, timeout: 2m)
 
-  (frames, log) = plain.repair(plain.Clip {
-    bytes,
-    width: format.size.width,
-    height: format.size.height,
-    is_top_first: format.order is :top,
-    noise,
-    drops_repeats,
-  })
-
-  if io.read("out") != frames { fail error.other("the output differs at {format.size}") }
-  if io.read_text("log") != log { fail error.other("the log differs at {format.size}") }
+  planes = format.planes().map(plane => "{plane.size}").join(", ")
+  if io.read("out") != output { fail error.other("the output differs at {planes}") }
+  if io.read_text("log") != log { fail error.other("the log differs at {planes}") }
 }
 
 fn main() {
@@ -64,4 +73,20 @@ fn main() {
   for width in narrow + wide {
     compare(program, Format { size: Dimensions { width, height: 16 }, order: :top }, 6, false)
   }
+
+  // The first of these streams is read twice, and the last has frames that are written together.
+  compare_stream(program, Dimensions { width: 720, height: 576 }, "420mpeg2", Dimensions {
+    width: 360,
+    height: 288,
+  })
+
+  compare_stream(program, Dimensions { width: 353, height: 241 }, "422", Dimensions {
+    width: 177,
+    height: 241,
+  })
+
+  compare_stream(program, Dimensions { width: 131, height: 49 }, "411", Dimensions {
+    width: 33,
+    height: 49,
+  })
 }

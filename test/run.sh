@@ -47,6 +47,42 @@ for size in 65535x8 8x65535; do
   "$PROGRAM" --size $size still - --log log | cmp - still
 done
 
+# So do a stream's, in every plane.
+for size in 'W65535 H8' 'W8 H65535'; do
+  {
+    echo "YUV4MPEG2 $size C444 Ip"
+    for _ in 1 2 3; do echo FRAME; head -c $((65535 * 8 * 3)) in; done
+  } > still.y4m
+  "$PROGRAM" still.y4m - --log log | cmp - still.y4m
+done
+
+# A stream gives the same bytes from a file that's read twice as from any kind of pipe.
+{
+  echo 'YUV4MPEG2 W720 H576 F25:1 It'
+  for n in $(seq 0 79); do
+    echo "FRAME X$n"
+    dd if=large bs=$((720 * 576 * 3 / 2)) skip=$n count=1 2> /dev/null
+  done
+} > tape.y4m
+"$PROGRAM" tape.y4m out --log log
+grep -q '^80 frames read' log || fail "unexpected log: $(cat log)"
+"$PROGRAM" - - --log piped.log < tape.y4m | cmp - out
+cat tape.y4m | STET_CORES=1 "$PROGRAM" - - --log piped.log | cmp - out
+cat tape.y4m | "$PROGRAM" /dev/fd/3 - --log piped.log 3<&0 | cmp - out
+cmp log piped.log
+
+# A pipe may give a line a piece at a time.
+printf 'YUV4MPEG2 W1 H2 Cmono Ip\nFRAME\naaFRAME\naa' > expected
+for piece in YUV4 'MPEG2 W1 H2 Cmono' '\nFR' 'AME' '\na' 'aFRAME X' 'y\n' aa; do
+  printf "$piece"
+  sleep 0.05
+done | "$PROGRAM" - - --log log | cmp - expected
+
+# A first line can promise frames of 12 GB that aren't there.
+code=0
+printf 'YUV4MPEG2 W65535 H65535 C444\nFRAME\naa' | "$PROGRAM" - huge 2> err || code=$?
+[ $code = 1 ] && [ ! -e huge ] || fail "expected 1 and no file, but got $code: $(cat err)"
+
 # The input isn't written over, whether it's named by a link or comes as standard input.
 cp still kept
 ln -s still link
