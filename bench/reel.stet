@@ -1,7 +1,8 @@
-// reel WIDTH HEIGHT FRAMES > FILE
+// reel WIDTH HEIGHT FRAMES [color] > FILE
 //
 // Prints a reel to time the program on: textured pictures with film grain and tape noise, cut every
-// two to ten seconds. Half of the scenes are film, and half are video.
+// two to ten seconds. Half of the scenes are film, and half are video. It's raw gray, or with
+// `color` a YUV4MPEG2 stream in 4:2:0.
 import error
 import io
 import random
@@ -59,9 +60,29 @@ fn brighten(edit line: [u8], amounts: [u8]) {
   for x in 0..line.size { line[x] = line[x].saturating_add(amounts[x]) }
 }
 
+// Half-size color planes that move as the brightness does. Each line stays in its own field.
+fn colors_of(frame: [u8], width: Int, height: Int) -> List<u8> {
+  var colors = List<u8>()
+  for is_inverted in [false, true] {
+    for y in 0..height.ceil_div(2) {
+      line = frame[(2 * y - y % 2) * width..][..width]
+      for x in 0..width by 2 {
+        colors.push(if is_inverted { 191 - line[x] / 2 } else { 64 + line[x] / 2 })
+      }
+    }
+  }
+
+  colors
+}
+
 fn main() {
   [width, height, frames] = Env.args().filter_map(arg => arg.to_int())
-    else fail error.other("usage: reel WIDTH HEIGHT FRAMES")
+    else fail error.other("usage: reel WIDTH HEIGHT FRAMES [color]")
+
+  is_color = Env.args().any(arg => arg == "color")
+  if is_color {
+    io.write_stdout("YUV4MPEG2 W{width} H{height} F25:1 It C420mpeg2\n")
+  }
 
   var rng = random.new(1)
   texture = Texture.new(edit rng, 2 * width, 2 * height)
@@ -90,7 +111,16 @@ fn main() {
           brighten(edit line, hiss[rng.below(1 << 20)..])
         }
 
-        if field % 2 == 1 { io.write_stdout(frame) }
+        if field % 2 == 1 {
+          io.write_stdout(
+            if is_color {
+              concat(["FRAME\n", frame, colors_of(frame, width, height)])
+            } else {
+              copy frame
+            }
+          )
+        }
+
         field += 1
       }
 
