@@ -1,7 +1,7 @@
 // Measures each field against the fields just before and after it, which both have the lines that
-// it lacks. Only their brightness is measured.
+// it lacks.
 import ./sums { Between, Combing, Own, combing, difference }
-import ./video { Dimensions }
+import ./video { Dimensions, Plane }
 import ./window { Field, Window }
 
 // A sum of gray levels over one field.
@@ -21,6 +21,13 @@ pub fn least_comb(size: Dimensions) -> Int { size.pixels() / 2 / 256 + 16 }
 // The last two parts of a Measure can only cast doubt on a neighbor that fits far better than the
 // other. So they're left out unless one combs by `least` or more, and twice as much as the other.
 pub fn measure(window: Window, field: Int, noise: u8, least: Int) -> Measure {
+  // Color has no say in the cuts, the patterns or the repeats.
+  claim before Window.field(_, measured, _) {
+    measured == Plane { start: 0, size: window.format.size }
+  }
+
+  claim never uses Window.block
+
   plane = window.format.brightness()
   own = window.field(plane, field)
   earlier = window.field(plane, field - 1)

@@ -48,6 +48,16 @@ pub fn Plane.end(self) -> Int { @start + @size.pixels() }
 pub fn Format.brightness(self) -> Plane { Plane { start: 0, size: @size } }
 
 pub fn Format.planes(self) -> List<Plane> {
+  claim result.size == if @color_size is none { 1 } else { 3 }
+  claim result[0] == Plane { start: 0, size: @size }
+
+  // The planes follow one another, with no gap or overlap, and fill the frame.
+  claim every n in 1..result.size {
+    result[n].start == result[n - 1].end() and result[n].size == @color_size
+  }
+
+  claim result[result.size - 1].end() == @frame_bytes()
+
   size = @color_size else return [@brightness()]
   blue = Plane { start: @brightness().end(), size }
   [@brightness(), blue, Plane { start: blue.end(), size }]
