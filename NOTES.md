@@ -44,6 +44,7 @@ Rules 1 to 6 hold for raw gray, and for each plane of a stream. The only excepti
 - With `--size`, the input is raw gray, whatever it begins with: one byte a pixel, line by line, with no header. Without it, the input is a YUV4MPEG2 stream, and so is the output.
 - `YUV4MPEG2` and `FRAME` have to be followed by a space or the end of the line. A frame's own tags are ignored, even if they give a field order.
 - Any byte after a stream's last whole frame, even a newline, counts as the start of another, and fails the run. Messages number frames from 0, as the log does.
+- A named pipe is read 64 KB at a time, so a bad first line in one is only reported once that much has come, or the pipe has closed.
 - The limit of 4,096 bytes is only on the lines that are read. `Ip` and `F0:0` can take the output's first line a few bytes over it.
 - A pipe may already have been given some frames when the input turns out to end inside one, or to have a wrong frame line. Only the exit code shows that, and no log is written. A stream's first line isn't written before its first frame is ready, or the input has ended well.
 - An input file mustn't be changed during a run, since it may be read twice. It's read up to the size that it had at the start, and the run fails if it has become shorter.
