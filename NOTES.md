@@ -1,7 +1,7 @@
 # Notes
 
 ## Open questions
-- **Should a stream with stray spaces or odd tags be refused?** The ticket puts one space before each tag, but doesn't list other spacing as a failure. So extra spaces are accepted and left out of the output, and a tag that doesn't begin with a letter is passed on as unknown.
+None.
 
 ## Rules that must always hold
 Rules 1 to 6 hold for raw gray, and for each plane of a stream. The only exceptions are the settled limits below.
@@ -15,6 +15,9 @@ Rules 1 to 6 hold for raw gray, and for each plane of a stream. The only excepti
 7. A frame's color comes from the same fields as its brightness.
 8. A stream's brightness and log are, byte for byte, what the same footage gives as raw gray.
 9. A longer film doesn't hold more frames in memory.
+10. There's exactly one time for each frame written, and the times never go backward.
+11. However long the film, a frame's time before rounding is less than one input frame from when its input frame began.
+12. The frames and the log are the same with and without `--times`.
 
 ## Other rules
 ### Settled limits
@@ -42,12 +45,20 @@ Rules 1 to 6 hold for raw gray, and for each plane of a stream. The only excepti
 
 ### Input and output
 - With `--size`, the input is raw gray, whatever it begins with: one byte a pixel, line by line, with no header. Without it, the input is a YUV4MPEG2 stream, and so is the output.
+- Extra spaces in a stream's first line are accepted, and left out of the output. A tag that doesn't begin with a letter is passed on as unknown.
 - `YUV4MPEG2` and `FRAME` have to be followed by a space or the end of the line. A frame's own tags are ignored, even if they give a field order.
 - Any byte after a stream's last whole frame, even a newline, counts as the start of another, and fails the run. Messages number frames from 0, as the log does.
 - A named pipe is read 64 KB at a time, so a bad first line in one is only reported once that much has come, or the pipe has closed.
 - The limit of 4,096 bytes is only on the lines that are read. `Ip` and `F0:0` can take the output's first line a few bytes over it.
-- A pipe may already have been given some frames when the input turns out to end inside one, or to have a wrong frame line. Only the exit code shows that, and no log is written. A stream's first line isn't written before its first frame is ready, or the input has ended well.
+- A pipe may already have been given some frames when the input turns out to end inside one, or to have a wrong frame line. Only the exit code shows that, and no log or times are written. A stream's first line isn't written before its first frame is ready, or the input has ended well.
 - An input file mustn't be changed during a run, since it may be read twice. It's read up to the size that it had at the start, and the run fails if it has become shorter.
 - If standard error is redirected to the input, the run exits with 2 and prints nothing.
-- A run that's killed outright can leave a hidden `.NAME.….saving~` file beside the output or the log. So can one that's stopped while it waits for a named pipe to get a reader.
+- A run that's killed outright can leave a hidden `.NAME.….saving~` file beside the output, the log or the times. So can one that's stopped while it waits for a named pipe to get a reader.
 - Empty raw input gives empty output. Without `--size`, it's refused.
+
+### Times
+- The frames written for a line of the log share its time evenly. If it starts at frame S and covers R frames, of which W are written, the K-th from 0 starts at S + K × R / W input frames. Only the time that's printed is rounded, to the nearest thousandth of a millisecond, halves up. So at over a million frames a second, neighbors can have the same time.
+- A rate is `N:D`, in digits alone, each from 1 to 2,147,483,647. A bad `--rate` is refused even without `--times`. A stream's `F` only has to be a rate if there's `--times` and no `--rate`.
+- The times can't share a file or a pipe with the input, the output or the log. The times and the output can't both be `-`, wherever standard output leads.
+- The times are written after the last frame, since a line of the log can last the whole film. So a program that reads both from pipes can't wait for the times first.
+- A file for the times is opened before the work, and saved whole or not at all. If it fails after that, the run exits with 3 and writes no log, though the output has been saved. A pipe that's closed before it takes the times gives 3 too.
