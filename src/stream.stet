@@ -1,5 +1,6 @@
 // The lines of a YUV4MPEG2 stream: the first, which describes the frames, and the one before each
 // frame. They're kept as bytes, since a tag that's passed on needn't be UTF-8.
+import ./timing { Rate, parse_rate }
 import ./video { Dimensions, Format, Height, Order, parse_height, parse_width }
 
 // This counts the newline.
@@ -62,6 +63,9 @@ pub fn Header.parse(line: [u8]) -> Header {
   color_size = color_size(value_of(tags, 'C') else "420", size)
   Header { format: Format { size, order, color_size }, tags }
 }
+
+// None if there's no F tag, or if it isn't a rate, as F0:0 isn't.
+pub fn Header.rate(self) -> Rate? { parse_rate(try value_of(@tags, 'F')) }
 
 fn begins_with_word(line: [u8], word: Str) -> Bool {
   line.starts_with(word) and line.get(word.size) is none | some(' ' | '\n')

@@ -25,6 +25,11 @@ test "only Ib means that the bottom field is first" {
     == :top
 }
 
+test "any F is accepted, but only some give a rate" {
+  expect parsed("W4 F30000:1001 H4").rate() == Rate { frames: 30_000, seconds: 1001 }
+  expect parsed("W4 H4 {each("", "F", "F0:0", "F25", "F1:2147483648", "XF25:1")}").rate() is none
+}
+
 fn refusal_of(line: Str) -> BadHeader? {
   _ = Header.parse(line) catch e { return e }
   none
