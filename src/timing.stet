@@ -21,3 +21,37 @@ pub fn parse_rate(text: Str) -> Rate? {
 }
 
 fn parse_part(text: Str) -> RatePart? { RatePart.of(try text.parse_digits(10)) }
+
+// The input frames on one line of the log, and how many of them are written.
+pub data Span { first_frame: Size, frames: Size, written: Size }
+
+// When the span's `n`th written frame starts, to the nearest microsecond. Each time is worked out
+// afresh, so no error builds up.
+fn Span.start_micros(self, n: Int, rate: Rate) -> i128 {
+  require 0 <= n < @written
+
+  ticks = i128(@first_frame) * @written + i128(n) * @frames  // An input frame has `written` ticks.
+  ticks.mul_div(1_000_000 * rate.seconds, i128(@written) * rate.frames, :half_up)
+    else panic("2^57 frames of 2^51 microseconds fit in an i128")
+}
+
+// The times are passed on in pieces of about this size, so a long film's aren't all held.
+const piece_bytes = 64 << 10
+
+// Writes a heading, and then each written frame's start in milliseconds.
+pub fn write_times<E>(spans: [Span], rate: Rate, add: fn([u8]) fails E) {
+  var piece = "# timestamp format v2\n"
+  for span in spans {
+    for n in 0..span.written {
+      if piece.size >= piece_bytes {
+        add(piece)
+        piece.clear()
+      }
+
+      micros = span.start_micros(n, rate)
+      piece.add("{micros / 1000}.{Int(micros % 1000).zero_pad(3)}\n")
+    }
+  }
+
+  add(piece)
+}
