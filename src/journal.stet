@@ -2,6 +2,7 @@
 // were treated alike. Frames are numbered as in the input, from 0.
 import ./cadence { Pattern }
 import ./decider { Decision }
+import ./timing { Span }
 
 type Treatment = re_paired(Pattern) | partner_cut_off | no_pattern
 
@@ -38,6 +39,15 @@ pub fn Journal.add(edit self, decision: Decision) {
   edit stretch = @stretches[@stretches.size - 1]
   stretch.frames += 1
   stretch.dropped += Int(decision.is_dropped)
+}
+
+// There's one for each line of the log that lists frames.
+pub fn Journal.spans(self) -> List<Span> {
+  @stretches.map(stretch => Span {
+    first_frame: stretch.first_frame,
+    frames: stretch.frames,
+    written: stretch.frames - stretch.dropped,
+  })
 }
 
 fn heading(scene_start: Int) -> Text {

@@ -5,10 +5,13 @@ import cli
 import io
 import sockets
 import system
+import ./journal { Journal }
 import ./places { Clash, refuse_clashes }
 import ./repair { Settings }
+import ./sink
 import ./source { BadInput, Source }
 import ./threads
+import ./timing { Rate, write_times }
 import ./video { Dimensions, Format, Order }
 
 // Removes combing from a YUV4MPEG2 stream, or from raw 8-bit grayscale frames if --size is given.
@@ -16,11 +19,13 @@ import ./video { Dimensions, Format, Order }
 data Options {
   input: cli.FileOrDash,
   output: cli.FileOrDash,
-  size: Dimensions?,   // the size of a raw gray frame, such as 720x576
-  order: Order?,       // which lines were captured first; by default the stream's, or top
-  noise: u8 = 6,       // changes of up to this many gray levels aren't motion
-  drop_repeats: Bool,  // write each film picture once, which shortens the clip
-  log: cli.File?,      // write the decisions here, and not to standard error
+  size: Dimensions?,       // the size of a raw gray frame, such as 720x576
+  order: Order?,           // which lines were captured first; by default the stream's, or top
+  noise: u8 = 6,           // changes of up to this many gray levels aren't motion
+  drop_repeats: Bool,      // write each film picture once, which shortens the clip
+  log: cli.File?,          // write the decisions here, and not to standard error
+  times: cli.FileOrDash?,  // write each frame's start here, to keep the sound in step
+  rate: Rate?,             // for --times, N input frames last D seconds; by default the stream's
 }
 
 Options is cli.Cli {
@@ -29,24 +34,57 @@ Options is cli.Cli {
   size as "--size WIDTHxHEIGHT",
   order as "--order",
   noise as "--noise LEVELS",
-  log as "--log FILE"
+  log as "--log FILE",
+  times as "--times FILE",
+  rate as "--rate N:D"
 }
 
-// Writes the output, and returns the log.
-fn repair_all(input: Source, options: Options) -> Text {
+// The times have no rate to go by.
+table NoRate  | message: Str {
+  in_raw_gray | "--times needs --rate N:D, since raw gray has no frame rate"
+  in_stream   | "--times needs --rate N:D, since the input has no F tag that gives a frame rate"
+}
+
+fn repair_frames(input: Source, options: Options) -> Journal {
   format = Format { ..input.format, order: options.order else input.format.order }
   settings = Settings { format, noise: options.noise, drops_repeats: options.drop_repeats }
   threads.repair(input, options.output.path(), settings)
 }
 
+// Where the times go, which is standard output if there's no path, and the rate that they go by.
+data Times { path: Path?, rate: Rate }
+
+// Writes the output and any times, and returns the log.
+fn repair_all(input: Source, options: Options, times: Times?) -> Text {
+  wanted = times else return repair_frames(input, options).text()
+
+  var log = ""
+  sink.save_or_send(wanted.path, write => {
+    journal = repair_frames(input, options)
+    write_times(journal.spans(), wanted.rate, write)
+    log = journal.text()
+  })
+
+  log
+}
+
 fn run(options: Options) {
-  refuse_clashes(options.input.path(), options.output.path(), options.log?.path())
+  refuse_clashes(options.input.path(), options.output.path(), options.log?.path(), options.times)
+  if options.times is not none and options.size is not none and options.rate is none {
+    fail NoRate.in_raw_gray
+  }
+
   input = Source.open(options.input.path(), options.size)
+  times = options.times.map(file => Times {
+    path: file.path(),
+    rate: options.rate else input.header?.rate() else fail NoRate.in_stream,
+  })
+
+  // The log and the times are opened first, so that a bad path is reported before the work.
   if options.log is some(log) {
-    // The log is opened first, so that a bad path is reported before the work and not after it.
-    io.save_or_print(log.path(), write => write(repair_all(input, options)))
+    io.save_or_print(log.path(), write => write(repair_all(input, options, times)))
   } else {
-    io.print_error(repair_all(input, options).trim_end())
+    io.print_error(repair_all(input, options, times).trim_end())
   }
 }
 
@@ -67,6 +105,7 @@ fn run_and_report() -> u8 {
       BadInput(:unreadable(error)) => report(2, "can't read the input: {error}")
       Clash(:errors_on_input) => 2  // A message would damage the footage.
       Clash(clash) => report(2, clash.message)
+      NoRate(lack) => report(2, lack.message)
       io.Error(error) => report(3, "can't write: {error}")
     }
   }

@@ -369,4 +369,4 @@ pub fn Repairer.is_done(self) -> Bool {
   @has_input_ended and @blocks_written == @window.blocks_read()
 }
 
-pub fn Repairer.log(self) -> Text { @journal.text() }
+pub fn Repairer.log(self) -> Journal { @journal }

@@ -57,7 +57,7 @@ fn run(clip: [u8], settings: Settings, layout: Layout, pick: fn(Int) -> Int) -> 
     }
   }
 
-  (output, repairer.log())
+  (output, repairer.log().text())
 }
 
 // Decides on each frame as early as it can, with the least of the input read.

@@ -1,4 +1,4 @@
-// Writes the output to a file or a pipe.
+// Writes the output, or the times, to a file or a pipe.
 import file_changes { Writer }
 import io
 import tasks
@@ -43,4 +43,18 @@ fn save_file<E>(
 fn start_sync(edit out: Writer) {
   out.flush()
   tasks.limit_waits(100us, () => out.sync()) catch io.Error { reason: :busy | :canceled, .. } {}
+}
+
+// Like `io.save_or_print`, but leaves the exit code to the caller if standard output is a pipe
+// whose reader has gone. That would make it 141.
+pub fn save_or_send<E>(path: Path?, fill: fn(fn([u8]) fails io.Error) fails E | io.Error) {
+  if path is some(file) and not is_stdout_pipe(file) {
+    io.save_or_print(file, fill)
+  } else {
+    fill(bytes => io.write_stdout(bytes))
+  }
+}
+
+fn is_stdout_pipe(path: Path) -> Bool {
+  io.stat(path)?.kind is some(:pipe) and io.is_same_file(path, "/dev/stdout")
 }

@@ -4,6 +4,7 @@ import cores
 import io
 import tasks { Notify }
 import ./job { Job, Outcome }
+import ./journal { Journal }
 import ./repair { Layout, Pass, Repairer, Settings }
 import ./sink
 import ./source { BadInput, Source }
@@ -84,7 +85,7 @@ fn Shared.next_output(edit self, thread: Thread) -> Turn<Block>? {
 
 fn Shared.finish_writing(edit self) { @repairer.finish_writing() }
 
-fn Shared.log(self) -> Text { @repairer.log() }
+fn Shared.log(self) -> Journal { @repairer.log() }
 
 // Picks one sleeper for each role that can go on, apart from `covered`. If there's more than one
 // job, the worker that takes the first wakes the next.
@@ -124,7 +125,7 @@ fn wake_others(covered: Role? = none) {
 }
 
 // Writes the repaired frames to `output`, or prints them if it's none. Returns the log.
-pub fn repair(input: Source, output: Path?, settings: Settings) -> Text {
+pub fn repair(input: Source, output: Path?, settings: Settings) -> Journal {
   workers = min(cores.count(), most_workers)
   block_frames = (block_bytes / settings.format.frame_bytes()).clamp(1, most_block_frames)
   reads_twice = input.can_be_read_twice() and settings.format.frame_bytes() > most_held_bytes
@@ -138,7 +139,7 @@ fn run_threads(
   settings: Settings,
   layout: Layout,
   workers: Int,
-) -> Text {
+) -> Journal {
   var roles: List<Role> = [:writer, :reader(:first)]
   if layout.reads_twice { roles.push(:reader(:second)) }
   roles.grow_by(workers, :worker)

@@ -62,7 +62,7 @@ fn repair_file(kind: Kind, layout: Layout, workers: Int) -> u8 {
   raw_size = if kind is :raw_gray { size } else { none }
   settings = Settings { format: kind.format(), noise: 6, drops_repeats: true }
   io.write_stdout(
-    run_threads(Source.open(input, raw_size), output, settings, layout, workers)
+    run_threads(Source.open(input, raw_size), output, settings, layout, workers).text()
   ) catch e {
     return match e {
       BadInput(:unreadable(_)) => 2
