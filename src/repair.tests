@@ -1,6 +1,7 @@
 import sim
 import /test/footage {
-  Look, Picture, Transfer, by_plain_version, color_film, film, interlace, split_planes, with_grain,
+  Look, Picture, Shot, Transfer, by_plain_version, color_film, film, interlace, spliced,
+  split_planes, with_grain,
 }
 import ./video { Dimensions, Order }
 
@@ -354,37 +355,6 @@ test "any bytes come out as the plain version has them" (
   palette = levels + [0, 255]
   clip = List.filled_by(frames % 8 * width * height, i => palette[i * i / 7 % palette.size])
   expect run_eagerly(clip, settings) == plainly_repaired(clip, settings)
-}
-
-type ShotLength = Int where 1 <= it <= 30
-
-data Shot {
-  look: Look,
-  transfer: Transfer,
-  pictures: ShotLength,
-  skipped_fields: u8,
-  is_new_place: Bool,
-}
-
-// Joins the shots end to end. Returns the picture of each field, and where each shot starts and
-// ends.
-fn spliced(
-  shots: [Shot],
-  first_place: Int,
-  grain: u8,
-  frame_size: Dimensions,
-) -> (List<Picture>, List<(Int, Int)>) {
-  var fields = List<Picture>(), spans = List<(Int, Int)>(), place = first_place
-  for shot in shots {
-    place += Int(shot.is_new_place)
-    tape =
-      shot.transfer.spread(with_grain(film(shot.look, place, shot.pictures, frame_size), grain))
-    start = fields.size
-    fields.extend(tape[shot.skipped_fields % tape.size..])
-    spans.push((start, fields.size))
-  }
-
-  (fields, spans)
 }
 
 test "edited footage comes out as the plain version has it" (

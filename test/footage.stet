@@ -98,6 +98,37 @@ pub fn Transfer.spread(self, pictures: [Picture]) -> List<Picture> {
   fields
 }
 
+type ShotLength = Int where 1 <= it <= 30
+
+pub data Shot {
+  look: Look,
+  transfer: Transfer,
+  pictures: ShotLength,
+  skipped_fields: u8,
+  is_new_place: Bool,
+}
+
+// Joins the shots end to end. Returns the picture of each field, and where each shot starts and
+// ends.
+pub fn spliced(
+  shots: [Shot],
+  first_place: Int,
+  grain: u8,
+  frame_size: Dimensions,
+) -> (List<Picture>, List<(Int, Int)>) {
+  var fields = List<Picture>(), spans = List<(Int, Int)>(), place = first_place
+  for shot in shots {
+    place += Int(shot.is_new_place)
+    tape =
+      shot.transfer.spread(with_grain(film(shot.look, place, shot.pictures, frame_size), grain))
+    start = fields.size
+    fields.extend(tape[shot.skipped_fields % tape.size..])
+    spans.push((start, fields.size))
+  }
+
+  (fields, spans)
+}
+
 // Makes frames from one picture for each field. A field that's left over is dropped.
 pub fn interlace(fields: [Picture], format: Format) -> List<u8> {
   var clip = List<u8>()
