@@ -4,8 +4,9 @@ import server/scenarios {
   write_file,
 }
 import /test/footage {
-  Transfer, by_plain_version, color_film, film, interlace, split_planes, to_stream,
+  Shot, Transfer, by_plain_version, color_film, film, interlace, spliced, split_planes, to_stream,
 }
+import /test/plain
 
 // Three frames of 2x2 in which nothing moves.
 const still_clip = "azzaazzaazza"
@@ -568,4 +569,43 @@ test "a run that fails gives no times, and the old ones stay" with scenarios {
 
 test "whatever fails, the times are the old file or the whole new one" with scenarios {
   with_tool(() => check_all_or_nothing("--size 2x2 --rate 25:1 --times out in -"))
+}
+
+type RateNumber = Int where 1 <= it <= 2_147_483_647
+
+// The color has no say in what's done, so here it gives each input frame's number.
+test "each frame of edited footage has one time, in order, and less than a frame from its own" (
+  shots: (Shot, Shot, Shot),
+  place: u8,
+  drops_repeats: Bool,
+  n: RateNumber,
+  d: RateNumber,
+) with scenarios {
+  small = Dimensions { width: 16, height: 12 }
+  format = Format { size: small, order: :top, color_size: small }
+  var (fields, _) = spliced([shots.0, shots.1, shots.2], place, 0, small)
+  for field, edit picture in fields { picture.grow_by(2 * small.pixels(), u8(field / 2)) }
+  clip = interlace(fields, format)
+  command = if drops_repeats { "in out --drop-repeats" } else { "in out" }
+  with_tool(() => {
+    write_file("in", to_stream("W16 H12 C444 F{n}:{d}", clip, format, _ => "FRAME"))
+    untimed = run_command(command)
+    output = read_file_bytes("out") else panic("there's no output")
+    times = plain.times(by_plain_version(clip, format, 6, drops_repeats).1, n, d)
+    write_file("out", "old")
+    expect run_command("{command} --times -")
+      == CommandResult { stdout: times, stderr: untimed.stderr }
+    expect read_file_bytes("out") == output
+
+    // At this rate a frame lasts a second, and rounding is too small to hide anything.
+    lines = run_command("{command} --times - --rate 1:1").stdout.lines()[1..]
+    starts = lines.map(line => line.to_float() else panic("not a time"))
+    frames = output[output.find_or_end('\n') + 1..].chunks("FRAME\n".size + format.frame_bytes())
+    numbers = frames.map(frame => frame["FRAME\n".size + small.pixels()])
+    expect starts.size == numbers.size
+    for k, start in starts {
+      expect (start - 1000.0 * F64(numbers[k])).abs() < 999.999
+      expect k == 0 or starts[k - 1] < start
+    }
+  })
 }

@@ -1,10 +1,11 @@
 // Runs the built program, with its real vector instructions and threads, on an edited reel at
-// broadcast sizes, and compares what it writes with the plain version's frames and log.
+// broadcast sizes, and compares what it writes with the plain version's frames, log and times.
 import error
 import exec
 import io
 import /src/video { Dimensions, Format }
 import ./footage { Picture, Transfer, by_plain_version, color_film, interlace, to_stream }
+import ./plain
 
 // Every look and transfer, with cuts between frames and inside them. It's longer than the program
 // reads ahead.
@@ -42,13 +43,20 @@ fn compare_stream(program: Setting, size: Dimensions, layout: Str, color_size: D
   format = Format { size, order: :bottom, color_size }
   bytes = reel(format)
   tags = "W{size.width} H{size.height} C{layout}"
-  stream =
-    to_stream("{tags} Ib", bytes, format, n => if n % 3 == 0 { "FRAME" } else { "FRAME X{n}" })
+  stream = to_stream("{tags} Ib F30000:1001", bytes, format, n => if n % 3 == 0 {
+    "FRAME"
+  } else {
+    "FRAME X{n}"
+  })
+
   io.save("in", stream, durable: false)
 
   (frames, log) = by_plain_version(bytes, format, 6, drops_repeats: true)
-  output = to_stream("{tags} Ip", frames, format, _ => "FRAME")
-  check_run("{program} in out --log log --drop-repeats", format, output, log)
+  output = to_stream("{tags} Ip F0:0", frames, format, _ => "FRAME")
+  check_run("{program} in out --log log --drop-repeats --times times", format, output, log)
+  if io.read_text("times") != plain.times(log, 30_000, 1001) {
+    fail error.other("the times differ at {size}")
+  }
 }
 
 fn check_run(command: Command, format: Format, output: [u8], log: Str) {

@@ -1,5 +1,5 @@
-// The plain version, whose frames and log the program has to match byte for byte. It holds the
-// whole clip, works a pixel at a time in exact arithmetic, and shares no code with the program.
+// The plain version, whose frames, log and times the program has to match byte for byte. It holds
+// the whole clip, works a pixel at a time in exact arithmetic, and shares no code with the program.
 
 pub data Clip {
   bytes: [u8],
@@ -440,4 +440,27 @@ pub fn repair(clip: Clip, colors: [Color] = []) -> (List<u8>, Text) {
   log.add("{counted(entries.size, "frame")} read: {woven} re-paired, ")
   log.add("{entries.size - woven} rebuilt{dropped(entries)}\n")
   (out, log)
+}
+
+// The times of the frames that a log tells of, if `n` input frames last `d` seconds.
+pub fn times(log: Str, n: Int, d: Int) -> Text {
+  var text = "# timestamp format v2\n"
+  for line in log.lines() {
+    (span, some(how)) = line.cut(':') else continue
+    if not span.starts_with("  frame") { continue }
+
+    ends = span.split_in(ascii_set(" -")).filter_map(word => word.to_int())
+    covered = ends[ends.size - 1] - ends[0] + 1
+
+    // The only plain number after the colon is the count of repeats that were dropped.
+    written = covered - how.words().filter_map(word => word.to_int()).sum()
+    for k in 0..written {
+      above = i128(ends[0] * written + k * covered) * d * 1_000_000
+      below = i128(written) * n
+      digits = "{(2 * above + below) / (2 * below)}".pad_start(4, '0')
+      text.add("{digits[..digits.size - 3]}.{digits[digits.size - 3..]}\n")
+    }
+  }
+
+  text
 }
