@@ -110,10 +110,32 @@ code=0
 # The output can be a pipe that's named by its descriptor, as with a shell's >(command).
 "$PROGRAM" --size 8x65535 kept /dev/fd/3 --log log 3>&1 | cmp - kept
 
+# Three hours of frames end on the exact time, even where that takes more than 64 bits.
+head -c $((2 * 324000)) /dev/zero > long
+for case in 30000:1001,10810766.633 1:2147483647,695782554144353000.000; do
+  "$PROGRAM" --size 1x2 --rate ${case%,*} --times - long out --log log > times
+  [ "$(wc -l < times)" -eq 324001 ] && [ "$(tail -n 1 times)" = ${case#*,} ] ||
+    fail "unexpected times at ${case%,*}, ending with $(tail -n 1 times)"
+done
+
+# If the times can't be written, it exits with 3 and writes no log. A pipe can't hold all of these.
+head -c $((2 * 20000)) /dev/zero > short
+timed() {
+  code=0
+  "$PROGRAM" --size 1x2 --rate 25:1 short out --log unwritten.log --times "$1" 2> err || code=$?
+  echo $code > code
+}
+
+for list in '- | true' '/dev/stdout | true' '/dev/fd/3 3>&1 | true' '- > /dev/full' /dev/full .; do
+  eval "timed $list"
+  [ "$(cat code)" = 3 ] && [ ! -e unwritten.log ] || fail "$list gave $(cat code): $(cat err)"
+done
+
 # A run that's stopped leaves no file behind.
 mkdir stopped
 mkfifo pipe
-"$PROGRAM" --size 720x576 pipe stopped/out --log stopped/log 2> err &
+"$PROGRAM" --size 720x576 pipe stopped/out --log stopped/log \
+  --rate 25:1 --times stopped/times 2> err &
 running=$!
 exec 3> pipe
 cat in >&3
