@@ -19,11 +19,28 @@ data Stretch {
   dropped: Int = 0,
 }
 
+fn Stretch.end(self) -> Int { @first_frame + @frames }
+
 pub type Journal { stretches: List<Stretch> = [] }
+  // Each stretch starts where the one before it ends.
+  claim every n, stretch in @stretches {
+    0 <= stretch.dropped <= stretch.frames
+      and stretch.first_frame == if n == 0 { 0 } else { @stretches[n - 1].end() }
+  }
 
 pub fn Journal.new() -> Journal { Journal {} }
 
+pub fn Journal.next_frame(self) -> Int { @stretches.last()?.end() else 0 }
+
+pub spec fn Journal.frames_written(self) -> Int {
+  @stretches.sum(stretch => stretch.frames - stretch.dropped)
+}
+
 pub fn Journal.add(edit self, decision: Decision) {
+  require decision.frame == @next_frame()
+
+  claim @frames_written() == (old self).frames_written() + Int(not decision.is_dropped)
+
   treatment = treatment_of(decision)
   continues = @stretches.last() is some(last)
     and last.scene_start == decision.scene_start
@@ -43,6 +60,11 @@ pub fn Journal.add(edit self, decision: Decision) {
 
 // There's one for each line of the log that lists frames.
 pub fn Journal.spans(self) -> List<Span> {
+  claim result.sum(span => span.written) == @frames_written()
+  claim every n, span in result {
+    span.first_frame == if n == 0 { 0 } else { result[n - 1].first_frame + result[n - 1].frames }
+  }
+
   @stretches.map(stretch => Span {
     first_frame: stretch.first_frame,
     frames: stretch.frames,

@@ -333,6 +333,9 @@ fn decide(
     every i in 0..j { result[i].frame < result[j].frame }
   }
 
+  // The log counts just those as written, and so has a time for each.
+  claim journal.frames_written() == (old journal).frames_written() + result.size
+
   var kept = List<Decision>()
   while decider.next_frame < end {
     decision = decider.decide_next(survey)

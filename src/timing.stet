@@ -1,4 +1,5 @@
 // When each frame that's written starts.
+import ./cadence { Pattern }
 
 type RatePart = Int where 1 <= it <= 2_147_483_647
 
@@ -25,14 +26,120 @@ fn parse_part(text: Str) -> RatePart? { RatePart.of(try text.parse_digits(10)) }
 // The input frames on one line of the log, and how many of them are written.
 pub data Span { first_frame: Size, frames: Size, written: Size }
 
+// When the span's `n`th written frame starts, in input frames, times `written` to make it whole.
+spec fn Span.exact_start(self, n: Int) -> Int { @first_frame * @written + n * @frames }
+
 // When the span's `n`th written frame starts, to the nearest microsecond. Each time is worked out
 // afresh, so no error builds up.
 fn Span.start_micros(self, n: Int, rate: Rate) -> i128 {
   require 0 <= n < @written
 
-  ticks = i128(@first_frame) * @written + i128(n) * @frames  // An input frame has `written` ticks.
-  ticks.mul_div(1_000_000 * rate.seconds, i128(@written) * rate.frames, :half_up)
-    else panic("2^57 frames of 2^51 microseconds fit in an i128")
+  // It's less than half a microsecond early, or at most half of one late.
+  spec scale = @written * rate.frames
+  claim -scale < 2 * (result * scale - @exact_start(n) * rate.seconds * 1_000_000) <= scale
+  claim never panics
+
+  // The whole frames are taken out first, so that the products fit however long the film is.
+  offset = i128(n) * @frames
+  (whole, part) = (@first_frame + offset / @written, offset % @written)
+  half_micros = 2_000_000 * rate.seconds
+  halves = whole * half_micros + part * half_micros / @written
+  (halves + rate.frames) / (2 * rate.frames)
+}
+
+// A later frame never has an earlier time, in one span or from one span to another.
+pub proof fn never_goes_backward(a: Span, m: Int, b: Span, n: Int, rate: Rate) {
+  require 0 <= m < a.written, 0 <= n < b.written
+  require (a == b and m <= n) or a.first_frame + a.frames <= b.first_frame
+
+  claim a.start_micros(m, rate) <= b.start_micros(n, rate)
+
+  spec (p, q) = (a.exact_start(m), b.exact_start(n))
+  prove p * b.written <= q * a.written by {
+    if a == b {
+      prove p <= q
+    } else {
+      prove p <= b.first_frame * a.written
+      prove b.first_frame * b.written <= q
+    }
+  }
+
+  spec micros = rate.seconds * 1_000_000
+  spec (u, v) = (a.written * rate.frames, b.written * rate.frames)
+  prove p * b.written * (micros * rate.frames) <= q * a.written * (micros * rate.frames)
+  rounding_keeps_order(
+    p * micros,
+    u,
+    a.start_micros(m, rate),
+    q * micros,
+    v,
+    b.start_micros(n, rate),
+  )
+}
+
+// If p / u <= q / v, and they round to x and y, then x <= y.
+proof fn rounding_keeps_order(p: Int, u: Int, x: Int, q: Int, v: Int, y: Int) {
+  require u > 0, v > 0, p * v <= q * u
+  require 2 * (x * u - p) <= u, -v < 2 * (y * v - q)
+
+  claim x <= y
+
+  prove (2 * x - 1) * u * v <= 2 * p * v
+  prove 2 * q * u < (2 * y + 1) * u * v
+}
+
+// If nothing is dropped, each frame keeps its time.
+pub proof fn keeps_time(span: Span, n: Int) {
+  require span.written == span.frames
+
+  claim span.exact_start(n) == (span.first_frame + n) * span.written
+}
+
+// If one frame is written for each of a pattern's pictures, it starts less than an input frame from
+// the first that shows that picture.
+pub proof fn stays_in_step(span: Span, pattern: Pattern, frame: Int) {
+  spec first_picture = pattern.picture(2 * span.first_frame)
+  spec last_frame = span.first_frame + span.frames - 1
+
+  require span.written == pattern.picture(2 * last_frame) - first_picture + 1
+  require span.first_frame <= frame <= last_frame
+  require frame == span.first_frame or not pattern.joins(2 * frame, 2 * frame - 2)
+
+  spec n = pattern.picture(2 * frame) - first_picture
+  claim 0 <= n < span.written
+  claim (span.exact_start(n) - frame * span.written).abs() < span.written
+
+  // A pattern's repeats come at even steps, with this many frames kept between them.
+  spec kept = if pattern.cadence is :euro { 24 } else { 4 }
+  spec dropped = frame - span.first_frame - n
+  spec all_dropped = span.frames - span.written
+  if pattern.cadence is :even {
+    prove dropped == 0 and all_dropped == 0
+  } else if n == 0 {
+    prove dropped == 0
+  } else {
+    prove is_share(dropped, n, kept) by { cases pattern.cadence }
+    prove is_share(all_dropped - dropped, span.written - n, kept) by { cases pattern.cadence }
+    even_drops_stay_close(kept, n, dropped, span.written, all_dropped)
+  }
+}
+
+// Whether about one frame is dropped for every `kept` that are written.
+spec fn is_share(dropped: Int, written: Int, kept: Int) -> Bool {
+  -kept <= kept * dropped - written < kept
+}
+
+// `dropped` of `all_dropped` frames come before the `n`th that's written.
+proof fn even_drops_stay_close(kept: Int, n: Int, dropped: Int, written: Int, all_dropped: Int) {
+  require 0 < n < written
+  require is_share(dropped, n, kept), is_share(all_dropped - dropped, written - n, kept)
+
+  claim (n * all_dropped - dropped * written).abs() < written
+
+  spec (before, after) = (kept * dropped - n, kept * (all_dropped - dropped) - (written - n))
+  prove kept * (n * all_dropped - dropped * written) == n * after - (written - n) * before
+  prove -n * kept <= n * after < n * kept
+  prove -(written - n) * kept <= (written - n) * before < (written - n) * kept
 }
 
 // The times are passed on in pieces of about this size, so a long film's aren't all held.
