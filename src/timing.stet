@@ -54,38 +54,7 @@ pub proof fn never_goes_backward(a: Span, m: Int, b: Span, n: Int, rate: Rate) {
 
   claim a.start_micros(m, rate) <= b.start_micros(n, rate)
 
-  spec (p, q) = (a.exact_start(m), b.exact_start(n))
-  prove p * b.written <= q * a.written by {
-    if a == b {
-      prove p <= q
-    } else {
-      prove p <= b.first_frame * a.written
-      prove b.first_frame * b.written <= q
-    }
-  }
-
-  spec micros = rate.seconds * 1_000_000
-  spec (u, v) = (a.written * rate.frames, b.written * rate.frames)
-  prove p * b.written * (micros * rate.frames) <= q * a.written * (micros * rate.frames)
-  rounding_keeps_order(
-    p * micros,
-    u,
-    a.start_micros(m, rate),
-    q * micros,
-    v,
-    b.start_micros(n, rate),
-  )
-}
-
-// If p / u <= q / v, and they round to x and y, then x <= y.
-proof fn rounding_keeps_order(p: Int, u: Int, x: Int, q: Int, v: Int, y: Int) {
-  require u > 0, v > 0, p * v <= q * u
-  require 2 * (x * u - p) <= u, -v < 2 * (y * v - q)
-
-  claim x <= y
-
-  prove (2 * x - 1) * u * v <= 2 * p * v
-  prove 2 * q * u < (2 * y + 1) * u * v
+  prove a.exact_start(m) * b.written <= b.exact_start(n) * a.written
 }
 
 // If nothing is dropped, each frame keeps its time.
@@ -113,13 +82,9 @@ pub proof fn stays_in_step(span: Span, pattern: Pattern, frame: Int) {
   spec kept = if pattern.cadence is :euro { 24 } else { 4 }
   spec dropped = frame - span.first_frame - n
   spec all_dropped = span.frames - span.written
-  if pattern.cadence is :even {
-    prove dropped == 0 and all_dropped == 0
-  } else if n == 0 {
-    prove dropped == 0
-  } else {
-    prove is_share(dropped, n, kept) by { cases pattern.cadence }
-    prove is_share(all_dropped - dropped, span.written - n, kept) by { cases pattern.cadence }
+  if pattern.cadence is not :even and n > 0 {
+    prove is_share(dropped, n, kept)
+    prove is_share(all_dropped - dropped, span.written - n, kept)
     even_drops_stay_close(kept, n, dropped, span.written, all_dropped)
   }
 }
@@ -136,6 +101,7 @@ proof fn even_drops_stay_close(kept: Int, n: Int, dropped: Int, written: Int, al
 
   claim (n * all_dropped - dropped * written).abs() < written
 
+  // The error is a weighted mean of those before and after that frame.
   spec (before, after) = (kept * dropped - n, kept * (all_dropped - dropped) - (written - n))
   prove kept * (n * all_dropped - dropped * written) == n * after - (written - n) * before
   prove -n * kept <= n * after < n * kept
