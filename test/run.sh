@@ -131,6 +131,18 @@ for list in '- | true' '/dev/stdout | true' '/dev/fd/3 3>&1 | true' '- > /dev/fu
   [ "$(cat code)" = 3 ] && [ ! -e unwritten.log ] || fail "$list gave $(cat code): $(cat err)"
 done
 
+# So it does if the reader of the frames closes the pipe, however that's named.
+piped() {
+  code=0
+  "$PROGRAM" --size 720x576 in "$1" --log unwritten.log 2> err || code=$?
+  echo $code > code
+}
+
+for output in '- | true' '- | head -c 1000000' '/dev/stdout | true' '/dev/fd/3 3>&1 | true'; do
+  eval "piped $output" > /dev/null
+  [ "$(cat code)" = 3 ] && [ ! -e unwritten.log ] || fail "$output gave $(cat code): $(cat err)"
+done
+
 # A run that's stopped leaves no file behind.
 mkdir stopped
 mkfifo pipe
