@@ -3,11 +3,11 @@ import file_changes { Writer }
 import io
 import tasks
 
-// Like `io.save_or_print`, but starts sending a file to the disk after every `sync_bytes`.
+// Like `save_or_send`, but starts sending a file to the disk after every `sync_bytes`.
 // Otherwise the disk is idle for much of the run, and the sync at the end takes seconds.
 pub fn save<E>(path: Path?, sync_bytes: Int, fill: fn(fn([u8]) fails io.Error) fails E | io.Error) {
   if path is some(file) and save_file(file, sync_bytes, fill) { return }
-  io.save_or_print(path, fill)
+  save_or_send(path, fill)
 }
 
 // Returns false, without calling `fill`, unless `path` is a plain file that can be made or
