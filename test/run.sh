@@ -30,7 +30,7 @@ running=$!
 } < frames
 code=0
 wait $running || code=$?
-[ $code = 2 ] && grep -q "can't read the input" err || fail "expected 2, but got $code: $(cat err)"
+[ $code = 2 ] && grep -q "the input became shorter" err || fail "a cut file gave $code: $(cat err)"
 [ ! -e shortened.log ] || fail "a failed run wrote its log"
 
 # A file that gives its size as 0 is still read to its end. This one holds "Linux" and a newline.
