@@ -102,6 +102,7 @@ fn run_and_report() -> u8 {
       }
       BadInput(:bad_header(fault)) => report(2, fault.message())
       BadInput(:bad_frame(number, fault)) => report(1, "frame {number} {fault.message}")
+      BadInput(:shortened) => report(2, "the input became shorter during the run")
       BadInput(:unreadable(error)) => report(2, "can't read the input: {error}")
       Clash(:errors_on_input) => 2  // A message would damage the footage.
       Clash(clash) => report(2, clash.message)

@@ -8,6 +8,7 @@ pub type BadInput =
   | partial_frame(frame_size: Dimensions, extra_bytes: Int)  // of raw gray
   | bad_header(BadHeader)
   | bad_frame(number: Int, BadFrame)  // of a stream
+  | shortened                         // while it was being read
   | unreadable(io.Error)
 
 // A buffer grows by at most this much before any of it is filled, in case a frame's size is far too
@@ -153,15 +154,14 @@ fn Input.most_to_read(self, cursor: Cursor, wanted: Int) -> Int {
 // Returns the number of bytes read, which is 0 at the end of a pipe.
 fn Input.read_next(self, edit at: Int, edit into: [u8]) -> Int {
   got = @read_some(at, edit into) catch e { fail BadInput.unreadable(e) }
+  if got == 0 and @size is not none { fail BadInput.shortened }
   at += got
   got
 }
 
 fn Input.read_some(self, at: Int, edit into: [u8]) -> Int {
   file = @file else return read_stdin(edit into)
-  got = file.read_at(at, edit into)
-  if got == 0 and @size is not none { fail file.error(:busy) }  // The file has become shorter.
-  got
+  file.read_at(at, edit into)
 }
 
 fn read_stdin(edit into: [u8]) -> Int {

@@ -55,8 +55,8 @@ fn Kind.whole_reel(self) -> read Reel {
   if self is :raw_gray { gray_reel } else { color_reel }
 }
 
-// Repairs "in" to "out", and prints the log. Exits with 2 if it can't read, and 3 if it can't
-// write.
+// Repairs "in" to "out", and prints the log. Exits with 2 if it can't read, 3 if it can't write,
+// and 4 if the input has become shorter.
 fn repair_file(kind: Kind, layout: Layout, workers: Int) -> u8 {
   (input, output): (Path, Path) = ("in", "out")
   raw_size = if kind is :raw_gray { size } else { none }
@@ -67,6 +67,7 @@ fn repair_file(kind: Kind, layout: Layout, workers: Int) -> u8 {
     return match e {
       BadInput(:unreadable(_)) => 2
       BadInput(:bad_header(_)) => 2
+      BadInput(:shortened) => 4
       BadInput(:partial_frame(_, _) | :bad_frame(_, _)) => 1
       io.Error(_) => 3
     }
@@ -130,7 +131,7 @@ fn endings_if_resized(kind: Kind, frames: Int) -> List<Ending> {
     } else if gave(run, resized) {
       endings.push(:as_resized)
     } else {
-      expect run == CommandResult { exit_code: 2 } and read_file("out") == "old"
+      expect run == CommandResult { exit_code: 4 } and read_file("out") == "old"
       endings.push(:refused)
     }
   }
