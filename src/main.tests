@@ -101,6 +101,17 @@ test "bad arguments and missing files have their exit codes" with scenarios {
   })
 }
 
+test "the help says that the times can only go to standard output" with scenarios {
+  with_tool(() => {
+    run = run_command(each("--help", "-h"))
+    expect (run.exit_code, run.stderr) == (0, "") and run.stdout.starts_with("usage: decomb")
+    expect run.stdout.lines().filter(line => line.starts_with("  --times")) == [
+      "  --times FILE         write each frame's start here, to keep the sound in step "
+        + "(- for standard output)",
+    ]
+  })
+}
+
 test "whatever fails, the output is the old file or the whole new one" with scenarios {
   with_tool(() => check_all_or_nothing("--size 2x2 in out"))
 }
