@@ -92,8 +92,20 @@ fn report(exit_code: u8, message: Str) -> u8 {
   io.report(exit_code, "decomb: {system.unquoted_line(message)}")
 }
 
+// The library words every `-` as if it could be read too, but only --times is listed with one.
+fn print_help(lines: [LogLine]) -> u8 {
+  for line in lines {
+    Console.print("{line}".replace("standard input or output", "standard output"))
+  }
+
+  0
+}
+
 fn run_and_report() -> u8 {
-  options = cli.read<Options>("decomb") catch e { return cli.report(e) }
+  options = cli.read<Options>("decomb", prints_help: false) catch e {
+    return if e.reason is :help { print_help(e.help) } else { cli.report(e) }
+  }
+
   run(options) catch e {
     return match e {
       BadInput(:partial_frame(size, extra_bytes)) => {
