@@ -441,6 +441,17 @@ test "with its repeats dropped, film's frames are evenly spaced" with scenarios 
   })
 }
 
+test "no number in the log has a thousands comma" with scenarios {
+  with_tool(() => {
+    write_file("in", ntsc_frames.join("").repeat(500))
+    expect run_command("--size 6x8 --drop-repeats in out").stderr.lines() == [
+      "scene 1, from the start",
+      "  frames 0-4999: re-paired, 3:2 pattern AA AB BC CC DD, 1000 repeats dropped",
+      "5000 frames read: 5000 re-paired, 0 rebuilt, 1000 repeats dropped",
+    ]
+  })
+}
+
 test "where nothing is dropped, each frame keeps its time" with scenarios {
   tape = stream_of("W6 H8 F30000:1001 It Cmono", ntsc_frames)
   with_tool(() => {
