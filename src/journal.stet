@@ -94,8 +94,13 @@ fn Stretch.line(self) -> Text {
   "  {span}: {how}{dropped_note(@dropped)}\n"
 }
 
+// Unlike `with_noun`, it puts no commas in the number, so that a script can read the log.
+fn counted(count: Int, noun: Str) -> Text {
+  if count == 1 { "1 {noun}" } else { "{count} {noun}s" }
+}
+
 fn dropped_note(dropped: Int) -> Text {
-  if dropped == 0 { "" } else { ", {dropped.with_noun("repeat", "repeats")} dropped" }
+  if dropped == 0 { "" } else { ", {counted(dropped, "repeat")} dropped" }
 }
 
 pub fn Journal.text(self) -> Text {
@@ -114,7 +119,7 @@ pub fn Journal.text(self) -> Text {
     }
   }
 
-  total = (re_paired + rebuilt).with_noun("frame", "frames")
+  total = counted(re_paired + rebuilt, "frame")
   dropped = dropped_note(@stretches.sum(stretch => stretch.dropped))
   text + "{total} read: {re_paired} re-paired, {rebuilt} rebuilt{dropped}\n"
 }
