@@ -1,7 +1,7 @@
 import sim
 import /test/footage {
-  Look, Picture, Shot, Transfer, by_plain_version, color_film, film, interlace, spliced,
-  split_planes, with_grain,
+  Look, Picture, Shot, Transfer, by_plain_version, color_film, film, interlace, largest_gap,
+  read_log, spliced, split_planes, with_grain,
 }
 import ./video { Dimensions, Order }
 
@@ -373,28 +373,6 @@ test "edited footage comes out as the plain version has it" (
 
 // Grain up to the usual noise level.
 type Grain = u8 where it <= 6
-
-fn largest_gap(a: [u8], b: [u8]) -> Int {
-  List.filled_by(a.size, i => (Int(a[i]) - b[i]).abs()).max() else 0
-}
-
-// What a user reads from a log: the frames that were re-paired, and the field after each cut.
-data Logged { re_paired: Set<Int> = Set(), cuts: Set<Int> = Set() }
-
-fn read_log(log: Str) -> Logged {
-  var logged = Logged {}
-  for line in log.lines() {
-    (head, how) = line.cut(':')
-    numbers = head.split_in(ascii_set(" -")).filter_map(word => word.to_int())
-    last = numbers.last() else continue
-    if line.contains(", cut ") { logged.cuts.add(2 * last + Int(line.contains("between"))) }
-    if how?.starts_with(" re-paired") == true {
-      for frame in numbers[0]..=last { logged.re_paired.add(frame) }
-    }
-  }
-
-  logged
-}
 
 // Video isn't told from film if pairing its fields makes no stripes above the noise level. Then a
 // frame can be off by this much.

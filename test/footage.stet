@@ -200,3 +200,25 @@ pub fn to_stream(tags: Str, clip: [u8], format: Format, line_of: fn(Int) -> Text
 
   stream
 }
+
+pub fn largest_gap(a: [u8], b: [u8]) -> Int {
+  List.filled_by(a.size, i => (Int(a[i]) - b[i]).abs()).max() else 0
+}
+
+// What a user reads from a log: the frames that were re-paired, and the field after each cut.
+pub data Logged { re_paired: Set<Int> = Set(), cuts: Set<Int> = Set() }
+
+pub fn read_log(log: Str) -> Logged {
+  var logged = Logged {}
+  for line in log.lines() {
+    (head, how) = line.cut(':')
+    numbers = head.split_in(ascii_set(" -")).filter_map(word => word.to_int())
+    last = numbers.last() else continue
+    if line.contains(", cut ") { logged.cuts.add(2 * last + Int(line.contains("between"))) }
+    if how?.starts_with(" re-paired") == true {
+      for frame in numbers[0]..=last { logged.re_paired.add(frame) }
+    }
+  }
+
+  logged
+}
