@@ -51,6 +51,57 @@ pub fn film(look: Look, shot: Int, count: Int, size: Dimensions) -> List<Picture
   List.filled_by(count, time => picture(look, shot, time, size))
 }
 
+// Upright bars, which slide two pixels in each picture.
+pub fn bars(time: Int, size: Dimensions) -> Picture {
+  bar = min(16, size.width.ceil_div(2))
+  List.filled_by(size.pixels(), i => u8(100 + 20 * ((i % size.width + 2 * time) / bar % 2)))
+}
+
+// A dark oval, whose top and bottom are from 1 to 7 lines from its center.
+pub data Mouth {
+  half_width: Int = 15,
+  darkness: u8 = 40,
+  speed: F64 = 0.8,  // in radians for each picture
+  phase: F64 = 0.0,
+}
+
+// The bars slide for `pans` pictures and then stop. A mouth opens and closes all the while.
+pub fn dialogue(mouth: Mouth, pans: Int, count: Int, size: Dimensions) -> List<Picture> {
+  List.filled_by(count, time => {
+    var levels = bars(min(time, pans), size)
+    opening = 4.0 + 3.0 * (mouth.speed * F64(time) + mouth.phase).sin()
+    for down in -7..=7 {
+      for across in -mouth.half_width..=mouth.half_width {
+        if (F64(across) / F64(mouth.half_width)).hypot(F64(down) / opening) < 1.0 {
+          levels[(size.height / 2 + down) * size.width + size.width / 2 + across] -= mouth.darkness
+        }
+      }
+    }
+
+    levels
+  })
+}
+
+// A large block moves once in `hold` pictures, and a small one moves a pixel in each.
+pub data Cartoon { hold: Int = 2, small_side: Int = 8, small_level: u8 = 140 }
+
+pub fn cartoon(drawing: Cartoon, count: Int, size: Dimensions) -> List<Picture> {
+  (large, small) = (size.height / 8, drawing.small_side)
+  List.filled_by(count, time => {
+    var levels = List.filled(size.pixels(), u8(100))
+    for y in 5 * large..6 * large {
+      left = bounce(time / drawing.hold * large / 6, size.width - large)
+      levels[y * size.width + left..][..large].fill(200)
+    }
+
+    for y in large..large + small {
+      levels[y * size.width + bounce(time, size.width - small)..][..small].fill(drawing.small_level)
+    }
+
+    levels
+  })
+}
+
 // Film in which the brightness and the color each have a look of their own. A picture has all of
 // the format's planes.
 pub fn color_film(

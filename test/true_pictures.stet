@@ -1,0 +1,115 @@
+// Runs the built program on reels that are one shot each, and compares what it writes with the
+// pictures that they were made from. They're large, since what's hard to see is something small in
+// a large frame.
+import error
+import exec
+import io
+import /src/video { Dimensions, Format }
+import ./footage {
+  Cartoon, Mouth, Picture, cartoon, dialogue, interlace, largest_gap, read_log, with_grain,
+}
+
+// Whatever is demanded, no frame may be striped, and dropping repeats may lose no picture.
+type Demand =
+  | exact    // each frame is re-paired from its own picture, which comes once without repeats
+  | unmixed  // each is, or else it's rebuilt
+
+data Reel {
+  name: Text,
+  size: Dimensions,
+  pictures: List<Picture>,
+  lengths: Text,  // how many fields each picture in turn lasts
+  skipped_fields: Int = 0,
+  hiss: u8 = 0,  // tape noise, of up to this many levels either way
+  demand: Demand,
+}
+
+// The number of each field's picture.
+fn Reel.numbers(self) -> List<Int> {
+  var numbers = List<Int>()
+  for n in 0..@pictures.size { numbers.grow_by(@lengths[n % @lengths.size] - '0', n) }
+  copy numbers[@skipped_fields..]
+}
+
+// Whether a wrong pixel stands out from those above and below it by over 12 levels.
+fn Reel.is_striped(self, frame: [u8], truth: [u8]) -> Bool {
+  any at in @size.width..frame.size - @size.width {
+    (above, below) = (Int(frame[at - @size.width]), Int(frame[at + @size.width]))
+    (Int(frame[at]) - truth[at]).abs() > 2 * @hiss
+      and not (min(above, below) - 12 <= frame[at] <= max(above, below) + 12)
+  }
+}
+
+// Returns the first thing that's wrong with the reel's repair.
+fn Reel.fault(self, program: Setting) -> Text? {
+  numbers = @numbers()
+  fields = with_grain(numbers.map(n => @pictures[n]), 2 * @hiss)
+  io.save("in", interlace(fields, Format { size: @size, order: :top }), durable: false)
+
+  size = exec.any_argument("{@size}")
+  _ = exec.output("{program} in all --log log --size {size}", timeout: 2m)
+  _ = exec.output("{program} in kept --log /dev/null --size {size} --drop-repeats", timeout: 2m)
+  (all, kept) = (io.read("all"), io.read("kept"))
+  re_paired = read_log(io.read_text("log")).re_paired
+
+  bytes = @size.pixels()
+  shown = List.filled_by(numbers.size / 2, frame => numbers[2 * frame])
+  var matched = 0
+  for n, number in shown {
+    (frame, truth) = (all[n * bytes..][..bytes], @pictures[number])
+    if re_paired.has(n) {
+      if largest_gap(frame, truth) > 2 * @hiss { return "frame {n} mixes two pictures" }
+    } else if @demand is :exact and (n > 0 or numbers[0] == numbers[1]) {
+      return "frame {n} is rebuilt"
+    }
+
+    if @is_striped(frame, truth) { return "frame {n} is striped" }
+    if kept[matched * bytes..].starts_with(frame) {
+      matched += 1
+    } else if n == 0 or truth != @pictures[shown[n - 1]] {
+      return "picture {number} is dropped"
+    }
+  }
+
+  pictures = Set.of(shown).size
+  if matched < pictures or (@demand is :exact and matched > pictures) {
+    return "{matched} frames are written for {pictures} pictures"
+  }
+
+  none
+}
+
+const pal = Dimensions { width: 720, height: 576 }
+const ntsc = Dimensions { width: 720, height: 480 }
+
+// The reels that showed bugs, by their names in REVIEWS.md.
+fn each_known_reel<E>(check: fn(Reel) fails E) {
+  check(Reel {
+    name: "cartoon",
+    size: ntsc,
+    pictures: cartoon(Cartoon {}, 60, ntsc),
+    lengths: "23",
+    hiss: 1,
+    demand: :exact,
+  })
+
+  check(Reel {
+    name: "talk25",
+    size: pal,
+    pictures: dialogue(Mouth {}, 8, 96, pal),
+    lengths: "222222222223",
+    hiss: 1,
+    demand: :exact,
+  })
+}
+
+fn main() {
+  program = Env.get("PROGRAM") else fail error.other("PROGRAM isn't set")
+  var faults = List<Text>()
+  each_known_reel(reel => if reel.fault(program) is some(fault) {
+    faults.push("{reel.name}: {fault}")
+  })
+
+  for fault in faults { Console.print(fault) }
+  if not faults.is_empty() { fail error.other("{faults.size} reels came out wrong") }
+}
