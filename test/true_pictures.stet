@@ -4,6 +4,7 @@
 import error
 import exec
 import io
+import random
 import /src/video { Dimensions, Format }
 import ./footage {
   Cartoon, Mouth, Picture, cartoon, dialogue, interlace, largest_gap, read_log, with_grain,
@@ -103,12 +104,45 @@ fn each_known_reel<E>(check: fn(Reel) fails E) {
   })
 }
 
+const cif = Dimensions { width: 352, height: 288 }
+const film_lengths: List<Text> = ["2", "23", "2332", "222222222223"]
+
+// Puts film on a tape whose noise is up to the noise level, in any pattern and phase.
+fn any_transfer(edit rng: random.Rng, name: Str, pictures: [Picture], demand: Demand) -> Reel {
+  Reel {
+    name,
+    size: cif,
+    pictures,
+    lengths: film_lengths[rng.below(film_lengths.size)],
+    skipped_fields: rng.below(25),
+    hiss: u8(rng.below(4)),
+    demand,
+  }
+}
+
+// A reel of each kind.
+fn each_drawn_reel<E>(seed: Int, check: fn(Reel) fails E) {
+  var rng = random.new(seed)
+  drawing = Cartoon {
+    hold: 2 + rng.below(3),
+    small_side: 5 + rng.below(8),
+    small_level: u8(125 + rng.below(75)),
+  }
+
+  check(any_transfer(edit rng, "cartoon {seed}", cartoon(drawing, 60, cif), :exact))
+}
+
+fn Reel.check(self, program: Setting, edit faults: List<Text>) {
+  if @fault(program) is some(fault) { faults.push("{@name}: {fault}") }
+}
+
 fn main() {
   program = Env.get("PROGRAM") else fail error.other("PROGRAM isn't set")
   var faults = List<Text>()
-  each_known_reel(reel => if reel.fault(program) is some(fault) {
-    faults.push("{reel.name}: {fault}")
-  })
+  each_known_reel(reel => reel.check(program, edit faults))
+  for seed in 0..60 {
+    each_drawn_reel(seed, reel => reel.check(program, edit faults))
+  }
 
   for fault in faults { Console.print(fault) }
   if not faults.is_empty() { fail error.other("{faults.size} reels came out wrong") }
