@@ -101,16 +101,16 @@ pub fn Pattern.letters(self, start: Int) -> Text {
 type Fit = agrees(points: Int) | doubtful | contradicts
 
 table fit(role: Role, clue: Clue) -> Fit {
-  :middle         | :repeat        => :agrees(2)
-  _               | :repeat        => :doubtful
-  _               | :calm          => :agrees(0)
-  :first          | :fits_later    => :agrees(1)
-  :last           | :fits_earlier  => :agrees(1)
-  :first          | :leans_later   => :doubtful
-  :last           | :leans_earlier => :doubtful
-  :first or :last | :differ        => :agrees(0)
-  :first or :last | :torn          => :doubtful
-  _               | _              => :contradicts
+  :middle         | :repeat           => :agrees(2)
+  _               | :repeat           => :doubtful
+  _               | :calm             => :agrees(0)
+  :first          | :fits_later       => :agrees(1)
+  :last           | :fits_earlier     => :agrees(1)
+  :first          | :leans_later      => :doubtful
+  :last           | :leans_earlier    => :doubtful
+  :first or :last | :differ or :stirs => :agrees(0)
+  :first or :last | :torn             => :doubtful
+  _               | _                 => :contradicts
 }
 
 // Returns none if the field contradicts the pattern.

@@ -5,6 +5,7 @@ table clue_for(symbol: u8) -> Clue {
   '{'  => :leans_earlier
   '='  => :repeat
   '^'  => :differ
+  '~'  => :stirs
   'x'  => :torn
   else => :calm
 }
@@ -52,6 +53,10 @@ test "nine leans in a row end a pattern" {
 test "a scroll keeps a pattern going, unless it comes in place of a repeat" {
   expect roles("><><><><^^^^^^") == "()()()()()()()"
   expect roles("^=^^^^=^^^^=^^^^=^^^^^^^^") == "(=)()(=)()(=)()(=)()?????"
+}
+
+test "so does something small that moves" {
+  expect roles("~=~~~~=~~~~=~~~~=~~~~~~~~") == "(=)()(=)()(=)()(=)()?????"
 }
 
 test "within a scroll, a repeat where none is due ends a pattern" {

@@ -1,6 +1,6 @@
 // Measures each field against the fields just before and after it, which both have the lines that
 // it lacks.
-import ./sums { Between, Combing, Own, combing, difference }
+import ./sums { Between, Combing, Own, combing, difference, motion }
 import ./video { Dimensions, Plane }
 import ./window { Field, Window }
 
@@ -9,11 +9,19 @@ pub type Amount = Int where 0 <= it <= 1 << 40
 
 pub data Measure {
   change: Amount,               // how much the field after differs from the field before
+  motion: Amount = 0,           // the part of that which is beyond the noise level
+  busiest_line: Amount = 0,     // the most motion on any one line
   comb_earlier: Amount = 0,     // how striped the field would be if woven with the one before
   comb_later: Amount = 0,       // the same for the one after
   is_scrolling: Bool = false,   // whether the less striped of those two looks like the wrong one
   comb_if_swapped: Amount = 0,  // stripes in its own frame that only the other field order shows
 }
+
+// A dropout on the tape is only on one line.
+pub fn Measure.broad_motion(self) -> Int { @motion - @busiest_line }
+
+// Less motion than this counts as none, whatever the size of the frame.
+pub const least_motion = 32
 
 // Grain alone makes a few teeth, so less combing than this counts as none.
 pub fn least_comb(size: Dimensions) -> Int { size.pixels() / 2 / 256 + 16 }
@@ -32,8 +40,8 @@ pub fn measure(window: Window, field: Int, noise: u8, least: Int) -> Measure {
   own = window.field(plane, field)
   earlier = window.field(plane, field - 1)
   later = window.field(plane, field + 1)
-  Combing { change, with_earlier, with_later } = compare(own, earlier, later, noise)
-  var measured = Measure { change, comb_earlier: with_earlier, comb_later: with_later }
+  var measured = compare(own, earlier, later, noise)
+  (with_earlier, with_later) = (measured.comb_earlier, measured.comb_later)
   (fewer, more) = (min(with_earlier, with_later), max(with_earlier, with_later))
   if more < least or more < 2 * fewer { return measured }
 
@@ -48,8 +56,8 @@ pub fn measure(window: Window, field: Int, noise: u8, least: Int) -> Measure {
   // previous frame's. A combed frame then fits better than its neighbors, and can look whole.
   if field % 2 == 1 and field >= 3 and fits_earlier {
     swapped = compare(own, window.field(plane, field - 3), earlier, noise)
-    if 2 * swapped.with_later > swapped.with_earlier {
-      measured.comb_if_swapped = swapped.with_later
+    if 2 * swapped.comb_later > swapped.comb_earlier {
+      measured.comb_if_swapped = swapped.comb_later
     }
   }
 
@@ -57,25 +65,34 @@ pub fn measure(window: Window, field: Int, noise: u8, least: Int) -> Measure {
 }
 
 // How striped `own` would be if it were woven with each of two fields, and how much those differ.
-simd fn compare(own: Field, earlier: Field, later: Field, noise: u8) -> Combing {
-  var total = Combing {}
+simd fn compare(own: Field, earlier: Field, later: Field, noise: u8) -> Measure {
+  var total = Combing {}, all_lines = 0, busiest_line = 0
   for y in later.first_line..own.size.height by 2 {
     if y == 0 or y + 3 >= own.size.height {
       total.change += difference(earlier.line(y), later.line(y))
-      continue
+    } else {
+      total.add(
+        combing(
+          Own { top: own.line(y - 1), middle: own.line(y + 1), bottom: own.line(y + 3) },
+          Between { upper: earlier.line(y), lower: earlier.line(y + 2) },
+          Between { upper: later.line(y), lower: later.line(y + 2) },
+          noise,
+        )
+      )
     }
 
-    total.add(
-      combing(
-        Own { top: own.line(y - 1), middle: own.line(y + 1), bottom: own.line(y + 3) },
-        Between { upper: earlier.line(y), lower: earlier.line(y + 2) },
-        Between { upper: later.line(y), lower: later.line(y + 2) },
-        noise,
-      )
-    )
+    on_line = Int(motion(earlier.line(y), later.line(y), noise))
+    all_lines += on_line
+    busiest_line = max(busiest_line, on_line)
   }
 
-  total
+  Measure {
+    change: total.change,
+    motion: all_lines,
+    busiest_line,
+    comb_earlier: total.with_earlier,
+    comb_later: total.with_later,
+  }
 }
 
 // How far another field's lines are from this field's just above and just below them.

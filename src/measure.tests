@@ -13,20 +13,23 @@ fn measured(own: [u8; 3], earlier: [u8; 4], later: [u8; 4]) -> Measure {
 
 test "stripes are counted against the field that makes them, bright or dark" {
   other = each(u8(50), 150)
-  expect measured([100; 3], [other; 4], [100; 4]) == Measure { change: 200, comb_earlier: 44 }
-  expect measured([100; 3], [100; 4], [other; 4]) == Measure { change: 200, comb_later: 44 }
+  moved = Measure { change: 200, motion: 176, busiest_line: 44 }
+  expect measured([100; 3], [other; 4], [100; 4]) == Measure { ..moved, comb_earlier: 44 }
+  expect measured([100; 3], [100; 4], [other; 4]) == Measure { ..moved, comb_later: 44 }
 }
 
 test "still stripes, one thin line, a slope and grain aren't combing" {
   expect measured([100; 3], [200; 4], [200; 4]) == Measure { change: 0 }
-  expect measured([100; 3], [100, 200, 100, 100], [100; 4]) == Measure { change: 100 }
-  expect measured([20, 60, 100], [0, 30, 70, 0], [0, 50, 90, 0]) == Measure { change: 40 }
+  expect measured([100; 3], [100, 200, 100, 100], [100; 4])
+    == Measure { change: 100, motion: 94, busiest_line: 94 }
+  expect measured([20, 60, 100], [0, 30, 70, 0], [0, 50, 90, 0])
+    == Measure { change: 40, motion: 28, busiest_line: 14 }
   expect measured([100; 3], [106; 4], [100; 4]) == Measure { change: 24 }
 }
 
 test "faint teeth count where the motion is more than grain" {
   expect measured([100; 3], [106; 4], [94; 4])
-    == Measure { change: 48, comb_earlier: 3, comb_later: 3 }
+    == Measure { change: 48, motion: 24, busiest_line: 6, comb_earlier: 3, comb_later: 3 }
 }
 
 test "a copy of this field's lines is only suspect if the other neighbor lies between them" {

@@ -1,7 +1,7 @@
 import sim
 import /test/footage {
-  Look, Picture, Shot, Transfer, by_plain_version, color_film, film, interlace, largest_gap,
-  read_log, spliced, split_planes, with_grain,
+  Cartoon, Look, Mouth, Picture, Shot, Transfer, by_plain_version, cartoon, color_film, dialogue,
+  film, interlace, largest_gap, read_log, spliced, split_planes, with_grain,
 }
 import ./video { Dimensions, Order }
 
@@ -373,6 +373,28 @@ test "edited footage comes out as the plain version has it" (
 
 // Grain up to the usual noise level.
 type Grain = u8 where it <= 6
+
+type Subject = talk | cartoon
+
+test "small things on a noisy tape come out as the plain version has them" (
+  subject: Subject,
+  variety: u8,
+  transfer: Transfer,
+  skipped_fields: u8,
+  hiss: u8,
+  true_order: Order,
+) {
+  format = Format { size: Dimensions { width: 32, height: 24 }, order: :top }
+  pictures = match subject {
+    :talk => dialogue(Mouth { speed: 0.4 + F64(variety) / 256.0 }, variety % 12, 40, format.size)
+    :cartoon => cartoon(Cartoon { hold: 2 + variety % 3 }, 40, format.size)
+  }
+
+  fields = with_grain(transfer.spread(pictures)[skipped_fields % 25..], hiss % 10)
+  clip = interlace(fields, Format { ..format, order: true_order })
+  settings = Settings { format, noise: 6, drops_repeats: true }
+  expect run_eagerly(clip, settings) == plainly_repaired(clip, settings)
+}
 
 // Video isn't told from film if pairing its fields makes no stripes above the noise level. Then a
 // frame can be off by this much.

@@ -11,6 +11,18 @@ pub inline fn difference(earlier: [u8], later: [u8]) -> u32 {
   total
 }
 
+// The part of the difference that's beyond the noise level.
+pub inline fn motion(earlier: [u8], later: [u8], noise: u8) -> u32 {
+  require earlier.size <= 65_535, later.size == earlier.size
+
+  claim result
+    == range_list(0, earlier.size).sum(x => max((Int(earlier[x]) - later[x]).abs() - noise, 0))
+
+  var total: u32 = 0
+  for x in 0..earlier.size { total += u32(excess(gap(earlier[x], later[x]), noise)) }
+  total
+}
+
 // Three lines in a row of one field.
 pub data Own { top: [u8], middle: [u8], bottom: [u8] }
   where middle.size == top.size, bottom.size == top.size

@@ -1,6 +1,6 @@
 // Works out from the fields' measures where the cuts are, and what each field shows about its
 // neighbors.
-import ./measure { Amount, Measure, least_comb }
+import ./measure { Amount, Measure, least_comb, least_motion }
 import ./video { Dimensions, Scene }
 
 // No pattern's repeats are further apart than this many fields.
@@ -17,6 +17,7 @@ pub type Clue =
   | calm           // neither would make stripes, or there's no telling, as beside a cut
   | repeat         // they're the same, although the picture moves just before and just after
   | differ         // they aren't the same, but neither fits better, as in a scroll or faint motion
+  | stirs          // they only differ in something small, and neither fits better
   | fits_earlier   // only the later one would make stripes
   | fits_later     // only the earlier one would
   | leans_earlier  // both would, but the later one far more
@@ -103,9 +104,10 @@ fn Survey.clue(self, field: Int) -> Clue {
 
   if max(earlier, later) < @least_comb {
     if @is_repeat(field) { return :repeat }
-    has_changed =
-      measured.change > @noise * @field_pixels or @has_closer_repeat(field, measured.change)
-    return if has_changed { :differ } else { :calm }
+    if measured.change > @noise * @field_pixels { return :differ }
+    if @moves(field) { return :stirs }
+    is_faint = measured.motion < least_motion and @has_closer_repeat(field, measured.change)
+    return if is_faint { :differ } else { :calm }
   }
 
   clue = weigh(earlier, later)
@@ -114,11 +116,20 @@ fn Survey.clue(self, field: Int) -> Clue {
   if measured.comb_if_swapped >= @least_comb { :torn } else { clue }
 }
 
+// The tape's noise can swamp the change that something small makes, but not its motion. Faint film
+// has no motion, so there it takes the change to show a repeat.
 fn Survey.is_repeat(self, field: Int) -> Bool {
   measured = @measures[field - 1]
-  max(measured.comb_earlier, measured.comb_later) < @least_comb
-    and lesser(@change(field - 1), @change(field + 1)) is some(around)
-    and 4 * measured.change < around
+  if max(measured.comb_earlier, measured.comb_later) >= @least_comb { return false }
+
+  around = [field - 1, field + 1].filter_map(at => @measures.get(at - 1))
+  if around.is_empty() { return false }
+
+  motion = 16 * measured.motion
+  around.all(other => motion + least_motion <= other.broad_motion())
+    or around.all(
+      other => motion < other.motion + least_motion and 4 * measured.change < other.change
+    )
 }
 
 // A repeat shows how much the tape's own noise changes a field. Far more than that is motion, even
@@ -126,8 +137,7 @@ fn Survey.is_repeat(self, field: Int) -> Bool {
 // that's next to the field doesn't count, since a speck in a single field of a still looks like a
 // repeat between two changes.
 fn Survey.has_closer_repeat(self, field: Int, change: Int) -> Bool {
-  scene_start = @scene_starts[@scene_starts.size - 1]
-  any at in max(field - repeat_reach, scene_start + 1)..=field + repeat_reach {
+  @any_in_reach(field, at => {
     @change(at) is some(least)
       and 4 * least < change
       and (at - field).abs() > 1
@@ -135,8 +145,27 @@ fn Survey.has_closer_repeat(self, field: Int, change: Int) -> Bool {
       and (every between in min(field, at) + 1..max(field, at) {
         4 * least < @measures[between - 1].change or @is_repeat(between)
       })
-      and not (any start in field + 1..=at + 1 { @is_cut_before(start) })
+  })
+}
+
+// Whether something moves twice as much as the tape's noise does in the calmest field around.
+fn Survey.moves(self, field: Int) -> Bool {
+  motion = @measures[field - 1].broad_motion()
+  motion >= least_motion and @any_in_reach(field, at => {
+    @measures.get(at - 1) is some(other) and 2 * other.broad_motion() + least_motion <= motion
+  })
+}
+
+// Tries the fields near the one that's being settled, whose measures are all of its scene.
+fn Survey.any_in_reach(self, field: Int, is_wanted: fn(Int) -> Bool) -> Bool {
+  scene_start = @scene_starts[@scene_starts.size - 1]
+  for at in max(field - repeat_reach, scene_start + 1)..=field + repeat_reach {
+    if is_wanted(at) {
+      return not (any start in field + 1..=at + 1 { @is_cut_before(start) })
+    }
   }
+
+  false
 }
 
 // Real detail makes some teeth even with the right field, so the two are compared. Video can lean

@@ -92,3 +92,24 @@ test "the tape's noise in a pause isn't, nor a burst of it, nor a speck in one f
 test "a repeat says nothing of the noise across a cut" {
   expect faint_clues([41, 41, 41, 9000, 9000, 41, 0, 41, 9000, 9000, 41, 41, 41]) == "......=......"
 }
+
+// The clues of fields that have this much motion on `lines` lines, under noise that swamps it.
+fn noisy_clues(motions: [Int], lines: Int = 4) -> List<Clue> {
+  var survey = Survey.new(Dimensions { width: 720, height: 576 }, noise: 6)
+  for motion in motions {
+    survey.add(Measure { change: 180_000 + motion, motion, busiest_line: motion / lines })
+  }
+
+  survey.finish(motions.size + 2)
+  copy survey.clues[1..=motions.size]
+}
+
+test "something small shows its motion and its repeats through the tape's noise" {
+  expect noisy_clues([300, 300, 0, 300, 300]) == [:stirs, :stirs, :repeat, :stirs, :stirs]
+  expect noisy_clues([0, 40, 0, 40, 0]) == [:calm; 5]
+}
+
+test "noise beyond the noise level isn't something that moves, nor is a dropout" {
+  expect noisy_clues([5000, 5600, 4700, 5200]) == [:calm; 4]
+  expect noisy_clues([0, 900, 0, 900, 0], lines: 1) == [:calm; 5]
+}

@@ -168,34 +168,64 @@ fn Clip.is_scrolling(self, field: Int, other: Int) -> Bool {
     and 4 * to_opposite[1] <= 5 * to_other[1]
 }
 
+// All that's added up over a field that has another on each side of it.
+data Sums { change: Int, motion: Int, broad_motion: Int, earlier: Int, later: Int }
+
+fn Clip.sums(self, field: Int) -> Sums? {
+  change = try @change(field)
+  var motions = List.filled(@height, 0)
+  for y in 0..@height {
+    if @has_line(field, y) { continue }
+    for x in 0..@width {
+      motions[y] += max((@pixel(field - 1, x, y) - @pixel(field + 1, x, y)).abs() - @noise, 0)
+    }
+  }
+
+  Sums {
+    change,
+    motion: motions.sum(),
+    broad_motion: motions.sorted()[..@height - 1].sum(),
+    earlier: @combing(field, field - 1, field + 1),
+    later: @combing(field, field + 1, field - 1),
+  }
+}
+
+fn of(sums: [Sums?], field: Int) -> Sums { sums[field] else panic("it's between two fields") }
+
+fn Clip.floor(self) -> Int { @width * @height / 2 / 256 + 16 }
+
+fn Clip.is_combed(self, own: Sums) -> Bool {
+  [own.earlier, own.later].any(teeth => teeth >= @floor())
+}
+
+fn Clip.is_repeat(self, sums: [Sums?], field: Int) -> Bool {
+  own = of(sums, field)
+  around = [field - 1, field + 1].filter_map(other => sums[other])
+  if own.earlier >= @floor() or own.later >= @floor() or around.is_empty() { return false }
+
+  around.all(other => other.broad_motion >= 16 * own.motion + 32)
+    or around.all(other => other.motion > 16 * own.motion - 32 and other.change > 4 * own.change)
+}
+
 type Clue =
   | nothing
   | repeat
   | goes_with(other: Int, is_clear: Bool)
   | goes_with_just_one
   | goes_with_neither
+  | stirs
 
-fn Clip.clue(self, changes: [Int?], field: Int) -> Clue {
-  earlier = @combing(field, field - 1, field + 1)
-  later = @combing(field, field + 1, field - 1)
-  floor = @width * @height / 2 / 256 + 16
-  if earlier < floor and later < floor {
-    own = known(changes, [field])[0]
-    around = known(changes, [field - 1, field + 1])
-    if around.size > 0 and around.all(change => change > 4 * own) { return :repeat }
-    return if own > @noise * (@width * @height / 2) { :goes_with_just_one } else { :nothing }
-  }
-
-  (fewer, more) = (min(earlier, later), max(earlier, later))
+fn Clip.combed_clue(self, own: Sums, field: Int) -> Clue {
+  (fewer, more) = (min(own.earlier, own.later), max(own.earlier, own.later))
   if more < 2 * fewer { return :goes_with_neither }
 
-  other = if earlier < later { field - 1 } else { field + 1 }
+  other = if own.earlier < own.later { field - 1 } else { field + 1 }
   if @is_scrolling(field, other) { return :goes_with_just_one }
 
   // A whole frame has to look whole in the other field order too.
   if field >= 3 and other / 2 == field / 2 and other < field {
     in_frame = @combing(field, other, field - 3)
-    if in_frame >= floor and 2 * in_frame > @combing(field, field - 3, other) {
+    if in_frame >= @floor() and 2 * in_frame > @combing(field, field - 3, other) {
       return :goes_with_neither
     }
   }
@@ -203,28 +233,30 @@ fn Clip.clue(self, changes: [Int?], field: Int) -> Clue {
   :goes_with(other, more >= 4 * fewer)
 }
 
-// The clues of the scene from `first` to `last`. A field isn't still if there's a repeat 2 to 25
-// fields away, and all of the fields up to there, but for repeats, have changed far more than it.
-fn Clip.scene_clues(self, changes: [Int?], first: Int, last: Int) -> List<Clue> {
-  var clues = List<Clue>(), repeats = List<Int>()
-  for field in first..=last {
-    clue = if first < field < last { @clue(changes, field) } else { :nothing }
-    clues.push(clue)
-    if clue is :repeat { repeats.push(field) }
-  }
+// The clue of a field between `first` and `last`, which are the ends of its scene.
+fn Clip.clue(self, sums: [Sums?], field: Int, first: Int, last: Int) -> Clue {
+  own = of(sums, field)
+  if @is_combed(own) { return @combed_clue(own, field) }
+  if @is_repeat(sums, field) { return :repeat }
 
-  for field in first + 1..last {
-    if clues[field - first] is not :nothing { continue }
-    for at in repeats.filter(repeat => 2 <= (repeat - field).abs() <= 25) {
-      span = List.filled_by((at - field).abs() + 1, n => min(at, field) + n)
-      others = known(changes, span.filter(other => clues[other - first] is not :repeat))
-      if others.all(change => change > 4 * known(changes, [at])[0]) {
-        clues[field - first] = :goes_with_just_one
-      }
+  start = max(field - 25, first + 1)
+  nearby = List.filled_by(min(field + 26, last) - start, n => start + n)
+  moves = nearby.any(at => own.broad_motion >= 2 * of(sums, at).broad_motion + 32)
+  if own.change > @noise * (@width * @height / 2) { return :goes_with_just_one }
+  if moves { return :stirs }
+  if own.motion >= 32 { return :nothing }
+
+  // A field isn't still if there's a repeat 2 to 25 fields away, and all of the fields up to there,
+  // but for repeats, have changed far more than it.
+  for at in nearby.filter(other => (other - field).abs() >= 2 and @is_repeat(sums, other)) {
+    span = List.filled_by((at - field).abs() + 1, n => min(at, field) + n)
+    others = span.filter(other => not @is_repeat(sums, other))
+    if others.all(other => of(sums, other).change > 4 * of(sums, at).change) {
+      return :goes_with_just_one
     }
   }
 
-  clues
+  :nothing
 }
 
 // How many fields each picture of a cycle lasts.
@@ -278,7 +310,7 @@ fn Trial.points(self, field: Int) -> Int? {
       leans = @near(field, 4).count(clue => clue is :goes_with(_, false))
       if fits and leans < 9 { Int(is_clear) } else { none }
     }
-    :goes_with_just_one => if is_middle { none } else { 0 }
+    :goes_with_just_one | :stirs => if is_middle { none } else { 0 }
     :goes_with_neither => {
       if @lengths.sum() is 5 | 10 and @is_vouched_for(field) { 0 } else { none }
     }
@@ -391,8 +423,13 @@ pub fn repair(clip: Clip, colors: [Color] = []) -> (List<u8>, Text) {
   }
 
   changes = List.filled_by(clip.fields(), field => clip.change(field))
+  sums = List.filled_by(clip.fields(), field => clip.sums(field))
   var clues = List<Clue>()
-  for (first, last) in clip.scenes(changes) { clues.append(clip.scene_clues(changes, first, last)) }
+  for (first, last) in clip.scenes(changes) {
+    for field in first..=last {
+      clues.push(if first < field < last { clip.clue(sums, field, first, last) } else { :nothing })
+    }
+  }
 
   var out = List<u8>(), log = "", entries = List<Entry>(), scenes = 0
   for (first, last) in clip.scenes(changes) {
