@@ -4,7 +4,8 @@ import server/scenarios {
   write_file,
 }
 import /test/footage {
-  Shot, Transfer, by_plain_version, color_film, film, interlace, spliced, split_planes, to_stream,
+  Picture, Shot, Texture, Transfer, by_plain_version, color_film, film, interlace, slow_tilt,
+  spliced, split_planes, to_stream,
 }
 import /test/plain
 
@@ -630,4 +631,43 @@ test "each frame of edited footage has one time, in order, and less than a frame
       expect k == 0 or starts[k - 1] < start
     }
   })
+}
+
+// Expects the film itself from a tape that has each picture in turn for as long as `lengths` says.
+fn expect_film(pictures: [Picture], lengths: [Int], format: Format) {
+  var fields = List<Picture>()
+  for n, picture in pictures { fields.grow_by(lengths[n % lengths.size], picture) }
+  with_tool(() => {
+    write_file("in", interlace(fields, format))
+    run = run_command("--size {format.size} --order {format.order.name} --drop-repeats in out")
+    expect run.exit_code == 0 and read_file_bytes("out") == pictures.flat_map(picture => picture)
+  })
+}
+
+test "3:2 film comes back exactly through a slow tilt" with scenarios {
+  rows: List<Text> = [
+    "`@|$$$`$@$$||$@$|$$@$|$@$@`|@$`@$@`$$$@|",
+    "$|@`@||$$```||$$`|$$`|`|`$|`@$|$@`@@|||$",
+    "@$|@``$@|``@$|||||$||$@$@|@$`$$$@$`$$@|@",
+    "|@$@`@$`$``@`@`@@@|@@|`$$`|`@`|``$@$@|@`",
+    "|$@@@$@|@|`@@$$$@|@@$`@`@``|@$`||@@$|@$@",
+    "$|`@`||@`@|@|$||`$@|$@`$@`@`@|@$||@@@||`",
+    "@$$``$@`@|`|@|`$`$@|$`$$`$@$`$|$`|`@$@$@",
+    "$@|@|$|||`@@`@@|`$@$$`|@$$|`@`$|@@`|$```",
+    "$`$@|$|$``@$@|`|@`@$|@$@$$$@`$||$$@|`$|$",
+    "@$@```@$|$|`$@|``|||$@`$|$`|$|`|@@$$@``@",
+    "`|`$`$``|$@$```$||$`|`$`$$`@@`|`@`|$|@$$",
+    "@`||$@@$@|@|`||@@@$@`$`@``@$|||@|``$|``@",
+    "$|||@$@@@$|$$$@@$`@`|$$$`@|`@$$`|``@|@@$",
+    "$$$$$$$$$$$$$$$$$$$$$$$$@|$@$@|$$@||`$$@",
+    "$$$$$$$$$$$$$$$$$$$$$$$$$|$$`@$````$````",
+    "$$$$$$$$$$$$$$$$$$$$$$$$|||@@@||@$``````",
+    "$$$$$$$$$$$$$$$$$$$$$$$$@$``@$@`$@$`|`@`",
+    "$$$$$$$$$$$$$$$$$$$$$$$$$$@|$`@@``@@$$||",
+    "$$$$$$$$$$$$$$$$$$$$$$$$@$$||@||@||$$@`|",
+  ]
+
+  format = Format { size: Dimensions { width: 16, height: 24 }, order: :top }
+  texture = Texture { rows: rows.map(row => copy row.bytes) }
+  expect_film(slow_tilt(texture, 12, 75, 28, format.size), [3, 2], format)
 }

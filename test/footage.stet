@@ -102,6 +102,43 @@ pub fn cartoon(drawing: Cartoon, count: Int, size: Dimensions) -> List<Picture> 
   })
 }
 
+// Random detail, with a row of it on every `row_lines` lines and even slopes between them.
+pub data Texture { rows: List<List<u8>>, row_lines: Int = 2 }
+
+pub fn Texture.random(seed: Int, contrast: Int, size: Dimensions) -> Texture {
+  Texture {
+    rows: List.filled_by(size.height, y => List.filled_by(size.width + 32, x => {
+      u8(128 - contrast + scramble(seed, x, y) * 2 * contrast / 255)
+    })),
+  }
+}
+
+// Pans for up to 16 pictures, and then tilts by `speed` hundredths of a line in each.
+pub fn slow_tilt(
+  texture: Texture,
+  pans: Int,
+  speed: Int,
+  count: Int,
+  size: Dimensions,
+) -> List<Picture> {
+  span = 100 * texture.row_lines
+  List.filled_by(count, time => {
+    var levels = List<u8>()
+    for y in 0..size.height {
+      place = 100 * y + speed * max(time - pans, 0)
+      upper = texture.rows[place.floor_div(span).floor_mod(texture.rows.size)]
+      lower = texture.rows[(place.floor_div(span) + 1).floor_mod(texture.rows.size)]
+      share = place.floor_mod(span)
+      for x in 2 * min(time, pans)..2 * min(time, pans) + size.width {
+        mixed = upper[x] * (span - share) + lower[x] * share
+        levels.push(u8(mixed.mul_div(1, span, :half_even) else panic("it's a gray level")))
+      }
+    }
+
+    levels
+  })
+}
+
 // Film in which the brightness and the color each have a look of their own. A picture has all of
 // the format's planes.
 pub fn color_film(

@@ -7,7 +7,8 @@ import io
 import random
 import /src/video { Dimensions, Format }
 import ./footage {
-  Cartoon, Mouth, Picture, cartoon, dialogue, interlace, largest_gap, read_log, with_grain,
+  Cartoon, Mouth, Picture, Texture, cartoon, dialogue, interlace, largest_gap, read_log, slow_tilt,
+  with_grain,
 }
 
 // Whatever is demanded, no frame may be striped, and dropping repeats may lose no picture.
@@ -102,6 +103,21 @@ fn each_known_reel<E>(check: fn(Reel) fails E) {
     hiss: 1,
     demand: :exact,
   })
+
+  texture = Texture.random(3, 50, ntsc)
+  for (name, speed, lengths, demand) in [
+    ("tilt32", 75, "32", Demand.exact),
+    ("slow32", 50, "32", Demand.exact),
+    ("tilt22", 50, "2", Demand.unmixed),
+  ] {
+    check(Reel {
+      name,
+      size: ntsc,
+      pictures: slow_tilt(texture, 16, speed, 60, ntsc),
+      lengths,
+      demand,
+    })
+  }
 }
 
 const cif = Dimensions { width: 352, height: 288 }
