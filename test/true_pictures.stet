@@ -11,7 +11,8 @@ import ./footage {
   with_grain,
 }
 
-// Whatever is demanded, no frame may be striped, and dropping repeats may lose no picture.
+// Whatever is demanded, dropping repeats may lose no picture, and no frame may be striped
+// unless it's all detail.
 type Demand =
   | exact    // each frame is re-paired from its own picture, which comes once without repeats
   | unmixed  // each is, or else it's rebuilt
@@ -22,7 +23,8 @@ data Reel {
   pictures: List<Picture>,
   lengths: Text,  // how many fields each picture in turn lasts
   skipped_fields: Int = 0,
-  hiss: u8 = 0,  // tape noise, of up to this many levels either way
+  hiss: u8 = 0,                 // tape noise, of up to this many levels either way
+  is_all_detail: Bool = false,  // so that, once rebuilt, it has pixels that only seem to be still
   demand: Demand,
 }
 
@@ -65,7 +67,7 @@ fn Reel.fault(self, program: Setting) -> Text? {
       return "frame {n} is rebuilt"
     }
 
-    if @is_striped(frame, truth) { return "frame {n} is striped" }
+    if not @is_all_detail and @is_striped(frame, truth) { return "frame {n} is striped" }
     if kept[matched * bytes..].starts_with(frame) {
       matched += 1
     } else if n == 0 or truth != @pictures[shown[n - 1]] {
@@ -115,6 +117,7 @@ fn each_known_reel<E>(check: fn(Reel) fails E) {
       size: ntsc,
       pictures: slow_tilt(texture, 16, speed, 60, ntsc),
       lengths,
+      is_all_detail: true,
       demand,
     })
   }
@@ -146,6 +149,17 @@ fn each_drawn_reel<E>(seed: Int, check: fn(Reel) fails E) {
   }
 
   check(any_transfer(edit rng, "cartoon {seed}", cartoon(drawing, 60, cif), :exact))
+
+  // Only close repeats can show that the pattern goes on, and noise can hide them.
+  texture = Texture {
+    ..Texture.random(seed, 35 + rng.below(35), cif),
+    row_lines: [1, 2, 2, 3][rng.below(4)],
+  }
+
+  speed = [25, 50, 75, 15 + rng.below(135)][rng.below(4)] * [1, -1][rng.below(2)]
+  var tilt = any_transfer(edit rng, "tilt {seed}", slow_tilt(texture, 16, speed, 50, cif), :unmixed)
+  if tilt.hiss == 0 and tilt.lengths is "23" | "2332" { tilt.demand = :exact }
+  check(Reel { ..tilt, is_all_detail: true })
 }
 
 fn Reel.check(self, program: Setting, edit faults: List<Text>) {
