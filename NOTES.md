@@ -33,15 +33,16 @@ Rules 1 to 6 hold for raw gray, and for each plane of a stream. The only excepti
 - When a pattern is in doubt, the frame is rebuilt, since a softer frame is better than a striped one.
 - An output frame shows the moment of its input frame's first field, and always has that field's lines. In video, what moves in the second field is discarded.
 - A cut can fall between a frame's two fields. It's detected when the mean change across it is at least 8 levels more than twice the change in the calmer of the two scenes. A sudden start or stop of very fast motion counts as a cut too.
+- A field's stripes only count if they add up to a sixteenth of its motion, since detail that moves makes a few however it's paired.
 - A field that combs four times as much with one neighbor as with the other scores 1 for the patterns that pair it with the other. A repeated field scores 2 for those that expect it. A score of 8 within one scene establishes a pattern, which takes about five frames of motion.
-- A field that combs only two to four times as much *leans*. That scores nothing, and nine leans in a row end a pattern, since some video leans by turns. So 2:2 film with that much fine detail is rebuilt.
+- A field that combs only two to four times as much *leans*. That scores nothing, and nine leans in a row end a pattern, since some video leans by turns. So does one lean the wrong way. So 2:2 film with that much fine detail is rebuilt, while 3:2 and 2:3:3:2 go on if the repeats on each side do.
 - A pattern applies from up to 50 frames before it's established, and lasts through any pause, until a cut or a field that contradicts it. So an edit can change the pattern within a scene. Where a repeated field is due, a scroll contradicts it too, and so does a mean change above the noise level, something small that moves, or faint motion. Within a scroll or faint motion, so does a repeat where none is due.
 - A field's *motion* is the sum of its pixels' changes beyond the noise level. Its *broad motion* leaves out the busiest line, which may be a dropout. Less than 32 of either counts as none.
 - A field is a repeat if each neighbor's broad motion is 32 more than 16 times its motion. In faint film, it's enough that its change is under a quarter of theirs.
 - Something small moves if a field's broad motion is 32 more than twice that of the calmest within 25 fields in its scene. So steady noise doesn't count.
 - Where the motion is under 32, a change below the noise level is *faint motion* if it's over four times that of a repeat 2 to 25 fields away in its scene, and so is each change between them but for other repeats.
 - A picture that a cut or an edit has left with one field is rebuilt from that field. If that's a frame's second field, the picture isn't shown.
-- 2:2 film has no repeats to go by, so it isn't established while its only motion is too faint to comb, a scroll of about one line a picture, or within detail as fine as the lines. It's rebuilt there.
+- 2:2 film has no repeats to go by, so it isn't established while its only motion is too faint to comb, a scroll of up to about one line a picture, or within detail as fine as the lines. It's rebuilt there.
 - A pixel whose motion is just above the noise level moves only part of the way from its captured value, by twice the excess.
 - Edges are followed up to two pixels sideways for each line, except within three pixels of the frame's sides.
 - Each color plane is drawn as a gray frame of its size would be, from the fields that were chosen for the brightness. In a rebuilt frame, its own changes say what moves in it. A dropped frame loses all its planes.

@@ -101,16 +101,15 @@ pub fn Pattern.letters(self, start: Int) -> Text {
 type Fit = agrees(points: Int) | doubtful | contradicts
 
 table fit(role: Role, clue: Clue) -> Fit {
-  :middle         | :repeat           => :agrees(2)
-  _               | :repeat           => :doubtful
-  _               | :calm             => :agrees(0)
-  :first          | :fits_later       => :agrees(1)
-  :last           | :fits_earlier     => :agrees(1)
-  :first          | :leans_later      => :doubtful
-  :last           | :leans_earlier    => :doubtful
-  :first or :last | :differ or :stirs => :agrees(0)
-  :first or :last | :torn             => :doubtful
-  _               | _                 => :contradicts
+  :middle         | :repeat                        => :agrees(2)
+  _               | :repeat                        => :doubtful
+  _               | :calm                          => :agrees(0)
+  :first          | :fits_later                    => :agrees(1)
+  :last           | :fits_earlier                  => :agrees(1)
+  :first or :last | :leans_earlier or :leans_later => :doubtful
+  :first or :last | :differ or :stirs              => :agrees(0)
+  :first or :last | :torn                          => :doubtful
+  _               | _                              => :contradicts
 }
 
 // Returns none if the field contradicts the pattern.
@@ -128,7 +127,11 @@ fn Pattern.points(self, clues: [Clue], field: Int, scene: Scene) -> Int? {
 fn Pattern.is_excused(self, clues: [Clue], field: Int, scene: Scene) -> Bool {
   match clues[field] {
     :repeat => not is_amid_scroll(clues, field, scene)
-    :leans_earlier | :leans_later => not is_amid_leans(clues, field, scene)
+    :leans_earlier | :leans_later => {
+      is_toward_partner = (clues[field] is :leans_later) == (@role(field) is :first)
+      (is_toward_partner and not is_amid_leans(clues, field, scene))
+        or @is_vouched_for(clues, field, scene)
+    }
     else => @is_vouched_for(clues, field, scene)
   }
 }
@@ -145,9 +148,12 @@ fn is_amid_scroll(clues: [Clue], field: Int, scene: Scene) -> Bool {
   [field - 1, field + 1].all(at => scene.has(at) and clues[at] is :differ)
 }
 
-// Very fine detail looks striped however it's paired. It's still film if the nearest middle field
-// on one side is a repeat, and the one on the other side is no evidence against that.
+// Very fine detail looks striped however it's paired, and in a tilt it can lean either way. It's
+// still film if the nearest middle field on one side is a repeat, and the one on the other side is
+// no evidence against that.
 fn Pattern.is_vouched_for(self, clues: [Clue], field: Int, scene: Scene) -> Bool {
+  claim if result { @cadence.repeats_vouch }
+
   if not @cadence.repeats_vouch { return false }
 
   before = @nearest_middle(clues, field, -1, scene)
@@ -185,12 +191,15 @@ pub fn Tracker.new() -> Tracker { Tracker {} }
 pub fn Tracker.pattern_at(edit self, clues: [Clue], field: Int, scene: Scene) -> Pattern? {
   require @fields_passed <= field, scene.has(field), 0 <= scene.first, scene.end <= clues.size
 
-  // Two fields are never paired if either one was measured to go with its other neighbor.
+  // Two fields are never paired if either one was measured to go with its other neighbor. Only
+  // close repeats can overrule a lean.
   claim if result is some(pattern) {
     partner = pattern.partner(field, scene)
     if scene.has(partner) {
-      clues[min(field, partner)] is not :fits_earlier | :leans_earlier
-        and clues[max(field, partner)] is not :fits_later | :leans_later
+      (first, second) = (clues[min(field, partner)], clues[max(field, partner)])
+      first is not :fits_earlier
+        and second is not :fits_later
+        and if first is :leans_earlier or second is :leans_later { pattern.cadence.repeats_vouch }
     }
   }
 

@@ -69,6 +69,12 @@ test "repeats vouch for torn fields only while they keep coming" {
   expect roles("x=xxxx=xxxx=xxxx=xxxxxxxx") == "(=)()(=)()(=)()(?????????"
 }
 
+test "they vouch for a lean the wrong way too, but not for a field that fits the wrong way" {
+  expect roles(`{={}{{={}{{={}{{={}{`) == "(=)()(=)()(=)()(=)()"
+  expect roles("x=xxxx=xxxx=xxxx=x<xx=xxxx=xxxx=xxxx=xxx")
+    == "(=)()(=)()(=)()(=)??(=)()(=)()(=)()(=)()"
+}
+
 test "a pattern lasts through any pause, and is seen 100 fields before it's established" {
   expect roles("><".repeat(4) + ".".repeat(300)) == "()".repeat(154)
   expect roles(".".repeat(300) + "><".repeat(4)) == "?".repeat(207) + ")" + "()".repeat(50)

@@ -26,8 +26,17 @@ pub const least_motion = 32
 // Grain alone makes a few teeth, so less combing than this counts as none.
 pub fn least_comb(size: Dimensions) -> Int { size.pixels() / 2 / 256 + 16 }
 
+// Detail that moves makes a few stripes however it's paired. In a slow tilt, the wrong pair can
+// even make fewer. So they only count if they're a fair share of the motion.
+pub fn Measure.is_significant(self, stripes: Amount) -> Bool { 16 * stripes >= @motion }
+
+pub fn Measure.combs(self, least: Int) -> Bool {
+  most = max(@comb_earlier, @comb_later)
+  most >= least and @is_significant(most)
+}
+
 // The last two parts of a Measure can only cast doubt on a neighbor that fits far better than the
-// other. So they're left out unless one combs by `least` or more, and twice as much as the other.
+// other. So they're left out unless one combs, and twice as much as the other.
 pub fn measure(window: Window, field: Int, noise: u8, least: Int) -> Measure {
   // Color has no say in the cuts, the patterns or the repeats.
   claim before Window.field(_, measured, _) {
@@ -43,7 +52,7 @@ pub fn measure(window: Window, field: Int, noise: u8, least: Int) -> Measure {
   var measured = compare(own, earlier, later, noise)
   (with_earlier, with_later) = (measured.comb_earlier, measured.comb_later)
   (fewer, more) = (min(with_earlier, with_later), max(with_earlier, with_later))
-  if more < least or more < 2 * fewer { return measured }
+  if not measured.combs(least) or more < 2 * fewer { return measured }
 
   fits_earlier = with_earlier < with_later
   measured.is_scrolling = if fits_earlier {

@@ -34,8 +34,8 @@ test "faint teeth count where the motion is more than grain" {
 
 test "a copy of this field's lines is only suspect if the other neighbor lies between them" {
   own: [u8; 3] = [20, 90, 40]
-  expect measured(own, [0, 20, 90, 40], [0, 100, 100, 0]).is_scrolling
-  expect measured(own, [0, 100, 100, 0], [20, 90, 40, 0]).is_scrolling
+  expect measured(own, [0, 20, 90, 40], [0, 110, 110, 0]).is_scrolling
+  expect measured(own, [0, 110, 110, 0], [20, 90, 40, 0]).is_scrolling
   expect not measured(own, [0, 20, 90, 40], [200; 4]).is_scrolling
-  expect not measured(own, [0, 50, 60, 0], [0, 100, 100, 0]).is_scrolling
+  expect not measured(own, [0, 50, 60, 0], [0, 110, 110, 0]).is_scrolling
 }

@@ -1,7 +1,7 @@
 import sim
 import /test/footage {
-  Cartoon, Look, Mouth, Picture, Shot, Transfer, by_plain_version, cartoon, color_film, dialogue,
-  film, interlace, largest_gap, read_log, spliced, split_planes, with_grain,
+  Cartoon, Look, Mouth, Picture, Shot, Texture, Transfer, by_plain_version, cartoon, color_film,
+  dialogue, film, interlace, largest_gap, read_log, slow_tilt, spliced, split_planes, with_grain,
 }
 import ./video { Dimensions, Order }
 
@@ -374,9 +374,9 @@ test "edited footage comes out as the plain version has it" (
 // Grain up to the usual noise level.
 type Grain = u8 where it <= 6
 
-type Subject = talk | cartoon
+type Subject = talk | cartoon | tilt
 
-test "small things on a noisy tape come out as the plain version has them" (
+test "dialogue, cartoons and tilts on a noisy tape come out as the plain version has them" (
   subject: Subject,
   variety: u8,
   transfer: Transfer,
@@ -388,6 +388,10 @@ test "small things on a noisy tape come out as the plain version has them" (
   pictures = match subject {
     :talk => dialogue(Mouth { speed: 0.4 + F64(variety) / 256.0 }, variety % 12, 40, format.size)
     :cartoon => cartoon(Cartoon { hold: 2 + variety % 3 }, 40, format.size)
+    :tilt => {
+      texture = Texture { ..Texture.random(variety, 50, format.size), row_lines: 1 + variety % 3 }
+      slow_tilt(texture, 12, variety, 40, format.size)
+    }
   }
 
   fields = with_grain(transfer.spread(pictures)[skipped_fields % 25..], hiss % 10)

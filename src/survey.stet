@@ -99,10 +99,7 @@ fn Survey.settle_until(edit self, end: Int) {
 
 fn Survey.clue(self, field: Int) -> Clue {
   measured = @measures.get(field - 1) else return :calm  // The clip ends with this field.
-  earlier = measured.comb_earlier
-  later = measured.comb_later
-
-  if max(earlier, later) < @least_comb {
+  if not measured.combs(@least_comb) {
     if @is_repeat(field) { return :repeat }
     if measured.change > @noise * @field_pixels { return :differ }
     if @moves(field) { return :stirs }
@@ -110,7 +107,7 @@ fn Survey.clue(self, field: Int) -> Clue {
     return if is_faint { :differ } else { :calm }
   }
 
-  clue = weigh(earlier, later)
+  clue = weigh(measured.comb_earlier, measured.comb_later)
   if clue is :torn { return :torn }
   if measured.is_scrolling { return :differ }
   if measured.comb_if_swapped >= @least_comb { :torn } else { clue }

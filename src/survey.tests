@@ -113,3 +113,12 @@ test "noise beyond the noise level isn't something that moves, nor is a dropout"
   expect noisy_clues([5000, 5600, 4700, 5200]) == [:calm; 4]
   expect noisy_clues([0, 900, 0, 900, 0], lines: 1) == [:calm; 5]
 }
+
+test "stripes are no clue if they're under a sixteenth of the motion" {
+  for (comb_later, expected) in [(499, Clue.differ), (500, Clue.fits_earlier)] {
+    var survey = Survey.new(Dimensions { width: 64, height: 32 }, noise: 6)
+    survey.add(Measure { change: 14_000, motion: 8000, comb_later })
+    survey.finish(3)
+    expect survey.clues[1] == expected
+  }
+}

@@ -195,7 +195,7 @@ fn of(sums: [Sums?], field: Int) -> Sums { sums[field] else panic("it's between 
 fn Clip.floor(self) -> Int { @width * @height / 2 / 256 + 16 }
 
 fn Clip.is_combed(self, own: Sums) -> Bool {
-  [own.earlier, own.later].any(teeth => teeth >= @floor())
+  [own.earlier, own.later].any(teeth => teeth >= @floor() and 16 * teeth >= own.motion)
 }
 
 fn Clip.is_repeat(self, sums: [Sums?], field: Int) -> Bool {
@@ -282,6 +282,8 @@ fn Trial.is_middle(self, field: Int) -> Bool {
 }
 
 fn Trial.is_vouched_for(self, field: Int) -> Bool {
+  if @lengths.sum() is not 5 | 10 { return false }
+
   var before = field, after = field
   while before >= @first and not @is_middle(before) { before -= 1 }
   while after <= @last and not @is_middle(after) { after += 1 }
@@ -306,14 +308,14 @@ fn Trial.points(self, field: Int) -> Int? {
       0
     }
     :goes_with(other, is_clear) => {
+      if not is_clear and not is_middle and @is_vouched_for(field) { return 0 }
+
       fits = not is_middle and start <= other <= end
       leans = @near(field, 4).count(clue => clue is :goes_with(_, false))
       if fits and leans < 9 { Int(is_clear) } else { none }
     }
     :goes_with_just_one | :stirs => if is_middle { none } else { 0 }
-    :goes_with_neither => {
-      if @lengths.sum() is 5 | 10 and @is_vouched_for(field) { 0 } else { none }
-    }
+    :goes_with_neither => if @is_vouched_for(field) { 0 } else { none }
   }
 }
 
