@@ -4,8 +4,8 @@ import server/scenarios {
   write_file,
 }
 import /test/footage {
-  Picture, Shot, Texture, Transfer, by_plain_version, color_film, film, interlace, slow_tilt,
-  spliced, split_planes, to_stream,
+  Picture, Shot, Texture, Transfer, bars, by_plain_version, color_film, film, interlace, read_log,
+  slow_tilt, spliced, split_planes, to_stream,
 }
 import /test/plain
 
@@ -670,4 +670,18 @@ test "3:2 film comes back exactly through a slow tilt" with scenarios {
   format = Format { size: Dimensions { width: 16, height: 24 }, order: :top }
   texture = Texture { rows: rows.map(row => copy row.bytes) }
   expect_film(slow_tilt(texture, 12, 75, 28, format.size), [3, 2], format)
+}
+
+test "bottom-first 2:3:3:2 has its combed frames rebuilt if --order is forgotten" with scenarios {
+  format = Format { size: Dimensions { width: 16, height: 8 }, order: :bottom }
+  pictures = List.filled_by(16, time => bars(time, format.size))
+  expect_film(pictures, [2, 3, 3, 2], format)
+
+  fields = Transfer.advanced.spread(pictures)
+  with_tool(() => {
+    write_file("in", interlace(fields, format))
+    re_paired = read_log(run_command("--size 16x8 in out").stderr).re_paired
+    expect not [2, 7, 12, 17].any(frame => re_paired.has(frame))
+    expect read_file_bytes("out") == List.filled_by(20, n => fields[2 * n + 1]).flat_map(top => top)
+  })
 }

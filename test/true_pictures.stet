@@ -5,10 +5,10 @@ import error
 import exec
 import io
 import random
-import /src/video { Dimensions, Format }
+import /src/video { Dimensions, Format, Order }
 import ./footage {
-  Cartoon, Mouth, Picture, Texture, cartoon, dialogue, interlace, largest_gap, read_log, slow_tilt,
-  with_grain,
+  Cartoon, Mouth, Picture, Texture, bars, cartoon, dialogue, interlace, largest_gap, read_log,
+  slow_tilt, with_grain,
 }
 
 // Whatever is demanded, dropping repeats may lose no picture, and no frame may be striped
@@ -23,6 +23,8 @@ data Reel {
   pictures: List<Picture>,
   lengths: Text,  // how many fields each picture in turn lasts
   skipped_fields: Int = 0,
+  order: Order = :top,
+  given_order: Order = :top,
   hiss: u8 = 0,                 // tape noise, of up to this many levels either way
   is_all_detail: Bool = false,  // so that, once rebuilt, it has pixels that only seem to be still
   demand: Demand,
@@ -48,16 +50,21 @@ fn Reel.is_striped(self, frame: [u8], truth: [u8]) -> Bool {
 fn Reel.fault(self, program: Setting) -> Text? {
   numbers = @numbers()
   fields = with_grain(numbers.map(n => @pictures[n]), 2 * @hiss)
-  io.save("in", interlace(fields, Format { size: @size, order: :top }), durable: false)
+  io.save("in", interlace(fields, Format { size: @size, order: @order }), durable: false)
 
   size = exec.any_argument("{@size}")
-  _ = exec.output("{program} in all --log log --size {size}", timeout: 2m)
-  _ = exec.output("{program} in kept --log /dev/null --size {size} --drop-repeats", timeout: 2m)
+  order = exec.any_argument(@given_order.name)
+  _ = exec.output("{program} in all --log log --size {size} --order {order}", timeout: 2m)
+  _ = exec.output(
+    "{program} in kept --log /dev/null --size {size} --order {order} --drop-repeats",
+    timeout: 2m,
+  )
   (all, kept) = (io.read("all"), io.read("kept"))
   re_paired = read_log(io.read_text("log")).re_paired
 
   bytes = @size.pixels()
-  shown = List.filled_by(numbers.size / 2, frame => numbers[2 * frame])
+  shown =
+    List.filled_by(numbers.size / 2, frame => numbers[2 * frame + Int(@given_order != @order)])
   var matched = 0
   for n, number in shown {
     (frame, truth) = (all[n * bytes..][..bytes], @pictures[number])
@@ -121,6 +128,19 @@ fn each_known_reel<E>(check: fn(Reel) fails E) {
       demand,
     })
   }
+
+  pictures = List.filled_by(48, time => bars(time, pal))
+  bottom = Reel {
+    name: "bottom",
+    size: pal,
+    pictures,
+    lengths: "2332",
+    order: :bottom,
+    demand: :unmixed,
+  }
+
+  check(bottom)
+  check(Reel { ..bottom, given_order: :bottom, demand: :exact })
 }
 
 const cif = Dimensions { width: 352, height: 288 }
