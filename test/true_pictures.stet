@@ -7,12 +7,12 @@ import io
 import random
 import /src/video { Dimensions, Format, Order }
 import ./footage {
-  Cartoon, Mouth, Picture, Texture, bars, cartoon, dialogue, interlace, largest_gap, read_log,
+  Cartoon, Mouth, Picture, Texture, bars, cartoon, dialogue, film, interlace, largest_gap, read_log,
   slow_tilt, with_grain,
 }
 
 // Whatever is demanded, dropping repeats may lose no picture, and no frame may be striped
-// unless it's all detail.
+// unless it has fine detail.
 type Demand =
   | exact    // each frame is re-paired from its own picture, which comes once without repeats
   | unmixed  // each is, or else it's rebuilt
@@ -25,8 +25,8 @@ data Reel {
   skipped_fields: Int = 0,
   order: Order = :top,
   given_order: Order = :top,
-  hiss: u8 = 0,                 // tape noise, of up to this many levels either way
-  is_all_detail: Bool = false,  // so that, once rebuilt, it has pixels that only seem to be still
+  hiss: u8 = 0,                   // tape noise, of up to this many levels either way
+  has_fine_detail: Bool = false,  // so that, once rebuilt, it has pixels that only seem to be still
   demand: Demand,
 }
 
@@ -74,7 +74,7 @@ fn Reel.fault(self, program: Setting) -> Text? {
       return "frame {n} is rebuilt"
     }
 
-    if not @is_all_detail and @is_striped(frame, truth) { return "frame {n} is striped" }
+    if not @has_fine_detail and @is_striped(frame, truth) { return "frame {n} is striped" }
     if kept[matched * bytes..].starts_with(frame) {
       matched += 1
     } else if n == 0 or truth != @pictures[shown[n - 1]] {
@@ -124,7 +124,7 @@ fn each_known_reel<E>(check: fn(Reel) fails E) {
       size: ntsc,
       pictures: slow_tilt(texture, 16, speed, 60, ntsc),
       lengths,
-      is_all_detail: true,
+      has_fine_detail: true,
       demand,
     })
   }
@@ -179,7 +179,23 @@ fn each_drawn_reel<E>(seed: Int, check: fn(Reel) fails E) {
   speed = [25, 50, 75, 15 + rng.below(135)][rng.below(4)] * [1, -1][rng.below(2)]
   var tilt = any_transfer(edit rng, "tilt {seed}", slow_tilt(texture, 16, speed, 50, cif), :unmixed)
   if tilt.hiss == 0 and tilt.lengths is "23" | "2332" { tilt.demand = :exact }
-  check(Reel { ..tilt, is_all_detail: true })
+  check(Reel { ..tilt, has_fine_detail: true })
+
+  is_ball = rng.below(2) == 0
+  pictures = if is_ball {
+    film(:ball, seed, 40, cif)
+  } else {
+    List.filled_by(40, time => bars(time, cif))
+  }
+
+  slip = any_transfer(edit rng, "wrong order {seed}", pictures, :unmixed)
+  order = rng.below(2)
+  check(Reel {
+    ..slip,
+    order: Order.all[order],
+    given_order: Order.all[1 - order],
+    has_fine_detail: is_ball,
+  })
 }
 
 fn Reel.check(self, program: Setting, edit faults: List<Text>) {
