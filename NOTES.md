@@ -36,6 +36,7 @@ Rules 1 to 6 hold for raw gray, and for each plane of a stream. The only excepti
 - A field's stripes only count if they add up to a sixteenth of its motion, since detail that moves makes a few however it's paired.
 - A field that combs four times as much with one neighbor as with the other scores 1 for the patterns that pair it with the other. A repeated field scores 2 for those that expect it. A score of 8 within one scene establishes a pattern, which takes about five frames of motion.
 - A field that combs only two to four times as much *leans*. That scores nothing, and nine leans in a row end a pattern, since some video leans by turns. So does one lean the wrong way. So 2:2 film with that much fine detail is rebuilt, while 3:2 and 2:3:3:2 go on if the repeats on each side do.
+- A field between two that are the same combs with both, if either one clearly combs with it. So with the wrong field order, the frames that mix two pictures are rebuilt, and so may be the few around them.
 - A pattern applies from up to 50 frames before it's established, and lasts through any pause, until a cut or a field that contradicts it. So an edit can change the pattern within a scene. Where a repeated field is due, a scroll contradicts it too, and so does a mean change above the noise level, something small that moves, or faint motion. Within a scroll or faint motion, so does a repeat where none is due.
 - A field's *motion* is the sum of its pixels' changes beyond the noise level. Its *broad motion* leaves out the busiest line, which may be a dropout. Less than 32 of either counts as none.
 - A field is a repeat if each neighbor's broad motion is 32 more than 16 times its motion. In faint film, it's enough that its change is under a quarter of theirs.

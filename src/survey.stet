@@ -99,18 +99,35 @@ fn Survey.settle_until(edit self, end: Int) {
 
 fn Survey.clue(self, field: Int) -> Clue {
   measured = @measures.get(field - 1) else return :calm  // The clip ends with this field.
-  if not measured.combs(@least_comb) {
-    if @is_repeat(field) { return :repeat }
-    if measured.change > @noise * @field_pixels { return :differ }
-    if @moves(field) { return :stirs }
-    is_faint = measured.motion < least_motion and @has_closer_repeat(field, measured.change)
-    return if is_faint { :differ } else { :calm }
-  }
+  if measured.combs(@least_comb) { return @comb_clue(measured) }
+  if @is_out_of_place(field) { return :torn }
+  if @is_repeat(field) { return :repeat }
+  if measured.change > @noise * @field_pixels { return :differ }
+  if @moves(field) { return :stirs }
 
+  is_faint = measured.motion < least_motion and @has_closer_repeat(field, measured.change)
+  if is_faint { :differ } else { :calm }
+}
+
+fn Survey.comb_clue(self, measured: Measure) -> Clue {
   clue = weigh(measured.comb_earlier, measured.comb_later)
   if clue is :torn { return :torn }
   if measured.is_scrolling { return :differ }
   if measured.comb_if_swapped >= @least_comb { :torn } else { clue }
+}
+
+// A field's teeth only count where its neighbors differ, so it shows none between two that are the
+// same. But if one of those combs with it, so does the other. The wrong field order does that, by
+// putting a field in the middle of another picture.
+fn Survey.is_out_of_place(self, field: Int) -> Bool {
+  least = 4 * @measures[field - 1].motion
+  if @clues[field - 1] is :fits_earlier and @measures[field - 2].comb_later > least { return true }
+
+  next = @measures.get(field) else return false
+  next.combs(@least_comb)
+    and @comb_clue(next) is :fits_later
+    and next.comb_earlier > least
+    and not @is_cut_before(field + 2)
 }
 
 // The tape's noise can swamp the change that something small makes, but not its motion. Faint film

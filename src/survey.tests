@@ -122,3 +122,19 @@ test "stripes are no clue if they're under a sixteenth of the motion" {
     expect survey.clues[1] == expected
   }
 }
+
+test "between two fields that are the same, a field fits neither if one of them combs with it" {
+  moving = Measure { change: 4000, motion: 3000, busiest_line: 200 }
+  (with_earlier, with_later) =
+    (Measure { ..moving, comb_earlier: 900 }, Measure { ..moving, comb_later: 900 })
+  for (before, after, expected) in [
+    (with_earlier, with_later, Clue.repeat),
+    (with_later, with_later, Clue.torn),
+    (with_earlier, with_earlier, Clue.torn),
+  ] {
+    var survey = Survey.new(Dimensions { width: 64, height: 32 }, noise: 6)
+    survey.add_all([before, Measure { change: 0 }, after])
+    survey.finish(5)
+    expect survey.clues[2] == expected
+  }
+}

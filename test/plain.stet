@@ -233,10 +233,22 @@ fn Clip.combed_clue(self, own: Sums, field: Int) -> Clue {
   :goes_with(other, more >= 4 * fewer)
 }
 
+// Whether one neighbor clearly doesn't go with this field, and the other is much the same as it.
+fn Clip.is_out_of_place(self, sums: [Sums?], field: Int, first: Int, last: Int) -> Bool {
+  [field - 1, field + 1].any(other => {
+    if other == first or other == last { return false }
+    neighbor = of(sums, other)
+    @is_combed(neighbor)
+      and @combed_clue(neighbor, other) == :goes_with(2 * other - field, true)
+      and max(neighbor.earlier, neighbor.later) > 4 * of(sums, field).motion
+  })
+}
+
 // The clue of a field between `first` and `last`, which are the ends of its scene.
 fn Clip.clue(self, sums: [Sums?], field: Int, first: Int, last: Int) -> Clue {
   own = of(sums, field)
   if @is_combed(own) { return @combed_clue(own, field) }
+  if @is_out_of_place(sums, field, first, last) { return :goes_with_neither }
   if @is_repeat(sums, field) { return :repeat }
 
   start = max(field - 25, first + 1)
