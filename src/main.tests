@@ -4,8 +4,8 @@ import server/scenarios {
   write_file,
 }
 import /test/footage {
-  Picture, Shot, Texture, Transfer, bars, by_plain_version, color_film, film, interlace, read_log,
-  slow_tilt, spliced, split_planes, to_stream,
+  Mouth, Picture, Shot, Texture, Transfer, bars, by_plain_version, color_film, dialogue, film,
+  interlace, read_log, slow_tilt, spliced, split_planes, to_stream,
 }
 import /test/plain
 
@@ -642,6 +642,11 @@ fn expect_film(pictures: [Picture], lengths: [Int], format: Format) {
     run = run_command("--size {format.size} --order {format.order.name} --drop-repeats in out")
     expect run.exit_code == 0 and read_file_bytes("out") == pictures.flat_map(picture => picture)
   })
+}
+
+test "dialogue in clean film comes back exactly" with scenarios {
+  format = Format { size: Dimensions { width: 16, height: 16 }, order: :top }
+  expect_film(dialogue(Mouth { half_width: 5 }, 10, 28, format.size), [each(2, 3), 2], format)
 }
 
 test "3:2 film comes back exactly through a slow tilt" with scenarios {

@@ -113,6 +113,17 @@ fn each_known_reel<E>(check: fn(Reel) fails E) {
     demand: :exact,
   })
 
+  talk = dialogue(Mouth {}, 10, 100, pal)
+  check(Reel { name: "talk22", size: pal, pictures: talk, lengths: "2", demand: :exact })
+  check(Reel { name: "talk32", size: pal, pictures: talk, lengths: "32", demand: :exact })
+  check(Reel {
+    name: "talkvideo",
+    size: pal,
+    pictures: dialogue(Mouth {}, 0, 200, pal),
+    lengths: "1",
+    demand: :unmixed,
+  })
+
   texture = Texture.random(3, 50, ntsc)
   for (name, speed, lengths, demand) in [
     ("tilt32", 75, "32", Demand.exact),
