@@ -207,6 +207,23 @@ fn each_drawn_reel<E>(seed: Int, check: fn(Reel) fails E) {
     given_order: Order.all[1 - order],
     has_fine_detail: is_ball,
   })
+
+  mouth = Mouth {
+    half_width: 8 + rng.below(18),
+    darkness: u8(25 + rng.below(65)),
+    speed: 0.4 + 0.9 * rng.float(),
+    phase: 6.0 * rng.float(),
+  }
+
+  talk = any_transfer(edit rng, "film dialogue {seed}", dialogue(mouth, 22, 80, cif), :exact)
+  check(talk)
+  check(Reel {
+    ..talk,
+    name: "video dialogue {seed}",
+    pictures: dialogue(mouth, 0, 150, cif),
+    lengths: "1",
+    demand: :unmixed,
+  })
 }
 
 fn Reel.check(self, program: Setting, edit faults: List<Text>) {
