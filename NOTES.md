@@ -36,8 +36,10 @@ Rules 1 to 6 hold for raw gray, and for each plane of a stream. The only excepti
 - A field's stripes only count if they add up to a sixteenth of its motion, since detail that moves makes a few however it's paired.
 - A field that combs four times as much with one neighbor as with the other scores 1 for the patterns that pair it with the other. A repeated field scores 2 for those that expect it. A score of 8 within one scene establishes a pattern, which takes about five frames of motion.
 - A field that combs only two to four times as much *leans*. That scores nothing, and nine leans in a row end a pattern, since some video leans by turns. So does one lean the wrong way. So 2:2 film with that much fine detail is rebuilt, while 3:2 and 2:3:3:2 go on if the repeats on each side do.
+- Where something small moves and doesn't comb, even one stripe *hints* at the pairing, if it only shows with that neighbor. It has to add up to 32 levels beyond the noise level, and to more than a tilt would explain. A hint scores 1. A wrong one ends a pattern, unless repeats vouch for it or four fifths of the other clues within 24 fields agree with the pattern.
+- Within 24 fields of something small that moves, a contradiction takes 16 off the pattern's score, on either side of it. So there a pattern has to last to the ends of its scene, or be shown for longer.
 - A field between two that are the same combs with both, if either one clearly combs with it. So with the wrong field order, the frames that mix two pictures are rebuilt, and so may be the few around them.
-- A pattern applies from up to 50 frames before it's established, and lasts through any pause, until a cut or a field that contradicts it. So an edit can change the pattern within a scene. Where a repeated field is due, a scroll contradicts it too, and so does a mean change above the noise level, something small that moves, or faint motion. Within a scroll or faint motion, so does a repeat where none is due.
+- A pattern applies from up to 50 frames before it's established, and lasts through any pause, until a cut or a field that contradicts it. So an edit can change the pattern within a scene. Where a repeated field is due, a scroll contradicts it too, and so does a mean change above the noise level, something small that moves, or faint motion. Within a scroll or faint motion, so does a repeat where none is due, if two fields on each side of it show that.
 - A field's *motion* is the sum of its pixels' changes beyond the noise level. Its *broad motion* leaves out the busiest line, which may be a dropout. Less than 32 of either counts as none.
 - A field is a repeat if each neighbor's broad motion is 32 more than 16 times its motion. In faint film, it's enough that its change is under a quarter of theirs.
 - Something small moves if a field's broad motion is 32 more than twice that of the calmest within 25 fields in its scene. So steady noise doesn't count.

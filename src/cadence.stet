@@ -1,7 +1,8 @@
 // Recognizes the repeating patterns in which film pictures are spread over fields.
 //
 // Every pattern is tried at once. A pattern's score at a field is the sum of the clues that agree
-// with it, in both directions, as far as a cut or a clue that contradicts it.
+// with it, in both directions, as far as a cut or a clue that contradicts it, less what that
+// costs.
 import ./survey { Clue }
 import ./video { Scene }
 
@@ -14,6 +15,9 @@ const established = 8
 
 // A lean contradicts every pattern if this many fields on each side of it lean too.
 const lean_reach = 4
+
+// What something small shows is weighed with the clues of this many fields on each side.
+const hint_reach = 24
 
 // A cycle has a character for each field, and each picture is in brackets: `(` is its first field,
 // `)` is its last, and `=` is one between them. On a tie, the earlier row wins.
@@ -101,15 +105,15 @@ pub fn Pattern.letters(self, start: Int) -> Text {
 type Fit = agrees(points: Int) | doubtful | contradicts
 
 table fit(role: Role, clue: Clue) -> Fit {
-  :middle         | :repeat                        => :agrees(2)
-  _               | :repeat                        => :doubtful
-  _               | :calm                          => :agrees(0)
-  :first          | :fits_later                    => :agrees(1)
-  :last           | :fits_earlier                  => :agrees(1)
-  :first or :last | :leans_earlier or :leans_later => :doubtful
-  :first or :last | :differ or :stirs              => :agrees(0)
-  :first or :last | :torn                          => :doubtful
-  _               | _                              => :contradicts
+  :middle | :repeat                         => :agrees(2)
+  _       | :repeat                         => :doubtful
+  _       | :calm                           => :agrees(0)
+  :middle | _                               => :contradicts
+  :first  | :fits_later or :hints_later     => :agrees(1)
+  :last   | :fits_earlier or :hints_earlier => :agrees(1)
+  _       | :fits_earlier or :fits_later    => :contradicts
+  _       | :differ or :stirs               => :agrees(0)
+  _       | _                               => :doubtful
 }
 
 // Returns none if the field contradicts the pattern.
@@ -132,8 +136,35 @@ fn Pattern.is_excused(self, clues: [Clue], field: Int, scene: Scene) -> Bool {
       (is_toward_partner and not is_amid_leans(clues, field, scene))
         or @is_vouched_for(clues, field, scene)
     }
-    else => @is_vouched_for(clues, field, scene)
+    :torn => @is_vouched_for(clues, field, scene)
+    else => @is_vouched_for(clues, field, scene) or @is_outvoted(clues, field, scene)
   }
+}
+
+// A thin line that comes and goes can give a wrong hint. It's overruled unless over a fifth of the
+// other clues to the pairing near it are against the pattern too.
+fn Pattern.is_outvoted(self, clues: [Clue], field: Int, scene: Scene) -> Bool {
+  var agreeing = 0, against = 0
+  nearby = near(field, scene)
+  for at in nearby.first..nearby.end {
+    is_vote = clues[at].is_hint() or clues[at] is :fits_earlier | :fits_later | :torn
+    if at == field or not is_vote { continue }
+    if fit(@role(at), clues[at]) is :agrees(_) { agreeing += 1 } else { against += 1 }
+  }
+
+  agreeing >= 4 * against
+}
+
+// Something small, such as a mouth, can keep time with a pattern by chance for a second or so, and
+// looks like a repeat when it turns back. So near it, a pattern that breaks off has more to prove.
+fn cost_of_contradiction(clues: [Clue], field: Int, scene: Scene) -> Int {
+  nearby = near(field, scene)
+  is_small = clues[nearby.first..nearby.end].any(clue => clue is :stirs or clue.is_hint())
+  if is_small { 2 * established } else { 0 }
+}
+
+fn near(field: Int, scene: Scene) -> Scene {
+  Scene { first: max(field - hint_reach, scene.first), end: min(field + hint_reach + 1, scene.end) }
 }
 
 // Film leans now and then. Video can lean by turns for as long as it moves, just as 2:2 would.
@@ -145,7 +176,7 @@ fn is_amid_leans(clues: [Clue], field: Int, scene: Scene) -> Bool {
 
 // A scroll has nothing but its repeats to show that the pattern has changed. Nor has faint motion.
 fn is_amid_scroll(clues: [Clue], field: Int, scene: Scene) -> Bool {
-  [field - 1, field + 1].all(at => scene.has(at) and clues[at] is :differ)
+  [field - 2, field - 1, field + 1, field + 2].all(at => scene.has(at) and clues[at] is :differ)
 }
 
 // Very fine detail looks striped however it's paired, and in a tilt it can lean either way. It's
@@ -173,7 +204,11 @@ fn Pattern.nearest_middle(self, clues: [Clue], field: Int, step: Int, scene: Sce
 
 fn Pattern.score_from(self, clues: [Clue], start: Int, scene: Scene) -> Int {
   var score = 0
-  for field in start..scene.end { score += @points(clues, field, scene) else break }
+  for field in start..scene.end {
+    score += @points(clues, field, scene)
+      else return score - cost_of_contradiction(clues, field, scene)
+  }
+
   score
 }
 
@@ -230,8 +265,9 @@ fn Tracker.pass_until(edit self, clues: [Clue], end: Int, scene: Scene) {
   }
 
   for field in @fields_passed..end {
+    cost = cost_of_contradiction(clues, field, scene)
     for index, edit score in @scores {
-      score = if patterns[index].points(clues, field, scene) is some(n) { score + n } else { 0 }
+      score = if patterns[index].points(clues, field, scene) is some(n) { score + n } else { -cost }
     }
   }
 

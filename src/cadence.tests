@@ -6,6 +6,9 @@ table clue_for(symbol: u8) -> Clue {
   '='  => :repeat
   '^'  => :differ
   '~'  => :stirs
+  'e'  => :hints_earlier
+  'l'  => :hints_later
+  'n'  => :hints_neither
   'x'  => :torn
   else => :calm
 }
@@ -56,7 +59,25 @@ test "a scroll keeps a pattern going, unless it comes in place of a repeat" {
 }
 
 test "so does something small that moves" {
-  expect roles("~=~~~~=~~~~=~~~~=~~~~~~~~") == "(=)()(=)()(=)()(=)()?????"
+  expect roles("~=~~~".repeat(12) + "~~~~~") == "(=)()".repeat(12) + "?????"
+}
+
+test "near something small, a pattern that's contradicted needs 16 more for each end" {
+  expect roles("le".repeat(4)) == "()".repeat(4)
+  expect roles("le".repeat(11) + "xx") == "?".repeat(24)
+  expect roles("le".repeat(12) + "xx") == "()".repeat(12) + "??"
+  expect roles("xx" + "le".repeat(19) + "xx") == "?".repeat(42)
+  expect roles("xx" + "le".repeat(20) + "xx") == "??" + "()".repeat(20) + "??"
+}
+
+test "a mouth that turns back doesn't end a pattern, or start another" {
+  expect roles("><".repeat(5) + "~~~=" + "~".repeat(30)) == "()".repeat(22)
+}
+
+test "a wrong hint is outvoted, but a run of them ends a pattern" {
+  before = "><".repeat(15)
+  expect roles(before + "elnn" + before) == "()".repeat(32)
+  expect roles(before + "n".repeat(10)) == "()".repeat(15) + "?".repeat(10)
 }
 
 test "within a scroll, a repeat where none is due ends a pattern" {

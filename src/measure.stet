@@ -1,6 +1,6 @@
 // Measures each field against the fields just before and after it, which both have the lines that
 // it lacks.
-import ./sums { Between, Combing, Own, combing, difference, motion }
+import ./sums { Between, Combing, Own, combing, difference, misfit, motion }
 import ./video { Dimensions, Plane }
 import ./window { Field, Window }
 
@@ -8,13 +8,15 @@ import ./window { Field, Window }
 pub type Amount = Int where 0 <= it <= 1 << 40
 
 pub data Measure {
-  change: Amount,               // how much the field after differs from the field before
-  motion: Amount = 0,           // the part of that which is beyond the noise level
-  busiest_line: Amount = 0,     // the most motion on any one line
-  comb_earlier: Amount = 0,     // how striped the field would be if woven with the one before
-  comb_later: Amount = 0,       // the same for the one after
-  is_scrolling: Bool = false,   // whether the less striped of those two looks like the wrong one
+  change: Amount,  // how much the field after differs from the field before
+  motion: Amount = 0,  // the part of that which is beyond the noise level
+  busiest_line: Amount = 0,  // the most motion on any one line
+  comb_earlier: Amount = 0,  // how striped the field would be if woven with the one before
+  comb_later: Amount = 0,  // the same for the one after
+  is_scrolling: Bool = false,  // whether the less striped of those two looks like the wrong one
   comb_if_swapped: Amount = 0,  // stripes in its own frame that only the other field order shows
+  seam: Amount = 0,  // stripes of even one line that come of weaving it with the one before
+  skew: Amount = 0,  // how far the picture has moved up or down between those two
 }
 
 // A dropout on the tape is only on one line.
@@ -35,8 +37,8 @@ pub fn Measure.combs(self, least: Int) -> Bool {
   most >= least and @is_significant(most)
 }
 
-// The last two parts of a Measure can only cast doubt on a neighbor that fits far better than the
-// other. So they're left out unless one combs, and twice as much as the other.
+// The last four parts of a Measure are only worked out where they can matter. Two cast doubt on a
+// neighbor that combs half as much as the other or less, and two are for motion that doesn't comb.
 pub fn measure(window: Window, field: Int, noise: u8, least: Int) -> Measure {
   // Color has no say in the cuts, the patterns or the repeats.
   claim before Window.field(_, measured, _) {
@@ -50,9 +52,20 @@ pub fn measure(window: Window, field: Int, noise: u8, least: Int) -> Measure {
   earlier = window.field(plane, field - 1)
   later = window.field(plane, field + 1)
   var measured = compare(own, earlier, later, noise)
+  if not measured.combs(least) {
+    if measured.motion < least_motion { return measured }
+
+    measured.skew = skew(own, earlier, later)
+    if field >= 2 {
+      measured.seam = seam(window.field(plane, field - 2), earlier, own, later, noise)
+    }
+
+    return measured
+  }
+
   (with_earlier, with_later) = (measured.comb_earlier, measured.comb_later)
   (fewer, more) = (min(with_earlier, with_later), max(with_earlier, with_later))
-  if not measured.combs(least) or more < 2 * fewer { return measured }
+  if more < 2 * fewer { return measured }
 
   fits_earlier = with_earlier < with_later
   measured.is_scrolling = if fits_earlier {
@@ -104,10 +117,32 @@ simd fn compare(own: Field, earlier: Field, later: Field, noise: u8) -> Measure 
   }
 }
 
-// How far another field's lines are from this field's just above and just below them.
-data Distances { near: Amount, far: Amount }
+inline fn around(field: Field, y: Int) -> Between {
+  Between { upper: field.line(y - 1), lower: field.line(y + 1) }
+}
 
-fn Distances.is_copy(self) -> Bool { 2 * @near < @far }
+// Of four fields in a row, the stripes that the middle two make together, where neither makes any
+// with its other neighbor. An edge that moves up or down by two lines leaves just one stripe, which
+// is too few for a tooth.
+simd fn seam(first: Field, second: Field, third: Field, fourth: Field, noise: u8) -> Amount {
+  var total = 0
+  for y in 1..first.size.height - 1 {
+    total += if y % 2 == second.first_line {
+      misfit(second.line(y), fourth.line(y), around(third, y), around(first, y), noise)
+    } else {
+      misfit(third.line(y), first.line(y), around(second, y), around(fourth, y), noise)
+    }
+  }
+
+  total
+}
+
+// How far another field's lines are from this field's just above and just below them.
+data Distances { above: Amount, below: Amount }
+
+fn Distances.far(self) -> Amount { max(@above, @below) }
+
+fn Distances.is_copy(self) -> Bool { 2 * min(@above, @below) < @far() }
 
 simd fn distances(own: Field, other: Field) -> Distances {
   var above = 0, below = 0
@@ -116,7 +151,14 @@ simd fn distances(own: Field, other: Field) -> Distances {
     below += difference(other.line(y), own.line(y + 1))
   }
 
-  Distances { near: min(above, below), far: max(above, below) }
+  Distances { above, below }
+}
+
+// In a tilt, the lines that this field lacks go from being like those on one side to being like
+// those on the other. What opens or moves sideways leaves them as near to one as to the other.
+fn skew(own: Field, earlier: Field, later: Field) -> Amount {
+  (from, to) = (distances(own, earlier), distances(own, later))
+  ((from.above - from.below) - (to.above - to.below)).abs()
 }
 
 // When a picture moves up or down by one line, the wrong neighbor is a copy of this field and makes
@@ -127,5 +169,5 @@ fn is_scrolling(own: Field, smoother: Field, rougher: Field) -> Bool {
   if not smooth.is_copy() { return false }
 
   rough = distances(own, rougher)
-  not rough.is_copy() and 4 * rough.far <= 5 * smooth.far
+  not rough.is_copy() and 4 * rough.far() <= 5 * smooth.far()
 }

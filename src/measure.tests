@@ -39,3 +39,23 @@ test "a copy of this field's lines is only suspect if the other neighbor lies be
   expect not measured(own, [0, 20, 90, 40], [200; 4]).is_scrolling
   expect not measured(own, [0, 50, 60, 0], [0, 110, 110, 0]).is_scrolling
 }
+
+// The seam between the middle two of four pictures in a column, each of which has its dark lines.
+fn seam_of(pictures: [Str; 4]) -> Int {
+  var window = Window.new(Format { size: Dimensions { width: 1, height: 7 }, order: :top }, 1)
+  for frame in 0..2 {
+    window.add(List.filled_by(7, y => if pictures[2 * frame + y % 2][y] == '#' {
+      u8(60)
+    } else {
+      120
+    }))
+  }
+
+  measure(window, 2, 6, least: 1000).seam
+}
+
+test "an edge that moves by two lines leaves a seam, but a thin line or a dropout doesn't" {
+  expect seam_of(["....###", "....###", "..#####", "..#####"]) == 2 * 54
+  expect seam_of(["...#...", "...#...", "..###..", "..###.."]) == 0
+  expect seam_of([".......", ".......", "..#....", "......."]) == 0
+}

@@ -49,6 +49,30 @@ inline fn tooth(top: u8, upper: u8, middle: u8, lower: u8, bottom: u8, noise: u8
   excess(max(brighter, darker), noise / 2)
 }
 
+inline fn stands_out(pixel: u8, upper: u8, lower: u8) -> u8 {
+  max(excess(pixel, max(upper, lower)), excess(min(upper, lower), pixel))
+}
+
+// How far a line stands out from the two `around` it, where it would fit between their `rivals`,
+// and its own `rival` would fit between them. That leaves out a thin line in the picture, and a
+// dropout on the tape.
+pub inline fn misfit(line: [u8], rival: [u8], around: Between, rivals: Between, noise: u8) -> u32 {
+  require line.size <= 65_535, rival.size == line.size
+  require around.upper.size == line.size, rivals.upper.size == line.size
+
+  var total: u32 = 0
+  for x in 0..line.size {
+    otherwise = max(
+      stands_out(line[x], rivals.upper[x], rivals.lower[x]),
+      stands_out(rival[x], around.upper[x], around.lower[x]),
+    )
+    depth = excess(stands_out(line[x], around.upper[x], around.lower[x]), otherwise)
+    total += u32(excess(depth, noise))
+  }
+
+  total
+}
+
 // What one pixel adds to each sum.
 spec fn change_at(earlier: Between, later: Between, x: Int) -> Int {
   gap(level(earlier.upper, x), level(later.upper, x))

@@ -23,6 +23,11 @@ pub type Clue =
   | leans_earlier  // both would, but the later one far more
   | leans_later    // both would, but the earlier one far more
   | torn           // both would, about equally
+  | hints_earlier  // something small moves, and the later one would make a few stripes
+  | hints_later    // the earlier one would
+  | hints_neither  // both would
+
+pub fn Clue.is_hint(self) -> Bool { self is :hints_earlier | :hints_later | :hints_neither }
 
 pub type Survey {
   field_pixels: Size,
@@ -102,8 +107,11 @@ fn Survey.clue(self, field: Int) -> Clue {
   if measured.combs(@least_comb) { return @comb_clue(measured) }
   if @is_out_of_place(field) { return :torn }
   if @is_repeat(field) { return :repeat }
+
+  moves = @moves(field)
+  if moves and @hint(field) is some(hint) { return hint }
   if measured.change > @noise * @field_pixels { return :differ }
-  if @moves(field) { return :stirs }
+  if moves { return :stirs }
 
   is_faint = measured.motion < least_motion and @has_closer_repeat(field, measured.change)
   if is_faint { :differ } else { :calm }
@@ -128,6 +136,20 @@ fn Survey.is_out_of_place(self, field: Int) -> Bool {
     and @comb_clue(next) is :fits_later
     and next.comb_earlier > least
     and not @is_cut_before(field + 2)
+}
+
+// What the seams before and after a field say, unless they could be the detail of a tilt.
+fn Survey.hint(self, field: Int) -> Clue? {
+  measured = @measures[field - 1]
+  (earlier, later) = (measured.seam, @measures.get(field)?.seam else 0)
+  most = max(earlier, later)
+  if most < max(least_motion, measured.skew) or not measured.is_significant(most) { return none }
+
+  match weigh(earlier, later) {
+    :fits_earlier | :leans_earlier => :hints_earlier
+    :fits_later | :leans_later => :hints_later
+    else => :hints_neither
+  }
 }
 
 // The tape's noise can swamp the change that something small makes, but not its motion. Faint film

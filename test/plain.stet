@@ -168,6 +168,34 @@ fn Clip.is_scrolling(self, field: Int, other: Int) -> Bool {
     and 4 * to_opposite[1] <= 5 * to_other[1]
 }
 
+// How far a pixel of `field` is outside the range of those above and below it in `other`.
+fn Clip.stands_out(self, field: Int, other: Int, x: Int, y: Int) -> Int {
+  level = @pixel(field, x, y)
+  (above, below) = (@pixel(other, x, y - 1), @pixel(other, x, y + 1))
+  (level - level.clamp(min(above, below), max(above, below))).abs()
+}
+
+// How much more the pixels of `field` and the one before it stand out when those two are woven than
+// when either is woven with its other neighbor.
+fn Clip.seam(self, field: Int) -> Int {
+  var total = 0
+  for y in 1..@height - 1 {
+    (own, other) = if @has_line(field, y) { (field, field - 1) } else { (field - 1, field) }
+    for x in 0..@width {
+      otherwise =
+        max(@stands_out(own, 2 * own - other, x, y), @stands_out(2 * other - own, other, x, y))
+      total += max(@stands_out(own, other, x, y) - otherwise - @noise, 0)
+    }
+  }
+
+  total
+}
+
+// How much nearer `other` is to the lines of `field` below it than to those above it.
+fn Clip.sag(self, other: Int, field: Int) -> Int {
+  @distance(other, field, -1) - @distance(other, field, 1)
+}
+
 // All that's added up over a field that has another on each side of it.
 data Sums { change: Int, motion: Int, broad_motion: Int, earlier: Int, later: Int }
 
@@ -214,6 +242,7 @@ type Clue =
   | goes_with_just_one
   | goes_with_neither
   | stirs
+  | hint(other: Int?)
 
 fn Clip.combed_clue(self, own: Sums, field: Int) -> Clue {
   (fewer, more) = (min(own.earlier, own.later), max(own.earlier, own.later))
@@ -244,6 +273,19 @@ fn Clip.is_out_of_place(self, sums: [Sums?], field: Int, first: Int, last: Int) 
   })
 }
 
+fn Clip.hint(self, sums: [Sums?], field: Int) -> Clue? {
+  seams = [field, field + 1].map(at => {
+    is_measured = at >= 2 and sums[at] is some(own) and own.motion >= 32 and not @is_combed(own)
+    if is_measured { @seam(at) } else { 0 }
+  })
+
+  (fewer, more) = (min(seams[0], seams[1]), max(seams[0], seams[1]))
+  if more < 32 or 16 * more < of(sums, field).motion { return none }
+  if more < (@sag(field - 1, field) - @sag(field + 1, field)).abs() { return none }
+  if more < 2 * fewer { return :hint(none) }
+  :hint(if seams[0] < seams[1] { field - 1 } else { field + 1 })
+}
+
 // The clue of a field between `first` and `last`, which are the ends of its scene.
 fn Clip.clue(self, sums: [Sums?], field: Int, first: Int, last: Int) -> Clue {
   own = of(sums, field)
@@ -254,6 +296,7 @@ fn Clip.clue(self, sums: [Sums?], field: Int, first: Int, last: Int) -> Clue {
   start = max(field - 25, first + 1)
   nearby = List.filled_by(min(field + 26, last) - start, n => start + n)
   moves = nearby.any(at => own.broad_motion >= 2 * of(sums, at).broad_motion + 32)
+  if moves and @hint(sums, field) is some(hint) { return hint }
   if own.change > @noise * (@width * @height / 2) { return :goes_with_just_one }
   if moves { return :stirs }
   if own.motion >= 32 { return :nothing }
@@ -307,6 +350,25 @@ fn Trial.near(self, field: Int, reach: Int) -> [Clue] {
   @clues[max(field - reach, @first)..min(field + reach, @last) + 1]
 }
 
+fn Trial.pairs(self, field: Int, other: Int?) -> Bool {
+  not @is_middle(field) and other is some(at) and @picture(at) == @picture(field)
+}
+
+fn Trial.is_outvoted(self, field: Int) -> Bool {
+  var votes = List<Bool>()
+  for at in max(field - 24, @first)..=min(field + 24, @last) {
+    if at == field { continue }
+    match @clues[at] {
+      :goes_with(other, true) => votes.push(@pairs(at, other))
+      :hint(other) => votes.push(@pairs(at, other))
+      :goes_with_neither => votes.push(false)
+      else => {}
+    }
+  }
+
+  5 * votes.count(vote => not vote) <= votes.size
+}
+
 // None if the field contradicts the pattern.
 fn Trial.points(self, field: Int) -> Int? {
   (start, end) = @picture(field)
@@ -314,7 +376,7 @@ fn Trial.points(self, field: Int) -> Int? {
   match @clues[field] {
     :nothing => 0
     :repeat if is_middle => 2
-    :repeat => if @near(field, 1).count(clue => clue is :goes_with_just_one) == 2 {
+    :repeat => if @near(field, 2).count(clue => clue is :goes_with_just_one) == 4 {
       none
     } else {
       0
@@ -327,6 +389,11 @@ fn Trial.points(self, field: Int) -> Int? {
       if fits and leans < 9 { Int(is_clear) } else { none }
     }
     :goes_with_just_one | :stirs => if is_middle { none } else { 0 }
+    :hint(other) => {
+      if is_middle { return none }
+      if @pairs(field, other) { return 1 }
+      if @is_vouched_for(field) or @is_outvoted(field) { 0 } else { none }
+    }
     :goes_with_neither => if @is_vouched_for(field) { 0 } else { none }
   }
 }
@@ -342,8 +409,18 @@ fn Trial.score(self, field: Int) -> Int {
   }
 
   var score = 0
-  for later in field..=@last { score += @points(later) else break }
-  for earlier in reverse @first..field { score += @points(earlier) else break }
+  for (start, step) in [(field, 1), (field - 1, -1)] {
+    var at = start
+    while @first <= at <= @last and @points(at) is some(points) {
+      score += points
+      at += step
+    }
+
+    if @first <= at <= @last and @near(at, 24).any(clue => clue is :stirs | :hint(_)) {
+      score -= 16
+    }
+  }
+
   score
 }
 
