@@ -54,7 +54,10 @@ pub fn film(look: Look, shot: Int, count: Int, size: Dimensions) -> List<Picture
 // Upright bars, which slide two pixels in each picture.
 pub fn bars(time: Int, size: Dimensions) -> Picture {
   bar = min(16, size.width.ceil_div(2))
-  List.filled_by(size.pixels(), i => u8(100 + 20 * ((i % size.width + 2 * time) / bar % 2)))
+  line = List.filled_by(size.width, x => u8(100 + 20 * ((x + 2 * time) / bar % 2)))
+  var levels = List<u8>()
+  for _ in 0..size.height { levels.extend(line) }
+  levels
 }
 
 // A dark oval, whose top and bottom are from 1 to 7 lines from its center.
@@ -290,7 +293,9 @@ pub fn to_stream(tags: Str, clip: [u8], format: Format, line_of: fn(Int) -> Text
 }
 
 pub fn largest_gap(a: [u8], b: [u8]) -> Int {
-  List.filled_by(a.size, i => (Int(a[i]) - b[i]).abs()).max() else 0
+  var largest = 0
+  for i in 0..a.size { largest = max(largest, (Int(a[i]) - b[i]).abs()) }
+  largest
 }
 
 // What a user reads from a log: the frames that were re-paired, and the field after each cut.

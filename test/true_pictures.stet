@@ -8,7 +8,7 @@ import random
 import /src/video { Dimensions, Format, Order }
 import ./footage {
   Cartoon, Mouth, Picture, Texture, bars, cartoon, dialogue, film, interlace, largest_gap, read_log,
-  slow_tilt, with_grain,
+  slow_tilt,
 }
 
 // Whatever is demanded, dropping repeats may lose no picture, and no frame may be striped
@@ -37,6 +37,17 @@ fn Reel.numbers(self) -> List<Int> {
   copy numbers[@skipped_fields..]
 }
 
+// The noise repeats only after a prime number of pixels, so no two fields have the same.
+fn add_hiss(edit tape: [u8], hiss: u8) {
+  var rng = random.new(1)
+  noise = List.filled_by(1_000_003, _ => u8(rng.below(2 * hiss + 1)))
+  for start in 0..tape.size by noise.size {
+    for n, edit level in tape[start..min(start + noise.size, tape.size)] {
+      level = level.saturating_add(noise[n])
+    }
+  }
+}
+
 // Whether a wrong pixel stands out from those above and below it by over 12 levels.
 fn Reel.is_striped(self, frame: [u8], truth: [u8]) -> Bool {
   any at in @size.width..frame.size - @size.width {
@@ -49,8 +60,9 @@ fn Reel.is_striped(self, frame: [u8], truth: [u8]) -> Bool {
 // Returns the first thing that's wrong with the reel's repair.
 fn Reel.fault(self, program: Setting) -> Text? {
   numbers = @numbers()
-  fields = with_grain(numbers.map(n => @pictures[n]), 2 * @hiss)
-  io.save("in", interlace(fields, Format { size: @size, order: @order }), durable: false)
+  var tape = interlace(numbers.map(n => @pictures[n]), Format { size: @size, order: @order })
+  add_hiss(edit tape, @hiss)
+  io.save("in", tape, durable: false)
 
   size = exec.any_argument("{@size}")
   order = exec.any_argument(@given_order.name)
