@@ -8,15 +8,14 @@ import ./window { Field, Window }
 pub type Amount = Int where 0 <= it <= 1 << 40
 
 pub data Measure {
-  change: Amount,  // how much the field after differs from the field before
-  motion: Amount = 0,  // the part of that which is beyond the noise level
-  busiest_line: Amount = 0,  // the most motion on any one line
-  comb_earlier: Amount = 0,  // how striped the field would be if woven with the one before
-  comb_later: Amount = 0,  // the same for the one after
-  is_scrolling: Bool = false,  // whether the less striped of those two looks like the wrong one
+  change: Amount,               // how much the field after differs from the field before
+  motion: Amount = 0,           // the part of that which is beyond the noise level
+  busiest_line: Amount = 0,     // the most motion on any one line
+  comb_earlier: Amount = 0,     // how striped the field would be if woven with the one before
+  comb_later: Amount = 0,       // the same for the one after
+  is_scrolling: Bool = false,   // whether the less striped of those two looks like the wrong one
   comb_if_swapped: Amount = 0,  // stripes in its own frame that only the other field order shows
-  seam: Amount = 0,  // stripes of even one line that come of weaving it with the one before
-  skew: Amount = 0,  // how far the picture has moved up or down between those two
+  seam: Amount = 0,             // single stripes that only come of weaving it with the one before
 }
 
 // A dropout on the tape is only on one line.
@@ -30,15 +29,16 @@ pub fn least_comb(size: Dimensions) -> Int { size.pixels() / 2 / 256 + 16 }
 
 // Detail that moves makes a few stripes however it's paired. In a slow tilt, the wrong pair can
 // even make fewer. So they only count if they're a fair share of the motion.
-pub fn Measure.is_significant(self, stripes: Amount) -> Bool { 16 * stripes >= @motion }
+fn Measure.is_significant(self, stripes: Amount) -> Bool { 16 * stripes >= @motion }
 
 pub fn Measure.combs(self, least: Int) -> Bool {
   most = max(@comb_earlier, @comb_later)
   most >= least and @is_significant(most)
 }
 
-// The last four parts of a Measure are only worked out where they can matter. Two cast doubt on a
-// neighbor that combs half as much as the other or less, and two are for motion that doesn't comb.
+// The last three parts of a Measure are only worked out where they can matter. Two cast doubt on a
+// neighbor that combs half as much as the other or less. A seam is for motion that doesn't comb,
+// and is left out if it could be the detail of a tilt.
 pub fn measure(window: Window, field: Int, noise: u8, least: Int) -> Measure {
   // Color has no say in the cuts, the patterns or the repeats.
   claim before Window.field(_, measured, _) {
@@ -53,13 +53,11 @@ pub fn measure(window: Window, field: Int, noise: u8, least: Int) -> Measure {
   later = window.field(plane, field + 1)
   var measured = compare(own, earlier, later, noise)
   if not measured.combs(least) {
-    if measured.motion < least_motion { return measured }
+    if measured.motion < least_motion or field < 2 { return measured }
 
-    measured.skew = skew(own, earlier, later)
-    if field >= 2 {
-      measured.seam = seam(window.field(plane, field - 2), earlier, own, later, noise)
-    }
-
+    stripes = seam(window.field(plane, field - 2), earlier, own, later, noise)
+    counts = stripes >= least_motion and measured.is_significant(stripes)
+    if counts and stripes >= skew(own, earlier, later) { measured.seam = stripes }
     return measured
   }
 

@@ -138,12 +138,10 @@ fn Survey.is_out_of_place(self, field: Int) -> Bool {
     and not @is_cut_before(field + 2)
 }
 
-// What the seams before and after a field say, unless they could be the detail of a tilt.
+// What the seams before and after a field say.
 fn Survey.hint(self, field: Int) -> Clue? {
-  measured = @measures[field - 1]
-  (earlier, later) = (measured.seam, @measures.get(field)?.seam else 0)
-  most = max(earlier, later)
-  if most < max(least_motion, measured.skew) or not measured.is_significant(most) { return none }
+  (earlier, later) = (@measures[field - 1].seam, @measures.get(field)?.seam else 0)
+  if earlier == 0 and later == 0 { return none }
 
   match weigh(earlier, later) {
     :fits_earlier | :leans_earlier => :hints_earlier

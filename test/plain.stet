@@ -275,13 +275,16 @@ fn Clip.is_out_of_place(self, sums: [Sums?], field: Int, first: Int, last: Int) 
 
 fn Clip.hint(self, sums: [Sums?], field: Int) -> Clue? {
   seams = [field, field + 1].map(at => {
-    is_measured = at >= 2 and sums[at] is some(own) and own.motion >= 32 and not @is_combed(own)
-    if is_measured { @seam(at) } else { 0 }
+    own = sums[at] else return 0
+    if at < 2 or own.motion < 32 or @is_combed(own) { return 0 }
+
+    seam = @seam(at)
+    tilt = (@sag(at - 1, at) - @sag(at + 1, at)).abs()
+    if seam < 32 or 16 * seam < own.motion or seam < tilt { 0 } else { seam }
   })
 
   (fewer, more) = (min(seams[0], seams[1]), max(seams[0], seams[1]))
-  if more < 32 or 16 * more < of(sums, field).motion { return none }
-  if more < (@sag(field - 1, field) - @sag(field + 1, field)).abs() { return none }
+  if more == 0 { return none }
   if more < 2 * fewer { return :hint(none) }
   :hint(if seams[0] < seams[1] { field - 1 } else { field + 1 })
 }
