@@ -46,7 +46,7 @@ Rules 1 to 6 hold for raw gray, and for each plane of a stream. The only excepti
 - Within 24 fields of something small that moves, a contradiction takes 16 off the pattern's score, on either side of it. So there a pattern has to last to the ends of its scene, or be shown for longer.
 - A field between two that are the same combs with both, if either one clearly combs with it. So with the wrong field order, the frames that mix two pictures are rebuilt, and so may be the few around them.
 - A pattern applies from up to 50 frames before it's established, and lasts through any pause, until a cut or a field that contradicts it. So an edit can change the pattern within a scene. Where a repeated field is due, a scroll contradicts it too, and so does a mean change above the noise level, something small that moves, or faint motion. So does a repeat where none is due, if the two fields on each side of it show a scroll or faint motion.
-- Where the motion is under 32, a change below the noise level is *faint motion* if it's over four times that of a repeat 2 to 25 fields away in its scene, and so is each change between them but for other repeats.
+- A change that's mostly below the noise level is *faint motion* if it's over four times that of a repeat 2 to 25 fields away in its scene, and so is each change between them but for other repeats.
 - A picture that a cut or an edit has left with one field is rebuilt from that field. If that's a frame's second field, the picture isn't shown.
 - 2:2 film has no repeats to go by, so it isn't established while its only motion is too faint to comb, a scroll of up to about one line a picture, or within detail as fine as the lines. It's rebuilt there.
 - A pixel whose motion is just above the noise level moves only part of the way from its captured value, by twice the excess.

@@ -228,6 +228,21 @@ test "3:2 doesn't spread over the faint film on the other side of an edit" {
   expect log.ends_with(", 5 repeats dropped\n")
 }
 
+// The grain takes a few pixels over the noise level, though too few to show something that moves.
+test "nor over grainy faint film, where it would drop a picture" {
+  shots = [3, 4, 2].map(pictures => Shot {
+    look: :haze,
+    transfer: :ntsc,
+    pictures,
+    skipped_fields: 0,
+    is_new_place: false,
+  })
+
+  (fields, _) = spliced(shots, 215, 4, size)
+  log = log_of(interlace(fields, usual().format), Settings { ..usual(), drops_repeats: true })
+  expect log.contains("frames 0-3: rebuilt") and log.ends_with(", 1 repeat dropped\n")
+}
+
 // Here a field is a copy of the next picture's, so the wrong pair is the one with no stripes.
 test "film that rises by one line in each picture isn't paired wrongly" {
   pictures = film(:tilt, 1, 16, size)

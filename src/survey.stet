@@ -113,7 +113,7 @@ fn Survey.clue(self, field: Int) -> Clue {
   if measured.change > @noise * @field_pixels { return :differ }
   if moves { return :stirs }
 
-  is_faint = measured.motion < least_motion and @has_closer_repeat(field, measured.change)
+  is_faint = 2 * measured.motion < measured.change and @has_closer_repeat(field, measured.change)
   if is_faint { :differ } else { :calm }
 }
 

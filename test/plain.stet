@@ -302,7 +302,7 @@ fn Clip.clue(self, sums: [Sums?], field: Int, first: Int, last: Int) -> Clue {
   if moves and @hint(sums, field) is some(hint) { return hint }
   if own.change > @noise * (@width * @height / 2) { return :goes_with_just_one }
   if moves { return :stirs }
-  if own.motion >= 32 { return :nothing }
+  if 2 * own.motion >= own.change { return :nothing }
 
   // A field isn't still if there's a repeat 2 to 25 fields away, and all of the fields up to there,
   // but for repeats, have changed far more than it.
