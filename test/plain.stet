@@ -138,6 +138,8 @@ fn Clip.combing(self, field: Int, other: Int, rival: Int) -> Int {
         motion = min(motion, (@pixel(other, x, line) - @pixel(rival, x, line)).abs())
       }
 
+      if motion <= @noise { continue }
+
       depth = max(@zigzag(field, other, x, y - 1), @zigzag(field, other, x, y))
       total += max(min(depth - @noise / 2, motion - @noise), 0)
     }
@@ -182,6 +184,8 @@ fn Clip.seam(self, field: Int) -> Int {
   for y in 1..@height - 1 {
     (own, other) = if @has_line(field, y) { (field, field - 1) } else { (field - 1, field) }
     for x in 0..@width {
+      if @stands_out(own, other, x, y) <= @noise { continue }
+
       otherwise =
         max(@stands_out(own, 2 * own - other, x, y), @stands_out(2 * other - own, other, x, y))
       total += max(@stands_out(own, other, x, y) - otherwise - @noise, 0)
