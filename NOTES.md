@@ -21,7 +21,7 @@ Rules 1 to 6 hold for raw gray, and for each plane of a stream. The only excepti
 
 ## Other rules
 ### Settled limits
-- Within five frames of an edit that isn't found as a cut, fields of different pictures may be re-paired. So may any in a still, a one-line scroll or motion too faint to comb on either side of that edit, unless it moves and is in 3:2 or 2:3:3:2. A faint shot of just three fields there may be taken for one picture. Doubtful frames there aren't rebuilt, since that would lose whole pictures of clean film with fine detail.
+- Within five frames of an edit that isn't found as a cut, fields of different pictures may be re-paired. So may any in a still, a one-line scroll or motion too faint to comb on either side of that edit, unless it moves and is in 3:2 or 2:3:3:2. A faint shot of just three fields there may be taken for one picture, and a pattern that such short shots help to establish can drop a faint picture. Doubtful frames there aren't rebuilt, since that would lose whole pictures of clean film with fine detail.
 - Even without an edit, fields of different pictures may be re-paired if that makes no stripes and the repeats can't be trusted: where the tape's noise hides them, or where titles with doubled lines roll by half a line a picture.
 - What's too small or faint to count as motion, by the rules under Repair, has no say in the pairing. An established pattern goes on through it, and otherwise the frame is rebuilt.
 - Video whose only motion goes back and forth in exact time with a pattern may be taken for that film, and then keeps a few stripes and can lose frames to `--drop-repeats`.
@@ -37,7 +37,7 @@ Rules 1 to 6 hold for raw gray, and for each plane of a stream. The only excepti
 - An output frame shows the moment of its input frame's first field, and always has that field's lines. In video, what moves in the second field is discarded.
 - A cut can fall between a frame's two fields. It's detected when the mean change across it is at least 8 levels more than twice the change in the calmer of the two scenes. A sudden start or stop of very fast motion counts as a cut too.
 - A field's *motion* is the sum of its pixels' changes beyond the noise level. Its *broad motion* leaves out the busiest line, which may be a dropout. Less than 32 of either counts as none.
-- A field is a repeat if each neighbor's broad motion is 32 more than 16 times its motion. In faint film, it's enough that its change is under a quarter of theirs.
+- A field is a repeat if its change is under a quarter of each neighbor's, and its motion is under about a sixteenth. Under tape noise, it's enough that each neighbor's broad motion is 32 more than 16 times its motion, and that this lasts for three fields on one side.
 - Something small moves if a field's broad motion is 32 more than twice that of the calmest within 25 fields in its scene. So steady noise doesn't count.
 - A field's stripes only count if they add up to a sixteenth of its motion or more, since detail that moves makes a few however it's paired.
 - A field that combs four times as much with one neighbor as with the other scores 1 for the patterns that pair it with the other. A repeated field scores 2 for those that expect it. A score of 8 within one scene establishes a pattern, which takes about five frames of motion.

@@ -243,6 +243,12 @@ test "nor over grainy faint film, where it would drop a picture" {
   expect log.contains("frames 0-3: rebuilt") and log.ends_with(", 1 repeat dropped\n")
 }
 
+test "two faint shots of three fields don't establish a pattern, and lose no picture" {
+  pictures = film(:haze, 0, 7, size)
+  fields = [1, 2, 2, 5, 6, 6, 0, 0, 1, 1, 2, 2, 3, 3].map(n => pictures[n])
+  expect shown(fields, Settings { ..usual(each(Order.all)), drops_repeats: true }).size == 7
+}
+
 // Here a field is a copy of the next picture's, so the wrong pair is the one with no stripes.
 test "film that rises by one line in each picture isn't paired wrongly" {
   pictures = film(:tilt, 1, 16, size)

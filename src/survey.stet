@@ -150,8 +150,9 @@ fn Survey.hint(self, field: Int) -> Clue? {
   }
 }
 
-// The tape's noise can swamp the change that something small makes, but not its motion. Faint film
-// has no motion, so there it takes the change to show a repeat.
+// A repeat changes far less than its neighbors, and nothing moves in it. The tape's noise can swamp
+// the change that something small makes, so then the motion alone has to do. That has to last for
+// three fields, since a faint shot between the jumps of two edits would pass for a noisy repeat.
 fn Survey.is_repeat(self, field: Int) -> Bool {
   measured = @measures[field - 1]
   if max(measured.comb_earlier, measured.comb_later) >= @least_comb { return false }
@@ -160,10 +161,16 @@ fn Survey.is_repeat(self, field: Int) -> Bool {
   if around.is_empty() { return false }
 
   motion = 16 * measured.motion
-  around.all(other => motion + least_motion <= other.broad_motion())
-    or around.all(
-      other => motion < other.motion + least_motion and 4 * measured.change < other.change
-    )
+  if around.all(other => 4 * measured.change < other.change) {
+    return around.all(other => motion < other.motion + least_motion)
+  }
+
+  least = motion + least_motion
+  around.all(other => other.broad_motion() >= least) and [field - 3, field + 1].any(start => {
+    every at in start..start + 3 {
+      @measures.get(at - 1) is some(other) and other.broad_motion() >= least
+    }
+  })
 }
 
 // A repeat shows how much the tape's own noise changes a field. Far more than that is motion, even

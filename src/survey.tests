@@ -105,7 +105,8 @@ fn noisy_clues(motions: [Int], lines: Int = 4) -> List<Clue> {
 }
 
 test "something small shows its motion and its repeats through the tape's noise" {
-  expect noisy_clues([300, 300, 0, 300, 300]) == [:stirs, :stirs, :repeat, :stirs, :stirs]
+  expect noisy_clues([300, 0, 300, 300, 300]) == [:stirs, :repeat, :stirs, :stirs, :stirs]
+  expect noisy_clues([300, 300, 0, 300, 300]) == [:stirs, :stirs, :calm, :stirs, :stirs]
   expect noisy_clues([0, 40, 0, 40, 0]) == [:calm; 5]
 }
 

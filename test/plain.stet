@@ -235,7 +235,14 @@ fn Clip.is_repeat(self, sums: [Sums?], field: Int) -> Bool {
   around = [field - 1, field + 1].filter_map(other => sums[other])
   if own.earlier >= @floor() or own.later >= @floor() or around.is_empty() { return false }
 
-  around.all(other => other.broad_motion >= 16 * own.motion + 32)
+  moving = [-3, -2, -1, 1, 2, 3].map(step => {
+    0 <= field + step < sums.size
+      and sums[field + step] is some(other)
+      and other.broad_motion >= 16 * own.motion + 32
+  })
+
+  lasts = not moving[..3].has(false) or not moving[3..].has(false)
+  (lasts and around.all(other => other.broad_motion >= 16 * own.motion + 32))
     or around.all(other => other.motion > 16 * own.motion - 32 and other.change > 4 * own.change)
 }
 
