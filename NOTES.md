@@ -24,7 +24,7 @@ Rules 1 to 6 hold for raw gray, and for each plane of a stream. The only excepti
 - Within five frames of an edit that isn't found as a cut, fields of different pictures may be re-paired. So may any in a still, a one-line scroll or motion too faint to comb on either side of that edit, unless it moves and is in 3:2 or 2:3:3:2. A faint shot of just three fields there may be taken for one picture, and a pattern that such short shots help to establish can drop a faint picture. Doubtful frames there aren't rebuilt, since that would lose whole pictures of clean film with fine detail.
 - Even without an edit, fields of different pictures may be re-paired if that makes no stripes and the repeats can't be trusted: where the tape's noise hides them, or where titles with doubled lines roll by half a line a picture.
 - What's too small or faint to count as motion, by the rules under Repair, has no say in the pairing. An established pattern goes on through it, and otherwise the frame is rebuilt.
-- Video whose only motion goes back and forth in exact time with a pattern may be taken for that film, and then keeps a few stripes and can lose frames to `--drop-repeats`.
+- Video whose only motion goes back and forth in time with a pattern may be taken for that film. The time needn't be exact: a small mouth that opens and closes unevenly can be re-paired for up to about a second, mostly on a grainy or noisy tape. It then keeps a few stripes, and can lose frames to `--drop-repeats`.
 - With the wrong field order, a frame in which only something small moves may be re-paired with its stripes.
 - A missing pixel is only kept if those above and below it are still too. So in video, a still stroke that's one line high and lies over something moving is lost if it's in the second field.
 - Video isn't told from film where pairing its fields makes no stripes above the noise level. Nor is a small video caption over 2:2 film that moves far more. Nothing is filled in a re-paired frame, so that caption keeps its stripes.
