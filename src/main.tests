@@ -79,6 +79,30 @@ test "input that ends inside a frame is refused, and the old output stays" with 
   })
 }
 
+test "raw gray that ends inside a frame makes no output file" with scenarios {
+  with_tool(() => {
+    expect run_command("--size 2x2 - out.gray", input: "aaaabbb")
+      == refusal(1, "the input isn't whole frames of 2x2: 3 bytes left over")
+    expect read_file("out.gray") is none
+  })
+}
+
+test "the input is left as it was if the output is another name for it" with scenarios {
+  with_tool(() => {
+    write_file("tape.gray", "azza")
+    expect run_command("--size 2x2 tape.gray ./tape.gray")
+      == refusal(2, "OUTPUT is the same file as INPUT")
+    expect read_file("tape.gray") == "azza"
+  })
+}
+
+test "a bad path for the log is reported before any frame is written" with scenarios {
+  with_tool(() => {
+    expect run_command("--size 2x2 --log missing/tape.log - -", input: "azza")
+      == refusal(3, "can't write: \"missing/tape.log\": no such file or folder")
+  })
+}
+
 test "no file is written over another that the command names" with scenarios {
   with_tool(() => {
     expect run_command("--size 2x2 in ./in") == refusal(2, "OUTPUT is the same file as INPUT")
@@ -689,4 +713,112 @@ test "bottom-first 2:3:3:2 has its combed frames rebuilt if --order is forgotten
     expect not [2, 7, 12, 17].any(frame => re_paired.has(frame))
     expect read_file_bytes("out") == List.filled_by(20, n => fields[2 * n + 1]).flat_map(top => top)
   })
+}
+
+test "a pixel that moves by just over --noise is only partly filled" with scenarios {
+  expect_repair("--size 4x2 --noise 2 ", "AAAAddddAAAAfgjx", `AAAAdb\AAAAAfebT`)
+}
+
+test "a missing line is filled along a slanting edge" with scenarios {
+  tape = ["....zzzzzzzz", "000000000000", "........zzzz", "000000000000"]
+  clean = ["....zzzzzzzz", "......zzzzzz", "........zzzz", "........zzzz"]
+  expect_repair("--size 12x4 ", tape.join(""), clean.join(""))
+}
+
+test "2:2 film that's shifted by a field is re-paired, but for the half picture at its start"
+    with scenarios {
+  tape = [
+    "z......z....z......z....z......z....z......z....",
+    ".z......z....z......z....z......z....z......z...",
+    "..z......z....z......z....z......z....z......z..",
+    "...z......z....z......z....z......z....z......z.",
+    "....z......z....z......z....z......z....z......z",
+    ".....z....z......z....z......z....z......z....z.",
+    "....z....z......z....z......z....z......z....z..",
+    "...z....z......z....z......z....z......z....z...",
+  ]
+
+  clean = [
+    "z.....z.....z.....z.....z.....z.....z.....z.....",
+    ".z.....z.....z.....z.....z.....z.....z.....z....",
+    "..z.....z.....z.....z.....z.....z.....z.....z...",
+    "...z.....z.....z.....z.....z.....z.....z.....z..",
+    "....z.....z.....z.....z.....z.....z.....z.....z.",
+    ".....z.....z.....z.....z.....z.....z.....z.....z",
+    "....z.....z.....z.....z.....z.....z.....z.....z.",
+    "...z.....z.....z.....z.....z.....z.....z.....z..",
+  ]
+
+  expect_repair("--size 6x8 ", tape.join(""), clean.join(""), logged: "half")
+}
+
+// Pictures of 6x8 with a bright column, which moves a pixel to the right in each and starts again.
+fn moving_column(pictures: Int) -> Text {
+  List.filled_by(pictures, n => ".....z....."[5 - n % 6..][..6].repeat(8)).join("")
+}
+
+test "24-in-25 film loses its one repeat with --drop-repeats" with scenarios {
+  tape = [
+    "z.....z.....z.....z.....z.....z.....z.....z.....",
+    "z......z....z......z....z......z....z......z....",
+    ".z......z....z......z....z......z....z......z...",
+    "..z......z....z......z....z......z....z......z..",
+    "...z......z....z......z....z......z....z......z.",
+    "....z......z....z......z....z......z....z......z",
+    ".....zz..........zz..........zz..........zz.....",
+    "z......z....z......z....z......z....z......z....",
+    ".z......z....z......z....z......z....z......z...",
+    "..z......z....z......z....z......z....z......z..",
+    "...z......z....z......z....z......z....z......z.",
+    "....z......z....z......z....z......z....z......z",
+    ".....zz..........zz..........zz..........zz.....",
+    "z.....z.....z.....z.....z.....z.....z.....z.....",
+    ".z.....z.....z.....z.....z.....z.....z.....z....",
+    "..z.....z.....z.....z.....z.....z.....z.....z...",
+    "...z.....z.....z.....z.....z.....z.....z.....z..",
+    "....z.....z.....z.....z.....z.....z.....z.....z.",
+    ".....z.....z.....z.....z.....z.....z.....z.....z",
+    "z.....z.....z.....z.....z.....z.....z.....z.....",
+    ".z.....z.....z.....z.....z.....z.....z.....z....",
+    "..z.....z.....z.....z.....z.....z.....z.....z...",
+    "...z.....z.....z.....z.....z.....z.....z.....z..",
+    "....z.....z.....z.....z.....z.....z.....z.....z.",
+    ".....z.....z.....z.....z.....z.....z.....z.....z",
+  ]
+
+  expect_repair("--size 6x8 --drop-repeats ", tape.join(""), moving_column(24), logged: "24-in-25")
+}
+
+test "dialogue in video is rebuilt, and loses no frame to --drop-repeats" with scenarios {
+  format = Format { size: Dimensions { width: 16, height: 16 }, order: :top }
+  tape = interlace(dialogue(Mouth { half_width: 5 }, 0, 48, format.size), format)
+
+  // A frame has a letter for each of its lines, from `a` for the first of these.
+  lines = [
+    "ddddddddxxxxxxxx",
+    "ddddddZZZZdxxxxx",
+    "dddd<<<<PPPPPxxx",
+    "dddddddZZnxxxxxx",
+    "dddddd<<PPPxxxxx",
+    "ddddd<<<PPPPxxxx",
+    "dddddddZZxxxxxxx",
+    "ddddddd<PPxxxxxx",
+    "dddddP<<PPPdxxxx",
+    "ddddddddZxxxxxxx",
+    "ddddddZZZZxxxxxx",
+    "ddddP<<<PPPPdxxx",
+    "dddddddZZZxxxxxx",
+  ]
+
+  frames = [
+    "aaaaabcccccbaaaa", "adefcccccccccfee", "aaaaabcccccbaaaa", "aaaaaaabcbaaaaaa",
+    "aaaghicccccihjaa", "adefcccccccccfee", "aaaaabcccccbaaaa", "aaaaaaabcbaaaaaa",
+    "aaadefcccccfedaa", "adefcccccccccfee", "aaaaakflclfmaaaa", "aaaaaaabcbaaaaaa",
+    "aaakflccccclfmaa", "adefcccccccccfee", "aaaaakflclfmaaaa", "aaaaaaabcbaaaaaa",
+    "aaakflccccclfmaa", "adeiflccccclfiee", "aaaaadefcfedaaaa", "aaaaaaabcbaaaaaa",
+    "aaakflccccclfmaa", "agheflccccclfehh", "aaaaadefcfedaaaa", "aaaaaaabcbaaaaaa",
+  ]
+
+  clean = frames.join("").bytes.map(letter => lines[letter - 'a']).join("")
+  expect_repair("--size 16x16 --drop-repeats ", tape.utf8_lossy(), clean, logged: "rebuilt")
 }
