@@ -33,7 +33,7 @@ pub type Survey {
   field_pixels: Size,
   least_comb: Int,
   noise: u8,
-  measures: List<Measure> = [],  // from field 1 on, since field 0 has none before it
+  measures: List<Measure> = [],  // from field 1 on, so look one up by `measure_of`
   scene_starts: List<Int> = [0],
   pub readonly clues: List<Clue> = [],  // for each field that's settled
 }
@@ -54,6 +54,14 @@ pub fn Survey.new(size: Dimensions, noise: u8) -> Survey {
 
 // The field whose measure `add` expects.
 pub fn Survey.next_field(self) -> Int { @measures.size + 1 }
+
+// The first and last fields of a clip have none, since each lacks a neighbor.
+fn Survey.measure_of(self, field: Int) -> read Measure? { @measures.get(field - 1) }
+
+// For a field that's known to be between two others.
+fn Survey.inner_measure(self, field: Int) -> read Measure {
+  @measure_of(field) else panic("the field has been measured")
+}
 
 fn Survey.add(edit self, measured: Measure) {
   claim @next_field() == (old self).next_field() + 1
@@ -103,7 +111,7 @@ fn Survey.settle_until(edit self, end: Int) {
 }
 
 fn Survey.clue(self, field: Int) -> Clue {
-  measured = @measures.get(field - 1) else return :calm  // The clip ends with this field.
+  measured = @measure_of(field) else return :calm  // The clip ends with this field.
   if measured.combs(@least_comb) { return @comb_clue(measured) }
   if @is_out_of_place(field) { return :torn }
   if @is_repeat(field) { return :repeat }
@@ -128,10 +136,12 @@ fn Survey.comb_clue(self, measured: Measure) -> Clue {
 // same. But if one of those combs with it, so does the other. The wrong field order does that, by
 // putting a field in the middle of another picture.
 fn Survey.is_out_of_place(self, field: Int) -> Bool {
-  least = 4 * @measures[field - 1].motion
-  if @clues[field - 1] is :fits_earlier and @measures[field - 2].comb_later > least { return true }
+  least = 4 * @inner_measure(field).motion
+  if @clues[field - 1] is :fits_earlier and @inner_measure(field - 1).comb_later > least {
+    return true
+  }
 
-  next = @measures.get(field) else return false
+  next = @measure_of(field + 1) else return false
   next.combs(@least_comb)
     and @comb_clue(next) is :fits_later
     and next.comb_earlier > least
@@ -140,7 +150,7 @@ fn Survey.is_out_of_place(self, field: Int) -> Bool {
 
 // What the seams before and after a field say.
 fn Survey.hint(self, field: Int) -> Clue? {
-  (earlier, later) = (@measures[field - 1].seam, @measures.get(field)?.seam else 0)
+  (earlier, later) = (@inner_measure(field).seam, @measure_of(field + 1)?.seam else 0)
   if earlier == 0 and later == 0 { return none }
 
   match weigh(earlier, later) {
@@ -154,10 +164,10 @@ fn Survey.hint(self, field: Int) -> Clue? {
 // the change that something small makes, so then the motion alone has to do. That has to last for
 // three fields, since a faint shot between the jumps of two edits would pass for a noisy repeat.
 fn Survey.is_repeat(self, field: Int) -> Bool {
-  measured = @measures[field - 1]
+  measured = @inner_measure(field)
   if max(measured.comb_earlier, measured.comb_later) >= @least_comb { return false }
 
-  around = [field - 1, field + 1].filter_map(at => @measures.get(at - 1))
+  around = [field - 1, field + 1].filter_map(at => @measure_of(at))
   if around.is_empty() { return false }
 
   motion = 16 * measured.motion
@@ -168,7 +178,7 @@ fn Survey.is_repeat(self, field: Int) -> Bool {
   least = motion + least_motion
   around.all(other => other.broad_motion() >= least) and [field - 3, field + 1].any(start => {
     every at in start..start + 3 {
-      @measures.get(at - 1) is some(other) and other.broad_motion() >= least
+      @measure_of(at) is some(other) and other.broad_motion() >= least
     }
   })
 }
@@ -184,16 +194,16 @@ fn Survey.has_closer_repeat(self, field: Int, change: Int) -> Bool {
       and (at - field).abs() > 1
       and @is_repeat(at)
       and (every between in min(field, at) + 1..max(field, at) {
-        4 * least < @measures[between - 1].change or @is_repeat(between)
+        4 * least < @inner_measure(between).change or @is_repeat(between)
       })
   })
 }
 
 // Whether something moves twice as much as the tape's noise does in the calmest field around.
 fn Survey.moves(self, field: Int) -> Bool {
-  motion = @measures[field - 1].broad_motion()
+  motion = @inner_measure(field).broad_motion()
   motion >= least_motion and @any_in_reach(field, at => {
-    @measures.get(at - 1) is some(other) and 2 * other.broad_motion() + least_motion <= motion
+    @measure_of(at) is some(other) and 2 * other.broad_motion() + least_motion <= motion
   })
 }
 
@@ -219,8 +229,7 @@ fn weigh(earlier: Amount, later: Amount) -> Clue {
   :torn
 }
 
-// The first and last fields of a clip have no measure.
-fn Survey.change(self, field: Int) -> Int? { @measures.get(field - 1)?.change }
+fn Survey.change(self, field: Int) -> Int? { @measure_of(field)?.change }
 
 // The larger change of two fields in a row. One alone could be a repeat, with no change at all.
 fn Survey.pace(self, field: Int) -> Int? { max(try @change(field), try @change(field + 1)) }
