@@ -21,6 +21,8 @@ pub data Measure {
 // A dropout on the tape is only on one line.
 pub fn Measure.broad_motion(self) -> Int { @motion - @busiest_line }
 
+pub fn Measure.is_mostly_below_noise(self) -> Bool { @motion < @change - @motion }
+
 // Less motion than this counts as none, whatever the size of the frame.
 pub const least_motion = 32
 

@@ -6,11 +6,26 @@ import ./video { Dimensions, Scene }
 // No pattern's repeats are further apart than this many fields.
 const repeat_reach = 25
 
-// What's concluded about a field is settled once this many later fields have been read.
+// What's concluded about a field is settled once this many later fields have been read. The last
+// field in reach is judged by the three after it, and measuring those takes one more.
 pub const fields_to_settle = repeat_reach + 4
 
-// A cut changes the average pixel by at least this many gray levels.
+// A cut changes the average pixel by `cut_ratio` times as much as the calmer scene does, and by
+// `least_cut` gray levels more.
+const cut_ratio = 2
 const least_cut = 8
+
+// A field that isn't a repeat has over this many times the change of one that is.
+const repeat_change_ratio = 4
+
+// It also has about this many times the motion.
+const repeat_motion_ratio = 16
+
+// Something small that moves makes this many times the motion that the tape's noise does.
+const small_motion_ratio = 2
+
+// Combing that's over this many times the motion between two fields would show with either one.
+const out_of_place_ratio = 4
 
 // What a field's measure says about the fields next to it.
 pub type Clue =
@@ -110,21 +125,25 @@ fn Survey.settle_until(edit self, end: Int) {
   }
 }
 
+// The first test that applies gives the clue, so the strongest evidence comes first.
 fn Survey.clue(self, field: Int) -> Clue {
-  measured = @measure_of(field) else return :calm  // The clip ends with this field.
-  if measured.combs(@least_comb) { return @comb_clue(measured) }
+  own = @measure_of(field) else return :calm  // The clip ends with this field.
+
+  // Combing shows the pairing itself. All the rest is inferred from motion.
+  if own.combs(@least_comb) { return @comb_clue(own) }
+
+  // A field that's out of place is between two that are the same, so it would pass for a repeat.
   if @is_out_of_place(field) { return :torn }
+
+  // A repeat is judged against its neighbors. On a noisy tape, its own change could pass for
+  // motion.
   if @is_repeat(field) { return :repeat }
 
-  moves = @moves(field)
-  if moves and @hint(field) is some(hint) { return hint }
-  if measured.change > @noise * @field_pixels { return :differ }
-  if moves { return :stirs }
-
-  is_faint = 2 * measured.motion < measured.change and @has_closer_repeat(field, measured.change)
-  if is_faint { :differ } else { :calm }
+  @motion_clue(field)
 }
 
+// A scroll or the wrong field order can make the wrong neighbor comb less. Neither matters if the
+// field is torn anyway.
 fn Survey.comb_clue(self, measured: Measure) -> Clue {
   clue = weigh(measured.comb_earlier, measured.comb_later)
   if clue is :torn { return :torn }
@@ -132,19 +151,31 @@ fn Survey.comb_clue(self, measured: Measure) -> Clue {
   if measured.comb_if_swapped >= @least_comb { :torn } else { clue }
 }
 
+// The clue of a field that doesn't comb and isn't a repeat. A hint comes first, as only that says
+// which neighbor fits. The rest go from the largest motion to the least, since a change in the
+// whole picture would pass for something small, and something small for faint motion.
+fn Survey.motion_clue(self, field: Int) -> Clue {
+  moves = @moves_beyond_noise(field)
+  if moves and @hint(field) is some(hint) { return hint }
+  if @inner_measure(field).change > @noise * @field_pixels { return :differ }
+  if moves { return :stirs }
+  if @moves_faintly(field) { :differ } else { :calm }
+}
+
 // A field's teeth only count where its neighbors differ, so it shows none between two that are the
 // same. But if one of those combs with it, so does the other. The wrong field order does that, by
 // putting a field in the middle of another picture.
 fn Survey.is_out_of_place(self, field: Int) -> Bool {
-  least = 4 * @inner_measure(field).motion
-  if @clues[field - 1] is :fits_earlier and @inner_measure(field - 1).comb_later > least {
+  comb_to_beat = out_of_place_ratio * @inner_measure(field).motion
+  if @clues[field - 1] is :fits_earlier and @inner_measure(field - 1).comb_later > comb_to_beat {
     return true
   }
 
+  // The next field isn't settled yet, so its clue is worked out here. It has none before a cut.
   next = @measure_of(field + 1) else return false
   next.combs(@least_comb)
     and @comb_clue(next) is :fits_later
-    and next.comb_earlier > least
+    and next.comb_earlier > comb_to_beat
     and not @is_cut_before(field + 2)
 }
 
@@ -160,26 +191,53 @@ fn Survey.hint(self, field: Int) -> Clue? {
   }
 }
 
-// A repeat changes far less than its neighbors, and nothing moves in it. The tape's noise can swamp
-// the change that something small makes, so then the motion alone has to do. That has to last for
-// three fields, since a faint shot between the jumps of two edits would pass for a noisy repeat.
 fn Survey.is_repeat(self, field: Int) -> Bool {
-  measured = @inner_measure(field)
-  if max(measured.comb_earlier, measured.comb_later) >= @least_comb { return false }
+  own = @inner_measure(field)
+  if max(own.comb_earlier, own.comb_later) >= @least_comb { return false }
+  if @measure_of(field - 1) is none and @measure_of(field + 1) is none { return false }
 
-  around = [field - 1, field + 1].filter_map(at => @measure_of(at))
-  if around.is_empty() { return false }
+  @is_clean_repeat(field) or @is_noisy_repeat(field)
+}
 
-  motion = 16 * measured.motion
-  if around.all(other => 4 * measured.change < other.change) {
-    return around.all(other => motion < other.motion + least_motion)
-  }
+// A repeat changes far less than its neighbors, and next to nothing moves in it.
+fn Survey.is_clean_repeat(self, field: Int) -> Bool {
+  own = @inner_measure(field)
+  @all_neighbors(field, other => {
+    changes_far_more(other, own) and other.motion + least_motion > repeat_motion_ratio * own.motion
+  })
+}
 
-  least = motion + least_motion
-  around.all(other => other.broad_motion() >= least) and [field - 3, field + 1].any(start => {
-    every at in start..start + 3 {
-      @measure_of(at) is some(other) and other.broad_motion() >= least
-    }
+// The tape's noise can swamp the change that something small makes, so then the motion alone has to
+// do. That has to last for three fields on one side, since a faint shot between the jumps of two
+// edits would pass for a noisy repeat.
+fn Survey.is_noisy_repeat(self, field: Int) -> Bool {
+  own = @inner_measure(field)
+  @all_neighbors(field, other => moves_far_more(other, own))
+    and [field - 3, field + 1].any(start => {
+      every at in start..start + 3 {
+        @measure_of(at) is some(other) and moves_far_more(other, own)
+      }
+    })
+}
+
+fn changes_far_more(other: Measure, repeat: Measure) -> Bool {
+  other.change > repeat_change_ratio * repeat.change
+}
+
+fn moves_far_more(other: Measure, repeat: Measure) -> Bool {
+  other.broad_motion() >= repeat_motion_ratio * repeat.motion + least_motion
+}
+
+// Leaves out a neighbor that has no measure.
+fn Survey.all_neighbors(self, field: Int, holds: fn(Measure) -> Bool) -> Bool {
+  [field - 1, field + 1].all(at => if @measure_of(at) is some(other) { holds(other) } else { true })
+}
+
+// The calmest field around shows how much motion the tape's noise makes.
+fn Survey.moves_beyond_noise(self, field: Int) -> Bool {
+  motion = @inner_measure(field).broad_motion()
+  motion >= least_motion and @any_in_reach(field, (_, other) => {
+    motion >= small_motion_ratio * other.broad_motion() + least_motion
   })
 }
 
@@ -187,31 +245,28 @@ fn Survey.is_repeat(self, field: Int) -> Bool {
 // below the noise level, if it lasts all the way from the repeat, as a burst of noise doesn't. One
 // that's next to the field doesn't count, since a speck in a single field of a still looks like a
 // repeat between two changes.
-fn Survey.has_closer_repeat(self, field: Int, change: Int) -> Bool {
-  @any_in_reach(field, at => {
-    @change(at) is some(least)
-      and 4 * least < change
+fn Survey.moves_faintly(self, field: Int) -> Bool {
+  own = @inner_measure(field)
+  own.is_mostly_below_noise() and @any_in_reach(field, (at, repeat) => {
+    changes_far_more(own, repeat)
       and (at - field).abs() > 1
       and @is_repeat(at)
       and (every between in min(field, at) + 1..max(field, at) {
-        4 * least < @inner_measure(between).change or @is_repeat(between)
+        changes_far_more(@inner_measure(between), repeat) or @is_repeat(between)
       })
   })
 }
 
-// Whether something moves twice as much as the tape's noise does in the calmest field around.
-fn Survey.moves(self, field: Int) -> Bool {
-  motion = @inner_measure(field).broad_motion()
-  motion >= least_motion and @any_in_reach(field, at => {
-    @measure_of(at) is some(other) and 2 * other.broad_motion() + least_motion <= motion
-  })
-}
-
-// Tries the fields near the one that's being settled, whose measures are all of its scene.
-fn Survey.any_in_reach(self, field: Int, is_wanted: fn(Int) -> Bool) -> Bool {
+// Whether any field near the one that's being settled is wanted, of those that were measured within
+// its scene.
+//
+// The cut that ends the scene hasn't been found yet, so it's only looked for once there's a match.
+// The first match decides: the fields are tried in order, so if it's past the end of the scene, so
+// is every later one.
+fn Survey.any_in_reach(self, field: Int, is_wanted: fn(Int, Measure) -> Bool) -> Bool {
   scene_start = @scene_starts[@scene_starts.size - 1]
   for at in max(field - repeat_reach, scene_start + 1)..=field + repeat_reach {
-    if is_wanted(at) {
+    if @measure_of(at) is some(measured) and is_wanted(at, measured) {
       return not (any start in field + 1..=at + 1 { @is_cut_before(start) })
     }
   }
@@ -239,7 +294,7 @@ fn Survey.pace(self, field: Int) -> Int? { max(try @change(field), try @change(f
 fn Survey.is_cut_before(self, field: Int) -> Bool {
   jump = lesser(@change(field - 1), @change(field)) else return false
   pace = lesser(@pace(field - 3), @pace(field + 1)) else return false
-  jump >= 2 * pace + least_cut * @field_pixels
+  jump >= cut_ratio * pace + least_cut * @field_pixels
 }
 
 // The smaller of those that there are.
