@@ -1,6 +1,6 @@
 // The heavy work on one block of frames. A job holds all that it needs, so any thread can run it.
 import ./decider { Decision }
-import ./measure { Measure, least_comb, measure }
+import ./measure { Measure, least_comb_for, measure }
 import ./render { is_drawn, render }
 import ./window { Block, Window }
 
@@ -14,10 +14,10 @@ pub type Outcome = measured(block: Int, List<Measure>) | drawn(block: Int, Block
 
 pub fn Job.run(take self) -> Outcome {
   Job { block, window, noise, work } = take self
-  least = least_comb(window.format.size)
+  least_comb = least_comb_for(window.format.size)
   match take work {
     :measure(first, count) =>
-      :measured(block, List.filled_by(count, n => measure(window, first + n, noise, least)))
+      :measured(block, List.filled_by(count, n => measure(window, first + n, noise, least_comb)))
     :draw(decisions, buffer) => :drawn(block, Frozen.of(draw(window, decisions, noise, buffer)))
   }
 }

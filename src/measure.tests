@@ -8,7 +8,7 @@ fn measured(own: [u8; 3], earlier: [u8; 4], later: [u8; 4]) -> Measure {
     window.add([even[0], own[0], even[1], own[1], even[2], own[2], even[3]])
   }
 
-  measure(window, 1, 6, least: 1)
+  measure(window, 1, 6, least_comb: 1)
 }
 
 test "stripes are counted against the field that makes them, bright or dark" {
@@ -51,7 +51,7 @@ fn seam_of(pictures: [Str; 4]) -> Int {
     }))
   }
 
-  measure(window, 2, 6, least: 1000).seam
+  measure(window, 2, 6, least_comb: 1000).seam
 }
 
 test "an edge that moves by two lines leaves a seam, but a thin line or a dropout doesn't" {

@@ -1,6 +1,6 @@
 // Works out from the fields' measures where the cuts are, and what each field shows about its
 // neighbors.
-import ./measure { Amount, Measure, least_comb, least_motion }
+import ./measure { Balance, Measure, least_comb_for, least_motion, weigh }
 import ./video { Dimensions, Scene }
 
 // No pattern's repeats are further apart than this many fields.
@@ -64,7 +64,7 @@ pub spec fn Survey.separates(self, field: Int, other: Int) -> Bool {
 }
 
 pub fn Survey.new(size: Dimensions, noise: u8) -> Survey {
-  Survey { field_pixels: size.pixels() / 2, least_comb: least_comb(size), noise }
+  Survey { field_pixels: size.pixels() / 2, least_comb: least_comb_for(size), noise }
 }
 
 // The field whose measure `add` expects.
@@ -145,10 +145,18 @@ fn Survey.clue(self, field: Int) -> Clue {
 // A scroll or the wrong field order can make the wrong neighbor comb less. Neither matters if the
 // field is torn anyway.
 fn Survey.comb_clue(self, measured: Measure) -> Clue {
-  clue = weigh(measured.comb_earlier, measured.comb_later)
+  clue = clue_from_combing(measured.comb_balance())
   if clue is :torn { return :torn }
   if measured.is_scrolling { return :differ }
   if measured.comb_if_swapped >= @least_comb { :torn } else { clue }
+}
+
+table clue_from_combing(balance: Balance) -> Clue {
+  :fits(:earlier)  => :fits_earlier
+  :fits(:later)    => :fits_later
+  :leans(:earlier) => :leans_earlier
+  :leans(:later)   => :leans_later
+  :torn            => :torn
 }
 
 // The clue of a field that doesn't comb and isn't a repeat. A hint comes first, as only that says
@@ -182,13 +190,13 @@ fn Survey.is_out_of_place(self, field: Int) -> Bool {
 // What the seams before and after a field say.
 fn Survey.hint(self, field: Int) -> Clue? {
   (earlier, later) = (@inner_measure(field).seam, @measure_of(field + 1)?.seam else 0)
-  if earlier == 0 and later == 0 { return none }
+  if earlier == 0 and later == 0 { none } else { clue_from_seams(weigh(earlier, later)) }
+}
 
-  match weigh(earlier, later) {
-    :fits_earlier | :leans_earlier => :hints_earlier
-    :fits_later | :leans_later => :hints_later
-    else => :hints_neither
-  }
+table clue_from_seams(balance: Balance) -> Clue {
+  :fits(:earlier) or :leans(:earlier) => :hints_earlier
+  :fits(:later) or :leans(:later)     => :hints_later
+  :torn                               => :hints_neither
 }
 
 fn Survey.is_repeat(self, field: Int) -> Bool {
@@ -272,16 +280,6 @@ fn Survey.any_in_reach(self, field: Int, is_wanted: fn(Int, Measure) -> Bool) ->
   }
 
   false
-}
-
-// Real detail makes some teeth even with the right field, so the two are compared. Video can lean
-// by up to about three to one, and by turns, if its lines come in pairs.
-fn weigh(earlier: Amount, later: Amount) -> Clue {
-  if 4 * earlier <= later { return :fits_earlier }
-  if 4 * later <= earlier { return :fits_later }
-  if 2 * earlier <= later { return :leans_earlier }
-  if 2 * later <= earlier { return :leans_later }
-  :torn
 }
 
 fn Survey.change(self, field: Int) -> Int? { @measure_of(field)?.change }
