@@ -1,7 +1,8 @@
 // Decides how each frame in turn is drawn, and whether it's dropped as a repeat.
-import ./cadence { Pattern, Tracker }
+import ./cadence { Pattern }
 import ./recipe { Recipe }
 import ./survey { Survey }
+import ./tracker { Tracker }
 
 pub data Decision {
   frame: Int,

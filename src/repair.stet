@@ -3,12 +3,12 @@
 // Each block of frames is read, measured, decided on, drawn and written. A Repairer makes the
 // decisions, and hands out the other steps. They can run at the same time and end in any order,
 // which doesn't affect the output.
-import ./cadence { fields_ahead }
 import ./decider { Decider, Decision }
 import ./job { Job, Outcome }
 import ./journal { Journal }
 import ./measure { Measure }
 import ./survey { Survey, fields_to_settle }
+import ./tracker { fields_ahead }
 import ./video { Format }
 import ./window { Block, Window }
 

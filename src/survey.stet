@@ -42,8 +42,6 @@ pub type Clue =
   | hints_later    // the earlier one would
   | hints_neither  // both would
 
-pub fn Clue.is_hint(self) -> Bool { self is :hints_earlier | :hints_later | :hints_neither }
-
 pub type Survey {
   field_pixels: Size,
   least_comb: Int,
