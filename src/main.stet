@@ -45,7 +45,7 @@ table NoRate  | message: Str {
   in_stream   | "--times needs --rate N:D, since the input has no F tag that gives a frame rate"
 }
 
-fn repair_frames(input: Source, options: Options) -> Journal {
+fn write_frames(input: Source, options: Options) -> Journal {
   format = Format { ..input.format, order: options.order else input.format.order }
   settings = Settings { format, noise: options.noise, drops_repeats: options.drop_repeats }
   threads.repair(input, options.output.path(), settings)
@@ -54,13 +54,13 @@ fn repair_frames(input: Source, options: Options) -> Journal {
 // Where the times go, which is standard output if there's no path, and the rate that they go by.
 data Times { path: Path?, rate: Rate }
 
-// Writes the output and any times, and returns the log.
-fn repair_all(input: Source, options: Options, times: Times?) -> Text {
-  wanted = times else return repair_frames(input, options).text()
+// Returns the log.
+fn write_frames_and_times(input: Source, options: Options, times: Times?) -> Text {
+  wanted = times else return write_frames(input, options).text()
 
   var log = ""
-  sink.save_or_send(wanted.path, write => {
-    journal = repair_frames(input, options)
+  sink.write_to(wanted.path, write => {
+    journal = write_frames(input, options)
     write_times(journal.spans(), wanted.rate, write)
     log = journal.text()
   })
@@ -70,6 +70,9 @@ fn repair_all(input: Source, options: Options, times: Times?) -> Text {
 
 fn run(options: Options) {
   refuse_clashes(options.input.path(), options.output.path(), options.log?.path(), options.times)
+
+  // Raw gray never has a rate, so that's reported before the input is opened, which could fail or
+  // wait for a pipe. Whether a stream has one only shows once its first line is read.
   if options.times is not none and options.size is not none and options.rate is none {
     fail NoRate.in_raw_gray
   }
@@ -82,9 +85,9 @@ fn run(options: Options) {
 
   // The log and the times are opened first, so that a bad path is reported before the work.
   if options.log is some(log) {
-    io.save_or_print(log.path(), write => write(repair_all(input, options, times)))
+    io.save_or_print(log.path(), write => write(write_frames_and_times(input, options, times)))
   } else {
-    io.print_error(repair_all(input, options, times).trim_end())
+    io.print_error(write_frames_and_times(input, options, times).trim_end())
   }
 }
 
@@ -113,7 +116,7 @@ fn run_and_report() -> u8 {
         report(1, "the input isn't whole frames of {size}: {extra} left over")
       }
       BadInput(:bad_header(fault)) => report(2, fault.message())
-      BadInput(:bad_frame(number, fault)) => report(1, "frame {number} {fault.message}")
+      BadInput(:bad_frame(number, fault)) => report(1, "frame {number} {fault.message()}")
       BadInput(:shortened) => report(2, "the input became shorter during the run")
       BadInput(:unreadable(error)) => report(2, "can't read the input: {error}")
       Clash(:errors_on_input) => 2  // A message would damage the footage.

@@ -3,16 +3,37 @@ import file_changes { Writer }
 import io
 import tasks
 
-// Like `save_or_send`, but starts sending a file to the disk after every `sync_bytes`.
-// Otherwise the disk is idle for much of the run, and the sync at the end takes seconds.
-pub fn save<E>(path: Path?, sync_bytes: Int, fill: fn(fn([u8]) fails io.Error) fails E | io.Error) {
-  if path is some(file) and save_file(file, sync_bytes, fill) { return }
-  save_or_send(path, fill)
+// Saves a plain file whole or not at all, or sends the bytes to a pipe or a device as they come.
+// With no path, that's standard output.
+//
+// It's like `io.save_or_print`, but leaves the exit code to the caller if standard output is a pipe
+// whose reader has gone. That would make it 141.
+pub fn write_to<E>(path: Path?, fill: fn(fn([u8]) fails io.Error) fails E | io.Error) {
+  if path is some(file) and not is_stdout_pipe(file) {
+    io.save_or_print(file, fill)
+  } else {
+    fill(bytes => io.write_stdout(bytes))
+  }
+}
+
+fn is_stdout_pipe(path: Path) -> Bool {
+  io.stat(path)?.kind is some(:pipe) and io.is_same_file(path, "/dev/stdout")
+}
+
+// Like `write_to`, but starts sending a plain file to the disk after every `sync_bytes`. Otherwise
+// the disk is idle for much of the run, and the sync at the end takes seconds.
+pub fn write_with_early_syncs<E>(
+  path: Path?,
+  sync_bytes: Int,
+  fill: fn(fn([u8]) fails io.Error) fails E | io.Error,
+) {
+  if path is some(file) and save_if_plain_file(file, sync_bytes, fill) { return }
+  write_to(path, fill)
 }
 
 // Returns false, without calling `fill`, unless `path` is a plain file that can be made or
 // replaced.
-fn save_file<E>(
+fn save_if_plain_file<E>(
   path: Path,
   sync_bytes: Int,
   fill: fn(fn([u8]) fails io.Error) fails E | io.Error,
@@ -43,18 +64,4 @@ fn save_file<E>(
 fn start_sync(edit out: Writer) {
   out.flush()
   tasks.limit_waits(100us, () => out.sync()) catch io.Error { reason: :busy | :canceled, .. } {}
-}
-
-// Like `io.save_or_print`, but leaves the exit code to the caller if standard output is a pipe
-// whose reader has gone. That would make it 141.
-pub fn save_or_send<E>(path: Path?, fill: fn(fn([u8]) fails io.Error) fails E | io.Error) {
-  if path is some(file) and not is_stdout_pipe(file) {
-    io.save_or_print(file, fill)
-  } else {
-    fill(bytes => io.write_stdout(bytes))
-  }
-}
-
-fn is_stdout_pipe(path: Path) -> Bool {
-  io.stat(path)?.kind is some(:pipe) and io.is_same_file(path, "/dev/stdout")
 }

@@ -3,7 +3,11 @@ import server/scenarios { check_all_or_nothing, read_file, run_command }
 // Syncs after each piece but the last.
 fn save_in_pieces() -> u8 {
   path: Path = "out"
-  save(path, 4, write => for piece in ["first ", "second ", "end"] { write(piece) }) catch e {
+  write_with_early_syncs(
+    path,
+    4,
+    write => for piece in ["first ", "second ", "end"] { write(piece) },
+  ) catch e {
     return io.report(3, "{e}")
   }
 

@@ -99,10 +99,14 @@ fn color_size(layout: Str, size: Dimensions) -> Dimensions? {
   Dimensions { width: size.width.ceil_div(across), height }
 }
 
-pub table BadFrame | message: Str {
-  cut_short        | "is cut short by the end of the input"
-  wrong_line       | "doesn't begin with a FRAME line"
-  long_line        | "has a FRAME line of over 4,096 bytes"
+pub type BadFrame = cut_short | wrong_line | long_line
+
+pub fn BadFrame.message(self) -> Text {
+  match self {
+    :cut_short => "is cut short by the end of the input"
+    :wrong_line => "doesn't begin with a FRAME line"
+    :long_line => "has a FRAME line of over {most_line_bytes.with_commas()} bytes"
+  }
 }
 
 // `line` is as for `Header.parse`. A frame's own tags are ignored.

@@ -188,7 +188,7 @@ fn work(thread: Thread) {
 fn write_all(thread: Thread, output: Path?, take packer: Packer?) {
   claim after Board.finish_writing() returned _ { wake_others called }
 
-  sink.save(output, sync_bytes, write => {
+  sink.write_with_early_syncs(output, sync_bytes, write => {
     loop {
       match thread.bell.wait_for_item(() => Board.next_output(thread)) {
         :ok(:go(frames)) => if edit packer is some(stream) {
