@@ -1,4 +1,4 @@
-// The log of decisions. It has a heading for each scene, and a line for each stretch of frames that
+// The log of decisions. It has a heading for each scene, and a line for each span of frames that
 // were treated alike. Frames are numbered as in the input, from 0.
 import ./cadence { Pattern }
 import ./decider { Decision }
@@ -11,30 +11,21 @@ fn treatment_of(decision: Decision) -> Treatment {
   if decision.recipe is :weave(_) { :re_paired(pattern) } else { :partner_cut_off }
 }
 
-data Stretch {
-  scene_start: Int,
-  treatment: Treatment,
-  first_frame: Int,
-  frames: Int = 0,
-  dropped: Int = 0,
-}
+// A line of the log.
+data Entry { scene_start: Int, treatment: Treatment, span: Span }
 
-fn Stretch.end(self) -> Int { @first_frame + @frames }
-
-pub type Journal { stretches: List<Stretch> = [] }
-  // Each stretch starts where the one before it ends.
-  claim every n, stretch in @stretches {
-    0 <= stretch.dropped <= stretch.frames
-      and stretch.first_frame == if n == 0 { 0 } else { @stretches[n - 1].end() }
+pub type Journal { entries: List<Entry> = [] }
+  // Each span starts where the one before it ends.
+  claim every n, entry in @entries {
+    0 <= entry.span.written <= entry.span.frames
+      and entry.span.first_frame == if n == 0 { 0 } else { @entries[n - 1].span.end() }
   }
 
 pub fn Journal.new() -> Journal { Journal {} }
 
-pub fn Journal.next_frame(self) -> Int { @stretches.last()?.end() else 0 }
+pub fn Journal.next_frame(self) -> Int { @entries.last()?.span.end() else 0 }
 
-pub spec fn Journal.frames_written(self) -> Int {
-  @stretches.sum(stretch => stretch.frames - stretch.dropped)
-}
+pub spec fn Journal.frames_written(self) -> Int { @entries.sum(entry => entry.span.written) }
 
 pub fn Journal.add(edit self, decision: Decision) {
   require decision.frame == @next_frame()
@@ -42,20 +33,20 @@ pub fn Journal.add(edit self, decision: Decision) {
   claim @frames_written() == (old self).frames_written() + Int(not decision.is_dropped)
 
   treatment = treatment_of(decision)
-  continues = @stretches.last() is some(last)
+  continues = @entries.last() is some(last)
     and last.scene_start == decision.scene_start
     and last.treatment == treatment
   if not continues {
-    @stretches.push(Stretch {
+    @entries.push(Entry {
       scene_start: decision.scene_start,
       treatment,
-      first_frame: decision.frame,
+      span: Span { first_frame: decision.frame, frames: 0, written: 0 },
     })
   }
 
-  edit stretch = @stretches[@stretches.size - 1]
-  stretch.frames += 1
-  stretch.dropped += Int(decision.is_dropped)
+  edit span = @entries[@entries.size - 1].span
+  span.frames += 1
+  span.written += Int(not decision.is_dropped)
 }
 
 // There's one for each line of the log that lists frames.
@@ -65,11 +56,7 @@ pub fn Journal.spans(self) -> List<Span> {
     span.first_frame == if n == 0 { 0 } else { result[n - 1].first_frame + result[n - 1].frames }
   }
 
-  @stretches.map(stretch => Span {
-    first_frame: stretch.first_frame,
-    frames: stretch.frames,
-    written: stretch.frames - stretch.dropped,
-  })
+  @entries.map(entry => entry.span)
 }
 
 fn heading(scene_start: Int) -> Text {
@@ -81,17 +68,16 @@ fn heading(scene_start: Int) -> Text {
   }
 }
 
-fn Stretch.line(self) -> Text {
-  last_frame = @first_frame + @frames - 1
-  span = if @frames == 1 { "frame {@first_frame}" } else { "frames {@first_frame}-{last_frame}" }
+fn Entry.line(self) -> Text {
+  (first, last) = (@span.first_frame, @span.end() - 1)
+  frames = if first == last { "frame {first}" } else { "frames {first}-{last}" }
   how = match @treatment {
-    :re_paired(pattern) =>
-      "re-paired, {pattern.cadence.title} pattern {pattern.letters(2 * @first_frame)}"
+    :re_paired(pattern) => "re-paired, {pattern.cadence.title} pattern {pattern.letters(2 * first)}"
     :partner_cut_off => "rebuilt, the other half of the picture was cut off"
     :no_pattern => "rebuilt, no pattern"
   }
 
-  "  {span}: {how}{dropped_note(@dropped)}\n"
+  "  {frames}: {how}{dropped_note(@span.dropped())}\n"
 }
 
 // Unlike `with_noun`, it puts no commas in the number, so that a script can read the log.
@@ -105,21 +91,21 @@ fn dropped_note(dropped: Int) -> Text {
 
 pub fn Journal.text(self) -> Text {
   var text = "", scenes = 0, re_paired = 0, rebuilt = 0
-  for index, stretch in @stretches {
-    if index == 0 or stretch.scene_start != @stretches[index - 1].scene_start {
+  for index, entry in @entries {
+    if index == 0 or entry.scene_start != @entries[index - 1].scene_start {
       scenes += 1
-      text.add("scene {scenes}, {heading(stretch.scene_start)}\n")
+      text.add("scene {scenes}, {heading(entry.scene_start)}\n")
     }
 
-    text.add(stretch.line())
-    if stretch.treatment is :re_paired(_) {
-      re_paired += stretch.frames
+    text.add(entry.line())
+    if entry.treatment is :re_paired(_) {
+      re_paired += entry.span.frames
     } else {
-      rebuilt += stretch.frames
+      rebuilt += entry.span.frames
     }
   }
 
   total = counted(re_paired + rebuilt, "frame")
-  dropped = dropped_note(@stretches.sum(stretch => stretch.dropped))
+  dropped = dropped_note(@entries.sum(entry => entry.span.dropped()))
   text + "{total} read: {re_paired} re-paired, {rebuilt} rebuilt{dropped}\n"
 }

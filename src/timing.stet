@@ -26,6 +26,10 @@ fn parse_part(text: Str) -> RatePart? { RatePart.of(try text.parse_digits(10)) }
 // The input frames on one line of the log, and how many of them are written.
 pub data Span { first_frame: Size, frames: Size, written: Size }
 
+pub fn Span.end(self) -> Int { @first_frame + @frames }
+
+pub fn Span.dropped(self) -> Int { @frames - @written }
+
 // When the span's `n`th written frame starts, in input frames, times `written` to make it whole.
 spec fn Span.exact_start(self, n: Int) -> Int { @first_frame * @written + n * @frames }
 
