@@ -657,10 +657,9 @@ test "each frame of edited footage has one time, in order, and less than a frame
   })
 }
 
-// Expects the film itself from a tape that has each picture in turn for as long as `lengths` says.
-fn expect_film(pictures: [Picture], lengths: [Int], format: Format) {
-  var fields = List<Picture>()
-  for n, picture in pictures { fields.grow_by(lengths[n % lengths.size], picture) }
+// Expects the film itself from a tape of it. `cycle_start` is as for `Transfer.numbers`.
+fn expect_film(pictures: [Picture], format: Format, transfer: Transfer, cycle_start: Int = 0) {
+  fields = transfer.spread(pictures, cycle_start)
   with_tool(() => {
     write_file("in", interlace(fields, format))
     run = run_command("--size {format.size} --order {format.order.name} --drop-repeats in out")
@@ -670,7 +669,8 @@ fn expect_film(pictures: [Picture], lengths: [Int], format: Format) {
 
 test "dialogue in clean film comes back exactly" with scenarios {
   format = Format { size: Dimensions { width: 16, height: 16 }, order: :top }
-  expect_film(dialogue(Mouth { half_width: 5 }, 10, 28, format.size), [each(2, 3), 2], format)
+  pictures = dialogue(Mouth { half_width: 5 }, 10, 28, format.size)
+  expect_film(pictures, format, each(Transfer.even, Transfer.ntsc), cycle_start: 1)
 }
 
 test "3:2 film comes back exactly through a slow tilt" with scenarios {
@@ -698,13 +698,13 @@ test "3:2 film comes back exactly through a slow tilt" with scenarios {
 
   format = Format { size: Dimensions { width: 16, height: 24 }, order: :top }
   texture = Texture { rows: rows.map(row => copy row.bytes) }
-  expect_film(slow_tilt(texture, 12, 75, 28, format.size), [3, 2], format)
+  expect_film(slow_tilt(texture, 12, 75, 28, format.size), format, :ntsc, cycle_start: 1)
 }
 
 test "bottom-first 2:3:3:2 has its combed frames rebuilt if --order is forgotten" with scenarios {
   format = Format { size: Dimensions { width: 16, height: 8 }, order: :bottom }
   pictures = List.filled_by(16, time => bars(time, format.size))
-  expect_film(pictures, [2, 3, 3, 2], format)
+  expect_film(pictures, format, :advanced)
 
   fields = Transfer.advanced.spread(pictures)
   with_tool(() => {

@@ -140,7 +140,7 @@ test "film is recovered exactly, in every cadence and phase" {
   transfer = each(Transfer.even, Transfer.ntsc, Transfer.advanced, Transfer.euro)
   settings = usual(each(Order.all))
   tape = transfer.spread(film(each(Look.ball, Look.pan), 1, 30, size))
-  for phase in 0..transfer.lengths.bytes.sum(digit => Int(digit - '0')) {
+  for phase in 0..transfer.fields_in_cycle() {
     fields = tape[phase..][..36]
     frames = shown(fields, settings)
 

@@ -179,14 +179,22 @@ pub table Transfer | lengths: Str {
   euro             | "222222222223"
 }
 
-// One picture for each field.
-pub fn Transfer.spread(self, pictures: [Picture]) -> List<Picture> {
-  var fields = List<Picture>()
-  for n, each_picture in pictures {
-    fields.grow_by(@lengths[n % @lengths.size] - '0', each_picture)
+pub fn Transfer.fields_in_cycle(self) -> Int { @lengths.bytes.sum(digit => Int(digit - '0')) }
+
+// The number of each field's picture. The first picture gets the digit at `cycle_start`, so with 1,
+// `ntsc` goes 3, 2, 3, 2.
+pub fn Transfer.numbers(self, pictures: Int, cycle_start: Int = 0) -> List<Int> {
+  var numbers = List<Int>()
+  for n in 0..pictures {
+    numbers.grow_by(@lengths[(cycle_start + n) % @lengths.size] - '0', n)
   }
 
-  fields
+  numbers
+}
+
+// One picture for each field.
+pub fn Transfer.spread(self, pictures: [Picture], cycle_start: Int = 0) -> List<Picture> {
+  @numbers(pictures.size, cycle_start).map(n => pictures[n])
 }
 
 type ShotLength = Int where 1 <= it <= 30

@@ -7,8 +7,8 @@ import io
 import random
 import /src/video { Dimensions, Format, Order }
 import ./footage {
-  Cartoon, Mouth, Picture, Texture, bars, cartoon, dialogue, film, interlace, largest_gap, read_log,
-  slow_tilt,
+  Cartoon, Mouth, Picture, Texture, Transfer, bars, cartoon, dialogue, film, interlace, largest_gap,
+  read_log, slow_tilt,
 }
 
 // Whatever is demanded, dropping repeats may lose no picture, and no frame may be striped
@@ -21,7 +21,8 @@ data Reel {
   name: Text,
   size: Dimensions,
   pictures: List<Picture>,
-  lengths: Text,  // how many fields each picture in turn lasts
+  transfer: Transfer,
+  cycle_start: Int = 0,  // as for `Transfer.numbers`
   skipped_fields: Int = 0,
   order: Order = :top,
   given_order: Order = :top,
@@ -32,9 +33,7 @@ data Reel {
 
 // The number of each field's picture.
 fn Reel.numbers(self) -> List<Int> {
-  var numbers = List<Int>()
-  for n in 0..@pictures.size { numbers.grow_by(@lengths[n % @lengths.size] - '0', n) }
-  copy numbers[@skipped_fields..]
+  copy @transfer.numbers(@pictures.size, @cycle_start)[@skipped_fields..]
 }
 
 // The noise repeats only after a prime number of pixels, so no two fields have the same.
@@ -111,7 +110,7 @@ fn each_known_reel<E>(check: fn(Reel) fails E) {
     name: "cartoon",
     size: ntsc,
     pictures: cartoon(Cartoon {}, 60, ntsc),
-    lengths: "23",
+    transfer: :ntsc,
     hiss: 1,
     demand: :exact,
   })
@@ -120,33 +119,42 @@ fn each_known_reel<E>(check: fn(Reel) fails E) {
     name: "talk25",
     size: pal,
     pictures: dialogue(Mouth {}, 8, 96, pal),
-    lengths: "222222222223",
+    transfer: :euro,
     hiss: 1,
     demand: :exact,
   })
 
   talk = dialogue(Mouth {}, 10, 100, pal)
-  check(Reel { name: "talk22", size: pal, pictures: talk, lengths: "2", demand: :exact })
-  check(Reel { name: "talk32", size: pal, pictures: talk, lengths: "32", demand: :exact })
+  check(Reel { name: "talk22", size: pal, pictures: talk, transfer: :even, demand: :exact })
+  check(Reel {
+    name: "talk32",
+    size: pal,
+    pictures: talk,
+    transfer: :ntsc,
+    cycle_start: 1,
+    demand: :exact,
+  })
+
   check(Reel {
     name: "talkvideo",
     size: pal,
     pictures: dialogue(Mouth {}, 0, 200, pal),
-    lengths: "1",
+    transfer: :video,
     demand: :unmixed,
   })
 
   texture = Texture.random(3, 50, ntsc)
-  for (name, speed, lengths, demand) in [
-    ("tilt32", 75, "32", Demand.exact),
-    ("slow32", 50, "32", Demand.exact),
-    ("tilt22", 50, "2", Demand.unmixed),
+  for (name, speed, transfer, demand) in [
+    ("tilt32", 75, Transfer.ntsc, Demand.exact),
+    ("slow32", 50, Transfer.ntsc, Demand.exact),
+    ("tilt22", 50, Transfer.even, Demand.unmixed),
   ] {
     check(Reel {
       name,
       size: ntsc,
       pictures: slow_tilt(texture, 16, speed, 60, ntsc),
-      lengths,
+      transfer,
+      cycle_start: 1,
       has_fine_detail: true,
       demand,
     })
@@ -157,7 +165,7 @@ fn each_known_reel<E>(check: fn(Reel) fails E) {
     name: "bottom",
     size: pal,
     pictures,
-    lengths: "2332",
+    transfer: :advanced,
     order: :bottom,
     demand: :unmixed,
   }
@@ -167,7 +175,7 @@ fn each_known_reel<E>(check: fn(Reel) fails E) {
 }
 
 const cif = Dimensions { width: 352, height: 288 }
-const film_lengths: List<Text> = ["2", "23", "2332", "222222222223"]
+const film_transfers: List<Transfer> = [:even, :ntsc, :advanced, :euro]
 
 // Puts film on a tape whose noise is up to the noise level, in any pattern and phase.
 fn any_transfer(edit rng: random.Rng, name: Str, pictures: [Picture], demand: Demand) -> Reel {
@@ -175,7 +183,7 @@ fn any_transfer(edit rng: random.Rng, name: Str, pictures: [Picture], demand: De
     name,
     size: cif,
     pictures,
-    lengths: film_lengths[rng.below(film_lengths.size)],
+    transfer: film_transfers[rng.below(film_transfers.size)],
     skipped_fields: rng.below(25),
     hiss: u8(rng.below(4)),
     demand,
@@ -201,7 +209,7 @@ fn each_drawn_reel<E>(seed: Int, check: fn(Reel) fails E) {
 
   speed = [25, 50, 75, 15 + rng.below(135)][rng.below(4)] * [1, -1][rng.below(2)]
   var tilt = any_transfer(edit rng, "tilt {seed}", slow_tilt(texture, 16, speed, 50, cif), :unmixed)
-  if tilt.hiss == 0 and tilt.lengths is "23" | "2332" { tilt.demand = :exact }
+  if tilt.hiss == 0 and tilt.transfer is :ntsc | :advanced { tilt.demand = :exact }
   check(Reel { ..tilt, has_fine_detail: true })
 
   is_ball = rng.below(2) == 0
@@ -233,7 +241,7 @@ fn each_drawn_reel<E>(seed: Int, check: fn(Reel) fails E) {
     ..talk,
     name: "video dialogue {seed}",
     pictures: dialogue(mouth, 0, 150, cif),
-    lengths: "1",
+    transfer: :video,
     demand: :unmixed,
   })
 }
