@@ -1,7 +1,8 @@
 import sim
 import /test/footage {
-  Cartoon, Look, Mouth, Picture, Shot, Texture, Transfer, by_plain_version, cartoon, color_film,
-  dialogue, film, interlace, largest_gap, read_log, slow_tilt, spliced, split_planes, with_grain,
+  Cartoon, Look, Mouth, Picture, Shot, Texture, Transfer, add_hiss, by_plain_version, cartoon,
+  color_film, dialogue, film, interlace, largest_gap, read_log, slow_tilt, spliced, split_planes,
+  with_grain,
 }
 import ./video { Dimensions, Order }
 
@@ -189,7 +190,7 @@ test "so does one whose noise comes in bursts" {
   pictures = moving[..8] + List.filled(80, moving[8]) + moving[8..]
   var fields = Transfer.ntsc.spread(pictures)
   for at in each(24..34)..210 by 24 {
-    for n, noisy in with_grain(fields[at..at + 2], 2) { fields[at + n] = noisy }
+    for edit field in fields[at..at + 2] { add_hiss(edit field, 2) }
   }
 
   expect shown(fields, Settings { ..usual(), drops_repeats: true }).size == pictures.size
@@ -415,8 +416,9 @@ test "dialogue, cartoons and tilts on a noisy tape come out as the plain version
     }
   }
 
-  fields = with_grain(transfer.spread(pictures)[skipped_fields % 25..], hiss % 10)
-  clip = interlace(fields, Format { ..format, order: true_order })
+  fields = transfer.spread(pictures)[skipped_fields % 25..]
+  var clip = interlace(fields, Format { ..format, order: true_order })
+  add_hiss(edit clip, hiss % 10)
   settings = Settings { format, noise: 6, drops_repeats: true }
   expect run_eagerly(clip, settings) == plainly_repaired(clip, settings)
 }

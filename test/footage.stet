@@ -1,4 +1,5 @@
 // Makes footage whose original pictures are known, and gives it to the plain version.
+import random
 import /src/video { Dimensions, Format }
 import ./plain
 
@@ -163,11 +164,25 @@ pub fn color_film(
   })
 }
 
-// Brightens each pixel by up to `depth` levels, differently in each picture.
+// Film grain, which brightens each pixel by up to `depth` levels. It's different in each picture,
+// but the same in a field and its repeat.
 pub fn with_grain(pictures: [Picture], depth: u8) -> List<Picture> {
   List.filled_by(pictures.size, n => List.filled_by(pictures[n].size, i => {
     pictures[n][i].saturating_add(u8(scramble(n, i, 0) % (Int(depth) + 1)))
   }))
+}
+
+// Tape noise, which brightens each pixel by up to `depth` levels once the film is on tape. It
+// repeats only after a prime number of pixels, so no two fields have the same.
+pub fn add_hiss(edit tape: [u8], depth: u8) {
+  period = 1_000_003
+  var rng = random.new(1)
+  noise = List.filled_by(min(period, tape.size), _ => u8(rng.below(Int(depth) + 1)))
+  for start in 0..tape.size by period {
+    for n, edit pixel in tape[start..min(start + period, tape.size)] {
+      pixel = pixel.saturating_add(noise[n])
+    }
+  }
 }
 
 // A way of putting film on tape. Its digits say how many fields each picture in turn lasts.

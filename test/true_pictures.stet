@@ -7,8 +7,8 @@ import io
 import random
 import /src/video { Dimensions, Format, Order }
 import ./footage {
-  Cartoon, Mouth, Picture, Texture, Transfer, bars, cartoon, dialogue, film, interlace, largest_gap,
-  read_log, slow_tilt,
+  Cartoon, Mouth, Picture, Texture, Transfer, add_hiss, bars, cartoon, dialogue, film, interlace,
+  largest_gap, read_log, slow_tilt,
 }
 
 // Whatever is demanded, dropping repeats may lose no picture, and no frame may be striped
@@ -26,7 +26,7 @@ data Reel {
   skipped_fields: Int = 0,
   order: Order = :top,
   given_order: Order = :top,
-  hiss: u8 = 0,                   // tape noise, of up to this many levels either way
+  hiss: u8 = 0,                   // the depth of the tape's noise
   has_fine_detail: Bool = false,  // so that, once rebuilt, it has pixels that only seem to be still
   demand: Demand,
 }
@@ -36,22 +36,11 @@ fn Reel.numbers(self) -> List<Int> {
   copy @transfer.numbers(@pictures.size, @cycle_start)[@skipped_fields..]
 }
 
-// The noise repeats only after a prime number of pixels, so no two fields have the same.
-fn add_hiss(edit tape: [u8], hiss: u8) {
-  var rng = random.new(1)
-  noise = List.filled_by(1_000_003, _ => u8(rng.below(2 * hiss + 1)))
-  for start in 0..tape.size by noise.size {
-    for n, edit level in tape[start..min(start + noise.size, tape.size)] {
-      level = level.saturating_add(noise[n])
-    }
-  }
-}
-
 // Whether a wrong pixel stands out from those above and below it by over 12 levels.
 fn Reel.is_striped(self, frame: [u8], truth: [u8]) -> Bool {
   any at in @size.width..frame.size - @size.width {
     (above, below) = (Int(frame[at - @size.width]), Int(frame[at + @size.width]))
-    (Int(frame[at]) - truth[at]).abs() > 2 * @hiss
+    (Int(frame[at]) - truth[at]).abs() > @hiss
       and not (min(above, below) - 12 <= frame[at] <= max(above, below) + 12)
   }
 }
@@ -80,7 +69,7 @@ fn Reel.fault(self, program: Setting) -> Text? {
   for n, number in shown {
     (frame, truth) = (all[n * bytes..][..bytes], @pictures[number])
     if re_paired.has(n) {
-      if largest_gap(frame, truth) > 2 * @hiss { return "frame {n} mixes two pictures" }
+      if largest_gap(frame, truth) > @hiss { return "frame {n} mixes two pictures" }
     } else if @demand is :exact and (n > 0 or numbers[0] == numbers[1]) {
       return "frame {n} is rebuilt"
     }
@@ -111,7 +100,7 @@ fn each_known_reel<E>(check: fn(Reel) fails E) {
     size: ntsc,
     pictures: cartoon(Cartoon {}, 60, ntsc),
     transfer: :ntsc,
-    hiss: 1,
+    hiss: 2,
     demand: :exact,
   })
 
@@ -120,7 +109,7 @@ fn each_known_reel<E>(check: fn(Reel) fails E) {
     size: pal,
     pictures: dialogue(Mouth {}, 8, 96, pal),
     transfer: :euro,
-    hiss: 1,
+    hiss: 2,
     demand: :exact,
   })
 
@@ -185,7 +174,7 @@ fn any_transfer(edit rng: random.Rng, name: Str, pictures: [Picture], demand: De
     pictures,
     transfer: film_transfers[rng.below(film_transfers.size)],
     skipped_fields: rng.below(25),
-    hiss: u8(rng.below(4)),
+    hiss: u8(2 * rng.below(4)),
     demand,
   }
 }
