@@ -5,7 +5,7 @@ import server/scenarios {
 }
 import /test/footage {
   Mouth, Picture, Shot, Texture, Transfer, bars, by_plain_version, color_film, dialogue, film,
-  interlace, read_log, slow_tilt, spliced, split_planes, to_stream,
+  interlace, read_log, slow_tilt, splice_gray, split_planes, to_stream,
 }
 import /test/plain
 
@@ -630,7 +630,7 @@ test "each frame of edited footage has one time, in order, and less than a frame
 ) with scenarios {
   small = Dimensions { width: 16, height: 12 }
   format = Format { size: small, order: :top, color_size: small }
-  var (fields, _) = spliced([shots.0, shots.1, shots.2], place, 0, small)
+  var (fields, _) = splice_gray([shots.0, shots.1, shots.2], place, 0, small)
   for field, edit picture in fields { picture.grow_by(2 * small.pixels(), u8(field / 2)) }
   clip = interlace(fields, format)
   command = if drops_repeats { "in out --drop-repeats" } else { "in out" }

@@ -1,8 +1,8 @@
 import sim
 import /test/footage {
   Cartoon, Look, Mouth, Picture, Shot, Texture, Transfer, add_hiss, by_plain_version, cartoon,
-  color_film, dialogue, film, interlace, largest_gap, read_log, slow_tilt, spliced, split_planes,
-  with_grain,
+  color_film, dialogue, film, interlace, largest_gap, read_log, slow_tilt, splice, splice_gray,
+  split_planes, with_grain,
 }
 import ./video { Dimensions, Order }
 
@@ -239,7 +239,7 @@ test "nor over grainy faint film, where it would drop a picture" {
     is_new_place: false,
   })
 
-  (fields, _) = spliced(shots, 215, 4, size)
+  (fields, _) = splice_gray(shots, 215, 4, size)
   log = log_of(interlace(fields, usual().format), Settings { ..usual(), drops_repeats: true })
   expect log.contains("frames 0-3: rebuilt") and log.ends_with(", 1 repeat dropped\n")
 }
@@ -387,7 +387,7 @@ test "edited footage comes out as the plain version has it" (
   true_order: Order,
 ) {
   format = Format { size: Dimensions { width: 16, height: 12 }, order }
-  (fields, _) = spliced([shots.0, shots.1, shots.2], 0, 0, format.size)
+  (fields, _) = splice_gray([shots.0, shots.1, shots.2], 0, 0, format.size)
   clip = interlace(fields, Format { ..format, order: true_order })
   settings = Settings { format, noise: noise % 16, drops_repeats }
   expect run_eagerly(clip, settings) == plainly_repaired(clip, settings)
@@ -440,7 +440,7 @@ test "a frame is its true picture if it's logged as re-paired, and clean film al
   order: Order,
 ) {
   shots = [drawn_shots.0, drawn_shots.1, drawn_shots.2]
-  (fields, spans) = spliced(shots, place, grain, size)
+  (fields, spans) = splice_gray(shots, place, grain, size)
   (output, log) = run_eagerly(interlace(fields, usual(order).format), usual(order))
   logged = read_log(log)
   hidden_edits = spans[1..].map(span => span.0).filter(start => not logged.cuts.has(start))
@@ -499,7 +499,7 @@ test "dropping repeats loses no picture, however the footage is edited" (
   order: Order,
 ) {
   shots = [drawn_shots.0, drawn_shots.1, drawn_shots.2]
-  (fields, spans) = spliced(shots, place, grain, size)
+  (fields, spans) = splice_gray(shots, place, grain, size)
   all = shown(fields, usual(order))
   kept = shown(fields, Settings { ..usual(order), drops_repeats: true })
   var matched = 0
@@ -602,8 +602,8 @@ test "no color crosses a cut, in film or in video" {
 }
 
 test "edited color footage comes out as the plain version has it, and its brightness as gray does" (
-  shots: (Shot, Shot, Shot),
-  color_looks: (Look, Look, Look),
+  drawn_shots: (Shot, Shot, Shot),
+  drawn_color_looks: (Look, Look, Look),
   color_width: SmallWidth,
   color_height: SmallHeight,
   order: Order,
@@ -614,16 +614,11 @@ test "edited color footage comes out as the plain version has it, and its bright
 ) {
   gray = Format { size: Dimensions { width: 16, height: 12 }, order }
   format = Format { ..gray, color_size: Dimensions { width: color_width, height: color_height } }
-  var fields = List<Picture>(), place = 0
-  for (shot, color_look) in [
-    (shots.0, color_looks.0),
-    (shots.1, color_looks.1),
-    (shots.2, color_looks.2),
-  ] {
-    place += Int(shot.is_new_place)
-    tape = shot.transfer.spread(color_film(shot.look, color_look, place, shot.pictures, format))
-    fields.extend(tape[shot.skipped_fields % tape.size..])
-  }
+  shots = [drawn_shots.0, drawn_shots.1, drawn_shots.2]
+  color_looks = [drawn_color_looks.0, drawn_color_looks.1, drawn_color_looks.2]
+  (fields, _) = splice(shots, 0, (n, place) => {
+    color_film(shots[n].look, color_looks[n], place, shots[n].pictures, format)
+  })
 
   clip = interlace(fields, format)
   settings = Settings { format, noise: noise % 16, drops_repeats }

@@ -222,25 +222,35 @@ pub data Shot {
   is_new_place: Bool,
 }
 
-// Joins the shots end to end. Returns the picture of each field, and where each shot starts and
-// ends.
-pub fn spliced(
+// Joins the shots end to end. `film_of` gives a shot's pictures, from its position in the list and
+// its place. Returns the picture of each field, and where each shot starts and ends.
+pub fn splice(
   shots: [Shot],
   first_place: Int,
-  grain: u8,
-  frame_size: Dimensions,
+  film_of: fn(Int, Int) -> List<Picture>,
 ) -> (List<Picture>, List<(Int, Int)>) {
   var fields = List<Picture>(), spans = List<(Int, Int)>(), place = first_place
-  for shot in shots {
+  for n, shot in shots {
     place += Int(shot.is_new_place)
-    tape =
-      shot.transfer.spread(with_grain(film(shot.look, place, shot.pictures, frame_size), grain))
+    tape = shot.transfer.spread(film_of(n, place))
     start = fields.size
     fields.extend(tape[shot.skipped_fields % tape.size..])
     spans.push((start, fields.size))
   }
 
   (fields, spans)
+}
+
+// Like `splice`, for shots of gray film.
+pub fn splice_gray(
+  shots: [Shot],
+  first_place: Int,
+  grain: u8,
+  frame_size: Dimensions,
+) -> (List<Picture>, List<(Int, Int)>) {
+  splice(shots, first_place, (n, place) => {
+    with_grain(film(shots[n].look, place, shots[n].pictures, frame_size), grain)
+  })
 }
 
 // Makes frames from one picture for each field. A field that's left over is dropped.
