@@ -252,7 +252,7 @@ test "two faint shots of three fields don't establish a pattern, and lose no pic
 
 // Here a field is a copy of the next picture's, so the wrong pair is the one with no stripes.
 test "film that rises by one line in each picture isn't paired wrongly" {
-  pictures = film(:tilt, 1, 16, size)
+  pictures = film(:scroll, 1, 16, size)
   with_repeats = Transfer.ntsc.spread(pictures)
   expect shown(with_repeats) == first_pictures(with_repeats)
 
@@ -263,8 +263,8 @@ test "film that rises by one line in each picture isn't paired wrongly" {
 
 // The scroll hides the edit, which isn't found as a cut.
 test "a pattern doesn't outlast an edit in film that rises by one line in each picture" {
-  before = Transfer.ntsc.spread(film(:tilt, 1, 24, size))
-  fields = before + Transfer.advanced.spread(film(:tilt, 1, 24, size))[8..]
+  before = Transfer.ntsc.spread(film(:scroll, 1, 24, size))
+  fields = before + Transfer.advanced.spread(film(:scroll, 1, 24, size))[8..]
   expect not log_of(interlace(fields, usual().format)).contains("cut ")
 
   settled = before.size / 2 + 2
@@ -274,9 +274,9 @@ test "a pattern doesn't outlast an edit in film that rises by one line in each p
 // Neither edit is found as a cut, and the last shot has a repeat just where 24-in-25 expects one.
 test "24-in-25 doesn't go on through another pattern's repeats in a scroll" {
   shots = [
-    Transfer.ntsc.spread(film(:tilt, 230, 24, size))[5..],
-    Transfer.euro.spread(film(:tilt, 231, 29, size)),
-    Transfer.advanced.spread(film(:tilt, 231, 14, size))[3..],
+    Transfer.ntsc.spread(film(:scroll, 230, 24, size))[5..],
+    Transfer.euro.spread(film(:scroll, 231, 29, size)),
+    Transfer.advanced.spread(film(:scroll, 231, 14, size))[3..],
   ]
 
   fields = shots.flat_map(shot => shot)
@@ -286,7 +286,7 @@ test "24-in-25 doesn't go on through another pattern's repeats in a scroll" {
 
 // Both neighbors are then copies of each field, so neither makes stripes, as with rolling titles.
 test "video that rises by a line in each field loses no frame to the film's pattern before it" {
-  pictures = film(:tilt, 1, 60, size)
+  pictures = film(:scroll, 1, 60, size)
   tape = each(Transfer.ntsc, Transfer.advanced).spread(pictures[..20])
   log = log_of(interlace(tape + pictures[20..], usual().format), Settings {
     ..usual(),
@@ -448,7 +448,7 @@ test "a frame is its true picture if it's logged as re-paired, and clean film al
   for n, shot in shots {
     (start, end) = spans[n]
     has_hidden_end = hidden_edits.has(start) or hidden_edits.has(end)
-    if has_hidden_end and shot.look is :tilt and shot.transfer is :video | :even | :euro {
+    if has_hidden_end and shot.look is :scroll and shot.transfer is :video | :even | :euro {
       continue
     }
 

@@ -9,7 +9,7 @@ pub type Look =
   | ball      // a bright ball that crosses a still backdrop with details one line high
   | pan       // soft shapes that fill the picture and slide sideways
   | haze      // the pan, so faint that it changes by less than the noise level and never combs
-  | tilt      // blocks with fine lines across them, which rise by one line in each picture
+  | scroll    // blocks with fine lines across them, which rise by one line in each picture
   | snow      // a new random value for every pixel, in every picture
   | backdrop  // the ball's backdrop alone
 
@@ -34,7 +34,7 @@ fn level(look: Look, shot: Int, time: Int, size: Dimensions, x: Int, y: Int) -> 
     }
     :pan => 40 * (shot % 3) + 6 * bounce(x + 2 * time + y / 2 + 13 * shot, 20) + bounce(y, 30)
     :haze => level(:pan, shot, time, size, x, y) / 4
-    :tilt => scramble(shot, x / 8, (y + time) / 3) / 2
+    :scroll => scramble(shot, x / 8, (y + time) / 3) / 2
       + if (y + time) % 9 is 0 | 2 { 30 } else { 0 }
     :snow => scramble(shot * 100_000 + time, x, y)
   }

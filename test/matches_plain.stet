@@ -13,10 +13,10 @@ fn reel(format: Format) -> List<u8> {
   var fields: List<Picture> = Transfer.ntsc.spread(color_film(:ball, :pan, 1, 14, format))
   fields.extend(color_film(:pan, :backdrop, 2, 17, format))
   fields.extend(Transfer.even.spread(color_film(:pan, :ball, 3, 9, format))[1..])
-  fields.extend(color_film(:snow, :tilt, 4, 7, format))
+  fields.extend(color_film(:snow, :scroll, 4, 7, format))
   fields.extend(Transfer.euro.spread(color_film(:ball, :haze, 5, 14, format)))
   fields.extend(color_film(:ball, :snow, 6, 15, format))
-  fields.extend(Transfer.advanced.spread(color_film(:tilt, :snow, 7, 12, format)))
+  fields.extend(Transfer.advanced.spread(color_film(:scroll, :snow, 7, 12, format)))
   fields.extend(color_film(:backdrop, :ball, 8, 10, format))
   fields.extend(Transfer.ntsc.spread(color_film(:haze, :pan, 11, 10, format)))
   interlace(fields, format)
