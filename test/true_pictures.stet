@@ -45,39 +45,72 @@ fn Reel.is_striped(self, frame: [u8], truth: [u8]) -> Bool {
   }
 }
 
-// Returns the first thing that's wrong with the reel's repair.
-fn Reel.fault(self, program: Setting) -> Text? {
-  numbers = @numbers()
-  var tape = interlace(numbers.map(n => @pictures[n]), Format { size: @size, order: @order })
+fn Reel.tape(self) -> List<u8> {
+  var tape = interlace(@numbers().map(n => @pictures[n]), Format { size: @size, order: @order })
   add_hiss(edit tape, @hiss)
+  tape
+}
+
+// The number of the picture that each frame should show. It's that of the field which the program
+// takes to be first.
+fn Reel.shown(self) -> List<Int> {
+  numbers = @numbers()
+  List.filled_by(numbers.size / 2, frame => numbers[2 * frame + Int(@given_order != @order)])
+}
+
+// What the program makes of a tape.
+data Repair {
+  all: List<u8>,        // the frames
+  kept: List<u8>,       // the frames with --drop-repeats
+  re_paired: Set<Int>,  // those of `all` that the log says are
+}
+
+fn repair(program: Setting, tape: [u8], frame_size: Dimensions, given_order: Order) -> Repair {
   io.save("in", tape, durable: false)
 
-  size = exec.any_argument("{@size}")
-  order = exec.any_argument(@given_order.name)
+  size = exec.any_argument("{frame_size}")
+  order = exec.any_argument(given_order.name)
   _ = exec.output("{program} in all --log log --size {size} --order {order}", timeout: 2m)
   _ = exec.output(
     "{program} in kept --log /dev/null --size {size} --order {order} --drop-repeats",
     timeout: 2m,
   )
-  (all, kept) = (io.read("all"), io.read("kept"))
-  re_paired = read_log(io.read_text("log")).re_paired
 
+  Repair {
+    all: io.read("all"),
+    kept: io.read("kept"),
+    re_paired: read_log(io.read_text("log")).re_paired,
+  }
+}
+
+// Returns the first thing that's wrong with a frame.
+fn Reel.frame_fault(self, repaired: Repair) -> Text? {
   bytes = @size.pixels()
-  shown =
-    List.filled_by(numbers.size / 2, frame => numbers[2 * frame + Int(@given_order != @order)])
-  var matched = 0
-  for n, number in shown {
-    (frame, truth) = (all[n * bytes..][..bytes], @pictures[number])
-    if re_paired.has(n) {
+  numbers = @numbers()
+  starts_with_half = numbers[0] != numbers[1]
+  for n, number in @shown() {
+    (frame, truth) = (repaired.all[n * bytes..][..bytes], @pictures[number])
+    if repaired.re_paired.has(n) {
       if largest_gap(frame, truth) > @hiss { return "frame {n} mixes two pictures" }
-    } else if @demand is :exact and (n > 0 or numbers[0] == numbers[1]) {
+    } else if @demand is :exact and not (n == 0 and starts_with_half) {
       return "frame {n} is rebuilt"
     }
 
     if not @has_fine_detail and @is_striped(frame, truth) { return "frame {n} is striped" }
-    if kept[matched * bytes..].starts_with(frame) {
+  }
+
+  none
+}
+
+// Returns the first thing that's wrong with which frames are dropped.
+fn Reel.drop_fault(self, repaired: Repair) -> Text? {
+  bytes = @size.pixels()
+  shown = @shown()
+  var matched = 0
+  for n, number in shown {
+    if repaired.kept[matched * bytes..].starts_with(repaired.all[n * bytes..][..bytes]) {
       matched += 1
-    } else if n == 0 or truth != @pictures[shown[n - 1]] {
+    } else if n == 0 or @pictures[number] != @pictures[shown[n - 1]] {
       return "picture {number} is dropped"
     }
   }
@@ -90,13 +123,22 @@ fn Reel.fault(self, program: Setting) -> Text? {
   none
 }
 
+fn Reel.check(self, program: Setting, edit faults: List<Text>) {
+  repaired = repair(program, @tape(), @size, @given_order)
+  if (@frame_fault(repaired) else @drop_fault(repaired)) is some(fault) {
+    faults.push("{@name}: {fault}")
+  }
+}
+
 const pal = Dimensions { width: 720, height: 576 }
 const ntsc = Dimensions { width: 720, height: 480 }
 
-// The reels that showed bugs, by their names in REVIEWS.md.
+// Reels that once came out wrong. Each comment says how.
 fn each_known_reel<E>(check: fn(Reel) fails E) {
+  // The noise hid the small block's motion, so the large block's pauses were taken for the repeats.
+  // That striped the small block and lost pictures.
   check(Reel {
-    name: "cartoon",
+    name: "noisy 3:2 cartoon",
     size: ntsc,
     pictures: cartoon(Cartoon {}, 60, ntsc),
     transfer: :ntsc,
@@ -104,8 +146,9 @@ fn each_known_reel<E>(check: fn(Reel) fails E) {
     demand: :exact,
   })
 
+  // The noise hid the repeats, so it was taken for 2:2, and the mouth was striped half of the time.
   check(Reel {
-    name: "talk25",
+    name: "noisy 24-in-25 dialogue",
     size: pal,
     pictures: dialogue(Mouth {}, 8, 96, pal),
     transfer: :euro,
@@ -113,30 +156,32 @@ fn each_known_reel<E>(check: fn(Reel) fails E) {
     demand: :exact,
   })
 
-  talk = dialogue(Mouth {}, 10, 100, pal)
-  check(Reel { name: "talk22", size: pal, pictures: talk, transfer: :even, demand: :exact })
-  check(Reel {
-    name: "talk32",
+  // A mouth looks like a repeat when it turns back. Parts of the 2:2 film and of the video were
+  // taken for 24-in-25, and the 3:2 film kept losing its pattern.
+  talk = Reel {
+    name: "2:2 dialogue",
     size: pal,
-    pictures: talk,
-    transfer: :ntsc,
-    cycle_start: 1,
+    pictures: dialogue(Mouth {}, 10, 100, pal),
+    transfer: :even,
     demand: :exact,
-  })
+  }
 
+  check(talk)
+  check(Reel { ..talk, name: "3:2 dialogue", transfer: :ntsc, cycle_start: 1 })
   check(Reel {
-    name: "talkvideo",
+    name: "video dialogue",
     size: pal,
     pictures: dialogue(Mouth {}, 0, 200, pal),
     transfer: :video,
     demand: :unmixed,
   })
 
+  // In a tilt of under a line a picture, the wrong pair can comb less, and so it was chosen.
   texture = Texture.random(3, 50, ntsc)
   for (name, speed, transfer, demand) in [
-    ("tilt32", 75, Transfer.ntsc, Demand.exact),
-    ("slow32", 50, Transfer.ntsc, Demand.exact),
-    ("tilt22", 50, Transfer.even, Demand.unmixed),
+    ("3:2 tilt by 3/4 of a line", 75, Transfer.ntsc, Demand.exact),
+    ("3:2 tilt by half a line", 50, Transfer.ntsc, Demand.exact),
+    ("2:2 tilt by half a line", 50, Transfer.even, Demand.unmixed),
   ] {
     check(Reel {
       name,
@@ -149,18 +194,18 @@ fn each_known_reel<E>(check: fn(Reel) fails E) {
     })
   }
 
-  pictures = List.filled_by(48, time => bars(time, pal))
-  bottom = Reel {
-    name: "bottom",
+  // With --order forgotten, it passed for clean 2:2, and every fifth frame stayed combed.
+  pan = Reel {
+    name: "bottom-first 2:3:3:2 pan, taken as top-first",
     size: pal,
-    pictures,
+    pictures: List.filled_by(48, time => bars(time, pal)),
     transfer: :advanced,
     order: :bottom,
     demand: :unmixed,
   }
 
-  check(bottom)
-  check(Reel { ..bottom, given_order: :bottom, demand: :exact })
+  check(pan)
+  check(Reel { ..pan, name: "bottom-first 2:3:3:2 pan", given_order: :bottom, demand: :exact })
 }
 
 const cif = Dimensions { width: 352, height: 288 }
@@ -233,10 +278,6 @@ fn each_drawn_reel<E>(seed: Int, check: fn(Reel) fails E) {
     transfer: :video,
     demand: :unmixed,
   })
-}
-
-fn Reel.check(self, program: Setting, edit faults: List<Text>) {
-  if @fault(program) is some(fault) { faults.push("{@name}: {fault}") }
 }
 
 fn main() {
