@@ -92,7 +92,7 @@ test "a still picture comes out untouched" {
   expect shown(fields, usual(each(Order.all))) == fields[..fields.size / 2]
 }
 
-test "so does one with grain up to the noise level" {
+test "a still picture with grain up to the noise level comes out untouched" {
   fields = with_grain(film(:backdrop, 1, 12, size), 6)
   expect shown(fields).flat_map(frame => frame) == interlace(fields, usual().format)
 }
@@ -185,7 +185,7 @@ test "a pause in the film keeps its length when repeats are dropped" {
 }
 
 // A compressed source has a still exactly as it was, except where it starts the picture afresh.
-test "so does one whose noise comes in bursts" {
+test "a pause whose noise comes in bursts keeps its length when repeats are dropped" {
   moving = film(:ball, 1, 16, size)
   pictures = moving[..8] + List.filled(80, moving[8]) + moving[8..]
   var fields = Transfer.ntsc.spread(pictures)
@@ -230,7 +230,7 @@ test "3:2 doesn't spread over the faint film on the other side of an edit" {
 }
 
 // The grain takes a few pixels over the noise level, though too few to show something that moves.
-test "nor over grainy faint film, where it would drop a picture" {
+test "3:2 doesn't spread over an edit in grainy faint film, where it would drop a picture" {
   shots = [3, 4, 2].map(pictures => Shot {
     look: :haze,
     transfer: :ntsc,

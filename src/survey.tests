@@ -83,7 +83,7 @@ test "a faint change is motion if a repeat within 25 fields changed far less" {
   expect faint_clues([41, 10, 41, 41, 41, 41, 10, 41]) == "^=^^^^=^"
 }
 
-test "the tape's noise in a pause isn't, nor a burst of it, nor a speck in one field" {
+test "the tape's noise in a pause, a burst of it and a speck in one field aren't faint motion" {
   expect faint_clues([900, 10, 900, 40, 40, 40, 40, 40]) == ".=......"
   expect faint_clues([900, 0, 900, 0, 0, 40, 40, 40, 40, 0, 0]) == ".=........."
   expect faint_clues([0, 0, 0, 900, 0, 900, 0, 0, 0]) == "....=...."

@@ -58,7 +58,7 @@ test "a scroll keeps a pattern going, unless it comes in place of a repeat" {
   expect roles("^=^^^^=^^^^=^^^^=^^^^^^^^") == "(=)()(=)()(=)()(=)()?????"
 }
 
-test "so does something small that moves" {
+test "something small that moves keeps a pattern going, unless it comes in place of a repeat" {
   expect roles("~=~~~".repeat(12) + "~~~~~") == "(=)()".repeat(12) + "?????"
 }
 
@@ -90,7 +90,7 @@ test "repeats vouch for torn fields only while they keep coming" {
   expect roles("x=xxxx=xxxx=xxxx=xxxxxxxx") == "(=)()(=)()(=)()(?????????"
 }
 
-test "they vouch for a lean the wrong way too, but not for a field that fits the wrong way" {
+test "repeats vouch for a lean the wrong way, but not for a field that fits the wrong way" {
   expect roles(`{={}{{={}{{={}{{={}{`) == "(=)()(=)()(=)()(=)()"
   expect roles("x=xxxx=xxxx=xxxx=x<xx=xxxx=xxxx=xxxx=xxx")
     == "(=)()(=)()(=)()(=)??(=)()(=)()(=)()(=)()"
