@@ -1,3 +1,4 @@
+// Runs a Repairer without threads.
 import sim
 import /test/footage {
   Cartoon, Look, Mouth, Picture, Shot, Texture, Transfer, add_hiss, by_plain_version, cartoon,
@@ -6,9 +7,11 @@ import /test/footage {
 }
 import ./video { Dimensions, Order }
 
-const size = Dimensions { width: 48, height: 24 }
+pub const size = Dimensions { width: 48, height: 24 }
 
-fn usual(order: Order = :top) -> Settings { Settings { format: Format { size, order }, noise: 6 } }
+pub fn usual(order: Order = :top) -> Settings {
+  Settings { format: Format { size, order }, noise: 6 }
+}
 
 type Step = read(Pass) | start_job | finish_job(Int) | write
 
@@ -63,18 +66,18 @@ fn run(clip: [u8], settings: Settings, layout: Layout, pick: fn(Int) -> Int) -> 
 }
 
 // Decides on each frame as early as it can, with the least of the input read.
-fn run_eagerly(clip: [u8], settings: Settings) -> (List<u8>, Text) {
+pub fn run_eagerly(clip: [u8], settings: Settings) -> (List<u8>, Text) {
   run(clip, settings, Layout { block_frames: 1, slack: 1 }, _ => 0)
 }
 
-fn repaired(clip: [u8], settings: Settings) -> List<Picture> {
+pub fn repaired(clip: [u8], settings: Settings) -> List<Picture> {
   run_eagerly(clip, settings).0.chunks(settings.format.frame_bytes()).map(frame => copy frame)
 }
 
-fn log_of(clip: [u8], settings: Settings = usual()) -> Text { run_eagerly(clip, settings).1 }
+pub fn log_of(clip: [u8], settings: Settings = usual()) -> Text { run_eagerly(clip, settings).1 }
 
 // Interlaces one picture for each field, and repairs the result.
-fn shown(fields: [Picture], settings: Settings = usual()) -> List<Picture> {
+pub fn shown(fields: [Picture], settings: Settings = usual()) -> List<Picture> {
   repaired(interlace(fields, settings.format), settings)
 }
 
@@ -83,57 +86,12 @@ fn plainly_repaired(bytes: [u8], settings: Settings) -> (List<u8>, Text) {
 }
 
 // The number of pixels that are far from what the camera saw.
-fn wrong_pixels(frame: [u8], truth: [u8]) -> Int {
+pub fn wrong_pixels(frame: [u8], truth: [u8]) -> Int {
   List.filled_by(frame.size, i => (Int(frame[i]) - truth[i]).abs()).count(error => error > 8)
 }
 
-test "a still picture comes out untouched" {
-  fields = film(:backdrop, 1, each(4, 12), size)
-  expect shown(fields, usual(each(Order.all))) == fields[..fields.size / 2]
-}
-
-test "a still picture with grain up to the noise level comes out untouched" {
-  fields = with_grain(film(:backdrop, 1, 12, size), 6)
-  expect shown(fields).flat_map(frame => frame) == interlace(fields, usual().format)
-}
-
-test "beside something that moves, still areas keep every detail" {
-  fields = film(:ball, 1, 20, size)
-  lower_half = size.pixels() / 2 + size.width
-  for n, frame in shown(fields, usual(each(Order.all))) {
-    expect frame[lower_half..] == fields[2 * n][lower_half..]
-  }
-}
-
-test "moving video loses its stripes" {
-  settings = usual(each(Order.all))
-  fields = film(:pan, 1, 20, size)
-  combed = interlace(fields, settings.format).chunks(size.pixels()).map(frame => copy frame)
-  for n, frame in shown(fields, settings) {
-    expect wrong_pixels(combed[n], fields[2 * n]) > 400
-    expect wrong_pixels(frame, fields[2 * n]) == 0
-  }
-}
-
-test "each side of a cut comes out the same, whatever is on the other side" {
-  cut = each(1, 2, 3, 12, 13)
-  settings = usual(each(Order.all))
-  opening = film(:ball, 1, cut, size)
-  ending = film(:ball, 2, 24 - cut, size)
-  frames = shown(opening + ending, settings)
-  split = cut.ceil_div(2)
-  expect shown(opening + film(:backdrop, 3, 24 - cut, size), settings)[..split] == frames[..split]
-  expect shown(film(:backdrop, 3, cut, size) + ending, settings)[split..] == frames[split..]
-}
-
-test "still pictures keep every detail right up to a cut, even one inside a frame" {
-  cut = each(3, 4, 5, 6, 7, 8, 9)
-  fields = film(:backdrop, 1, cut, size) + film(:backdrop, 2, 12 - cut, size)
-  expect shown(fields) == List.filled_by(6, n => fields[2 * n])
-}
-
 // What the output should be: for each frame, the picture that its first field was taken from.
-fn first_pictures(fields: [Picture]) -> List<Picture> {
+pub fn first_pictures(fields: [Picture]) -> List<Picture> {
   List.filled_by(fields.size / 2, n => fields[2 * n])
 }
 
