@@ -1,4 +1,5 @@
-// Runs a Repairer without threads.
+// Runs a Repairer without threads. These tests cover the order of its steps, and that it matches
+// the plain version. The other repair_*.tests files cover the pictures, and share the helpers here.
 import sim
 import /test/footage {
   Cartoon, Look, Mouth, Picture, Shot, Texture, Transfer, add_hiss, by_plain_version, cartoon,
@@ -80,8 +81,9 @@ pub fn shown(fields: [Picture], settings: Settings = usual()) -> List<Picture> {
   repaired(interlace(fields, settings.format), settings)
 }
 
-fn plainly_repaired(bytes: [u8], settings: Settings) -> (List<u8>, Text) {
-  by_plain_version(bytes, settings.format, settings.noise, settings.drops_repeats)
+// What the output should be: for each frame, the picture that its first field was taken from.
+pub fn first_pictures(fields: [Picture]) -> List<Picture> {
+  List.filled_by(fields.size / 2, n => fields[2 * n])
 }
 
 // The number of pixels that are far from what the camera saw.
@@ -89,9 +91,46 @@ pub fn wrong_pixels(frame: [u8], truth: [u8]) -> Int {
   List.filled_by(frame.size, i => (Int(frame[i]) - truth[i]).abs()).count(error => error > 8)
 }
 
-// What the output should be: for each frame, the picture that its first field was taken from.
-pub fn first_pictures(fields: [Picture]) -> List<Picture> {
-  List.filled_by(fields.size / 2, n => fields[2 * n])
+test "however the steps interleave, they never stall, and give the same output and log" (
+  block_frames: u8,
+  slack: u8,
+  reads_twice: Bool,
+  drops_repeats: Bool,
+) {
+  format = Format { size: Dimensions { width: 16, height: 12 }, order: :top }
+  fields = Transfer.even.spread(film(:pan, 1, 25, format.size))
+    + film(:ball, 2, 15, format.size)
+    + Transfer.ntsc.spread(film(:pan, 3, 52, format.size))
+  clip = interlace(fields[..fields.size - Sim.below(fields.size + 1)], format)
+  settings = Settings { format, noise: 6, drops_repeats }
+  layout = Layout { block_frames: 1 + block_frames % 70, slack: 1 + slack % 5, reads_twice }
+  expect run(clip, settings, layout, count => Sim.below(count)) == run_eagerly(clip, settings)
+}
+
+// `run` counts the blocks that are held at each step.
+test "a long color film holds no more frames than a short one may" {
+  format = Format {
+    size: Dimensions { width: 16, height: 12 },
+    order: :top,
+    color_size: Dimensions { width: 8, height: 6 },
+  }
+
+  fields = Transfer.ntsc.spread(color_film(:pan, :ball, 1, 200, format))
+    + color_film(:ball, :pan, 2, 500, format)
+  layout = Layout { block_frames: each(1, 5), slack: 2, reads_twice: each(false, true) }
+  reads_first = each(false, true)
+  settings = Settings { format, noise: 6, drops_repeats: true }
+  (_, log) = run(interlace(fields, format), settings, layout, count => if reads_first {
+    count - 1
+  } else {
+    0
+  })
+
+  expect log.contains("\n500 frames read")
+}
+
+fn plainly_repaired(bytes: [u8], settings: Settings) -> (List<u8>, Text) {
+  by_plain_version(bytes, settings.format, settings.noise, settings.drops_repeats)
 }
 
 type SmallWidth = Int where 1 <= it <= 80
@@ -164,77 +203,6 @@ test "a pattern that starts late is picked up at the plain version's frame" {
   expect run_eagerly(clip, settings) == plainly_repaired(clip, settings)
 }
 
-test "however the steps interleave, they never stall, and give the same output and log" (
-  block_frames: u8,
-  slack: u8,
-  reads_twice: Bool,
-  drops_repeats: Bool,
-) {
-  format = Format { size: Dimensions { width: 16, height: 12 }, order: :top }
-  fields = Transfer.even.spread(film(:pan, 1, 25, format.size))
-    + film(:ball, 2, 15, format.size)
-    + Transfer.ntsc.spread(film(:pan, 3, 52, format.size))
-  clip = interlace(fields[..fields.size - Sim.below(fields.size + 1)], format)
-  settings = Settings { format, noise: 6, drops_repeats }
-  layout = Layout { block_frames: 1 + block_frames % 70, slack: 1 + slack % 5, reads_twice }
-  expect run(clip, settings, layout, count => Sim.below(count)) == run_eagerly(clip, settings)
-}
-
-// Its color planes have an odd number of lines, so each begins and ends with the top field.
-fn in_color(order: Order = :top) -> Settings {
-  color_size = Dimensions { width: 24, height: 13 }
-  Settings { format: Format { size, order, color_size }, noise: 6 }
-}
-
-test "clean color film comes back exactly in every plane, with or without its repeats" {
-  settings = in_color(each(Order.all))
-  pictures = color_film(:ball, :snow, 1, 24, settings.format)
-  fields = each(Transfer.even, Transfer.ntsc, Transfer.advanced, Transfer.euro).spread(pictures)
-  expect shown(fields, settings) == first_pictures(fields)
-  expect shown(fields[1..], settings)[1..] == first_pictures(fields[1..])[1..]
-  expect shown(fields, Settings { ..settings, drops_repeats: true }) == pictures
-}
-
-test "color that moves over still brightness loses its stripes" {
-  settings = in_color(each(Order.all))
-  fields = color_film(:backdrop, :pan, 1, 20, settings.format)
-  combed = interlace(fields, settings.format).chunks(fields[0].size).map(frame => copy frame)
-  for n, frame in shown(fields, settings) {
-    expect wrong_pixels(combed[n], fields[2 * n]) > 200
-    expect wrong_pixels(frame, fields[2 * n]) == 0
-    expect frame[..size.pixels()] == fields[2 * n][..size.pixels()]
-  }
-}
-
-test "still color keeps its detail under brightness that moves" {
-  settings = in_color(each(Order.all))
-  fields = color_film(:pan, :backdrop, 1, 20, settings.format)
-  for frame in shown(fields, settings) {
-    expect frame[size.pixels()..] == fields[0][size.pixels()..]
-  }
-}
-
-test "no color crosses a cut, in film or in video" {
-  settings = in_color(each(Order.all))
-  transfer = each(Transfer.video, Transfer.ntsc)
-  cut = each(20..25)
-  [opening, other_opening, ending, other_ending] = [
-    (1, Look.pan),
-    (1, Look.snow),
-    (2, Look.pan),
-    (2, Look.snow),
-  ].map(
-    ((shot, color_look)) => transfer.spread(
-      color_film(:ball, color_look, shot, 44, settings.format)
-    )
-  ) else panic("there are four shots")
-
-  frames = shown(opening[..cut] + ending[cut..44], settings)
-  split = cut.ceil_div(2)
-  expect shown(opening[..cut] + other_ending[cut..44], settings)[..split] == frames[..split]
-  expect shown(other_opening[..cut] + ending[cut..44], settings)[split..] == frames[split..]
-}
-
 test "edited color footage comes out as the plain version has it, and its brightness as gray does" (
   drawn_shots: (Shot, Shot, Shot),
   drawn_color_looks: (Look, Look, Look),
@@ -261,26 +229,4 @@ test "edited color footage comes out as the plain version has it, and its bright
   expect (output, log) == plainly_repaired(clip, settings)
   expect (split_planes(output, format)[0], log)
     == run_eagerly(split_planes(clip, format)[0], Settings { ..settings, format: gray })
-}
-
-// `run` counts the blocks that are held at each step.
-test "a long color film holds no more frames than a short one may" {
-  format = Format {
-    size: Dimensions { width: 16, height: 12 },
-    order: :top,
-    color_size: Dimensions { width: 8, height: 6 },
-  }
-
-  fields = Transfer.ntsc.spread(color_film(:pan, :ball, 1, 200, format))
-    + color_film(:ball, :pan, 2, 500, format)
-  layout = Layout { block_frames: each(1, 5), slack: 2, reads_twice: each(false, true) }
-  reads_first = each(false, true)
-  settings = Settings { format, noise: 6, drops_repeats: true }
-  (_, log) = run(interlace(fields, format), settings, layout, count => if reads_first {
-    count - 1
-  } else {
-    0
-  })
-
-  expect log.contains("\n500 frames read")
 }
