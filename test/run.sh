@@ -4,6 +4,23 @@ set -eu
 
 fail() { echo "$*"; exit 1; }
 
+# Runs a command that may fail. Its exit code goes in a file, so that it can be in a pipeline.
+attempt() {
+  code=0
+  "$@" || code=$?
+  echo $code > code
+}
+
+# Takes the code that the last attempt should have given, and what to call that attempt.
+expect_exit() {
+  [ "$(cat code)" = "$1" ] || fail "$2 gave $(cat code), and not $1: $(cat err)"
+  rm code
+}
+
+expect_message() { grep -q "$1" err || fail "expected \"$1\", but got: $(cat err)"; }
+
+expect_missing() { [ ! -e "$1" ] || fail "a failed run wrote $1"; }
+
 # Pipes, files and any number of cores give the same bytes.
 head -c $((720 * 576 * 100)) /dev/urandom > in
 "$PROGRAM" --size 720x576 in out --log log
@@ -28,10 +45,10 @@ running=$!
   truncate -s $((1920 * 1080 * 40)) large
   cat > /dev/null
 } < frames
-code=0
-wait $running || code=$?
-[ $code = 2 ] && grep -q "the input became shorter" err || fail "a cut file gave $code: $(cat err)"
-[ ! -e shortened.log ] || fail "a failed run wrote its log"
+attempt wait $running
+expect_exit 2 "a cut file"
+expect_message "the input became shorter"
+expect_missing shortened.log
 
 # A file that gives its size as 0 is still read to its end. This one holds "Linux" and a newline.
 sizeless=/proc/sys/kernel/ostype
@@ -79,33 +96,32 @@ for piece in YUV4 'MPEG2 W1 H2 Cmono' '\nFR' 'AME' '\na' 'aFRAME X' 'y\n' aa; do
 done | "$PROGRAM" - - --log log | cmp - expected
 
 # A first line can promise frames of 12 GB that aren't there.
-code=0
-printf 'YUV4MPEG2 W65535 H65535 C444\nFRAME\naa' | "$PROGRAM" - huge 2> err || code=$?
-[ $code = 1 ] && [ ! -e huge ] || fail "expected 1 and no file, but got $code: $(cat err)"
+printf 'YUV4MPEG2 W65535 H65535 C444\nFRAME\naa' | attempt "$PROGRAM" - huge 2> err
+expect_exit 1 "a huge frame that isn't there"
+expect_missing huge
 
 # The input isn't written over, whether it's named by a link or comes as standard input.
 cp still kept
 ln -s still link
 for arguments in "- still" "- out --log still" "link still" "still out --log link"; do
-  code=0
-  "$PROGRAM" --size 8x65535 $arguments < still 2> err || code=$?
-  [ $code = 2 ] && grep -q 'the same file as INPUT' err || fail "$arguments gave $code: $(cat err)"
+  attempt "$PROGRAM" --size 8x65535 $arguments < still 2> err
+  expect_exit 2 "$arguments"
+  expect_message "the same file as INPUT"
   cmp still kept
 done
 
 # Nor is it if a header has already been read from standard input.
 { echo header; cat kept; } > headed
 cp headed still
-code=0
-{ read -r _; "$PROGRAM" --size 8x65535 - out --log still 2> err; } < still || code=$?
+{ read -r _; attempt "$PROGRAM" --size 8x65535 - out --log still 2> err; } < still
 cmp still headed
-[ $code = 2 ] || fail "expected 2, but got $code: $(cat err)"
+expect_exit 2 "a log over an input that's partly read"
 
 # The log doesn't replace the output, even through a link to a file that isn't there yet.
 ln -s clean latest
-code=0
-"$PROGRAM" --size 8x65535 kept latest --log clean 2> err || code=$?
-[ $code = 2 ] && [ ! -e clean ] || fail "expected 2 and no file, but got $code: $(cat err)"
+attempt "$PROGRAM" --size 8x65535 kept latest --log clean 2> err
+expect_exit 2 "a log where the output's link leads"
+expect_missing clean
 
 # The output can be a pipe that's named by its descriptor, as with a shell's >(command).
 "$PROGRAM" --size 8x65535 kept /dev/fd/3 --log log 3>&1 | cmp - kept
@@ -118,29 +134,22 @@ for case in 30000:1001,10810766.633 1:2147483647,695782554144353000.000; do
     fail "unexpected times at ${case%,*}, ending with $(tail -n 1 times)"
 done
 
-# If the times can't be written, it exits with 3 and writes no log. A pipe can't hold all of these.
-head -c $((2 * 20000)) /dev/zero > short
-timed() {
-  code=0
-  "$PROGRAM" --size 1x2 --rate 25:1 short out --log unwritten.log --times "$1" 2> err || code=$?
-  echo $code > code
+# Expects exit code 3 and no log. Takes the arguments as one string, which may end in a pipeline.
+expect_write_failure() {
+  eval "attempt \"\$PROGRAM\" 2> err --log unwritten.log $1" > /dev/null
+  expect_exit 3 "$1"
+  expect_missing unwritten.log
 }
 
+# A run fails if its times can't be written. A pipe can't hold all of these.
+head -c $((2 * 20000)) /dev/zero > short
 for list in '- | true' '/dev/stdout | true' '/dev/fd/3 3>&1 | true' '- > /dev/full' /dev/full .; do
-  eval "timed $list"
-  [ "$(cat code)" = 3 ] && [ ! -e unwritten.log ] || fail "$list gave $(cat code): $(cat err)"
+  expect_write_failure "--size 1x2 --rate 25:1 short out --times $list"
 done
 
-# So it does if the reader of the frames closes the pipe, however that's named.
-piped() {
-  code=0
-  "$PROGRAM" --size 720x576 in "$1" --log unwritten.log 2> err || code=$?
-  echo $code > code
-}
-
+# A run fails if the reader of the frames closes the pipe, however that's named.
 for output in '- | true' '- | head -c 1000000' '/dev/stdout | true' '/dev/fd/3 3>&1 | true'; do
-  eval "piped $output" > /dev/null
-  [ "$(cat code)" = 3 ] && [ ! -e unwritten.log ] || fail "$output gave $(cat code): $(cat err)"
+  expect_write_failure "--size 720x576 in $output"
 done
 
 # A run that's stopped leaves no file behind.
@@ -152,8 +161,7 @@ running=$!
 exec 3> pipe
 cat in >&3
 kill -TERM $running
-code=0
-wait $running || code=$?
+attempt wait $running
 exec 3>&-
-[ $code = 143 ] || fail "expected exit code 143, but got $code: $(cat err)"
+expect_exit 143 "a stopped run"
 [ -z "$(ls -A stopped)" ] || fail "left behind: $(ls -A stopped)"
