@@ -152,8 +152,8 @@ test "unedited film is only re-paired in its own pattern, whatever it shows" (
   }
 }
 
-// NOTES.md says what can't be decided beside an edit that isn't found as a cut: the fields this
-// near to it, and all of a scroll that has no repeats close together.
+// README.md's limits say what can't be decided beside an edit that isn't found as a cut: the fields
+// this near to it, and all of a scroll that has no repeats close together.
 const edit_reach = 10
 
 test "a frame is its true picture if it's logged as re-paired, and clean film always is" (
