@@ -14,7 +14,7 @@ pub const fields_ahead = 100
 // A pattern is established by this score, which takes about five frames of motion.
 const established = 8
 
-// A lean contradicts every pattern if this many fields on each side of it lean too.
+// Even a lean the right way needs repeats to vouch for it, if this many fields on each side lean.
 const lean_reach = 4
 
 // A wrong hint is put to the vote of this many fields on each side. It's overruled if
@@ -59,7 +59,8 @@ table fit(role: Role, clue: Clue) -> Fit {
   :last   | :leans_earlier                          => :doubtful(:right_lean)
   _       | :fits_earlier or :fits_later            => :contradicts
   _       | :leans_earlier or :leans_later or :torn => :doubtful(:wrong_stripes)
-  _       | :hints_earlier or :hints_later or :hints_neither => :doubtful(:wrong_hint)
+  _       | :hints_earlier or :hints_later          => :doubtful(:wrong_hint)
+  _       | :hints_neither                          => :doubtful(:wrong_hint)
 }
 
 fn View.excuses(self, doubt: Doubt, pattern: Pattern, field: Int) -> Bool {
